@@ -1,0 +1,16 @@
+# Notes
+
+## Open questions
+- **How small is a "small layout"?** The spec gives no size. Coefficients are single bytes, so a
+  group has at most 256 sectors, with the drives counted up to a power of two: 4 drives by 64 rows,
+  8 by 32 or 16 by 16. Larger groups would need 16-bit coefficients, and a new format.
+
+## Rules that always hold
+1. If I lose one whole drive and any two other sectors of a group, I get every byte back.
+2. A row that's missing one sector is repaired from that row alone, whatever happened to the others.
+3. Updating a sector leaves the same bytes as encoding the group afresh.
+4. The list of what's beyond recovery is exact. Every lost sector that isn't on it is rebuilt
+   correctly, and nobody could work out one that's on it from what survives.
+5. A repair never changes a sector that it doesn't rebuild, and encoding never changes my data.
+6. A layout is never used until its coefficients have been verified.
+7. A call that's refused for a bad argument changes nothing.
