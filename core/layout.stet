@@ -1,0 +1,111 @@
+// The shape of a group: how many sectors it has, what each is for, and where it is in a buffer.
+//
+// This is 4 drives by 3 rows, where d is data, P is a row's parity and G is a global check:
+//
+//   d d d P
+//   d d d P
+//   d G G P
+//
+// A buffer holds the sectors in that order, row by row.
+
+// A sector's coefficients come from a byte that holds the numbers of its row and its drive.
+const max_sectors = 256
+
+// No buffer can be larger than 2^48 bytes.
+const max_sector_size = (1 << 48) / max_sectors
+
+pub const global_checks = 2
+
+// A sector of a group. Rows and drives both count from 0.
+pub data Position { row: Int, drive: Int }
+
+pub Position is Ordered
+
+pub Position is Shown {
+  fn text(self) -> Text { "row {@row} of drive {@drive}" }
+}
+
+pub type BadLayout = bad_drive_count | too_many_rows(Int) | no_room_for_data | bad_sector_size
+
+pub BadLayout is Shown {
+  fn text(self) -> Text {
+    match self {
+      :bad_drive_count => "a group needs from 2 to {max_sectors} drives"
+      :too_many_rows(limit) => "a group on this many drives can have at most {limit} rows"
+      :no_room_for_data => "the parity and the global checks would leave no sector for data"
+      :bad_sector_size => "a sector needs from 1 to {max_sector_size} bytes"
+    }
+  }
+}
+
+pub type DriveCount = Int where 2 <= it <= max_sectors
+pub type RowCount = Int where 1 <= it <= max_sectors / 2
+pub type SectorSize = Int where 1 <= it <= max_sector_size
+
+pub type Layout {
+  pub readonly drives: DriveCount,
+  pub readonly rows: RowCount,
+  pub readonly sector_size: SectorSize,
+} where rows <= max_rows(drives) and rows * (drives - 1) > global_checks
+
+// The most rows that a group on this many drives can have.
+pub fn max_rows(drives: DriveCount) -> RowCount { max_sectors >> drive_bits(drives) }
+
+// How many bits it takes to number the drives.
+pub fn drive_bits(drives: DriveCount) -> Int { u64(drives - 1).bit_width() }
+
+pub fn Layout.new(drives: Int, rows: Int, sector_size: Int) -> Layout fails BadLayout {
+  if not (2 <= drives <= max_sectors) { fail :bad_drive_count }
+  if rows > max_rows(drives) { fail :too_many_rows(max_rows(drives)) }
+  if rows < 1 or rows * (drives - 1) <= global_checks { fail :no_room_for_data }
+  if not (1 <= sector_size <= max_sector_size) { fail :bad_sector_size }
+  Layout { drives, rows, sector_size }
+}
+
+// The bytes in one row, with its parity.
+pub fn Layout.row_size(self) -> Size { @drives * @sector_size }
+
+// The bytes in a whole group, with its parity and global checks.
+pub fn Layout.group_size(self) -> Size { @rows * @row_size() }
+
+// The bytes of the caller's own data that a group holds.
+pub fn Layout.data_size(self) -> Size { @data_sectors() * @sector_size }
+
+pub fn Layout.data_sectors(self) -> Size { @rows * (@drives - 1) - global_checks }
+
+pub fn Layout.has(self, position: Position) -> Bool {
+  0 <= position.row < @rows and 0 <= position.drive < @drives
+}
+
+// Where a sector begins in a group's buffer.
+pub fn Layout.offset(self, position: Position) -> Size {
+  require @has(position)
+
+  position.row * @row_size() + position.drive * @sector_size
+}
+
+// Whether this is one of the group's data sectors.
+pub fn Layout.is_data(self, position: Position) -> Bool {
+  @has(position)
+    and position.drive < @drives - 1
+    and position.row * (@drives - 1) + position.drive < @data_sectors()
+}
+
+// Every sector of a group, in the order of its buffer.
+pub fn Layout.positions(self) -> List<Position> {
+  List.filled_by(@rows * @drives, i => Position { row: i / @drives, drive: i % @drives })
+}
+
+pub fn Layout.data_positions(self) -> List<Position> {
+  @positions().filter(position => @is_data(position))
+}
+
+// The parity sectors and the global checks.
+pub fn Layout.check_positions(self) -> List<Position> {
+  @positions().filter(position => not @is_data(position))
+}
+
+// The sectors that are lost if this drive dies.
+pub fn Layout.drive_positions(self, drive: Int) -> List<Position> {
+  List.filled_by(@rows, row => Position { row, drive })
+}
