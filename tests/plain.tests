@@ -16,3 +16,67 @@ pub fn multiply(a: u8, b: u8) -> u8 {
 }
 
 expect multiply(2, 0x80) == 0x1d and multiply(3, 7) == 9
+
+fn inverse(a: u8) -> u8 {
+  var result: u8 = 1, square = a
+  for _ in 0..7 {  // This raises a to the power 2 + 4 + ... + 128, which is 254.
+    square = multiply(square, square)
+    result = multiply(result, square)
+  }
+
+  result
+}
+
+// A sector's coefficient in one of a group's equations. There's an equation for each row, and then
+// one for each global check. Sectors are numbered in the order of the buffer.
+fn coefficient(drives: Int, rows: Int, equation: Int, sector: Int) -> u8 {
+  (row, drive) = (sector / drives, sector % drives)
+  var width = 1
+  while width < drives { width *= 2 }
+
+  if equation < rows {
+    if row == equation { 1 } else { 0 }
+  } else if equation == rows {
+    u8(drive)
+  } else {
+    multiply(u8(drive), u8(row * width + drive))
+  }
+}
+
+// The lost sectors that the equations leave open, found by Gaussian elimination.
+pub fn undetermined(drives: Int, rows: Int, lost: [Int]) -> List<Int> {
+  var matrix = List.filled_by(rows + 2, equation => {
+    lost.map(sector => coefficient(drives, rows, equation, sector))
+  })
+
+  var rank = 0
+  for column in 0..lost.size {
+    found = matrix[rank..].find_where(line => line[column] != 0) else continue
+    matrix.swap(rank, rank + found)
+    scale = inverse(matrix[rank][column])
+    pivot = matrix[rank].map(x => multiply(x, scale))
+    for edit line in matrix {
+      factor = line[column]
+      if factor == 0 { continue }
+      for i in 0..lost.size { line[i] ^= multiply(factor, pivot[i]) }
+    }
+
+    matrix[rank] = pivot
+    rank += 1
+  }
+
+  // A sector is determined if some equation now mentions it and no other.
+  var open = List<Int>()
+  for column, sector in lost {
+    if not matrix.any(line => line[column] != 0 and line.count(x => x != 0) == 1) {
+      open.push(sector)
+    }
+  }
+
+  open
+}
+
+// The numbers of a mask's set bits, for tests that try every set of sectors.
+pub fn set_bits(mask: Int) -> List<Int> {
+  List.filled_by(u64(mask).bit_width(), bit => bit).filter(bit => (mask >> bit) & 1 == 1)
+}
