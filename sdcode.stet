@@ -9,23 +9,21 @@ pub module
 import ./core/coefficients
 import ./core/kernels
 import ./core/layout
+import ./core/plan
 import ./core/problems { check_size }
-
-pub type WrongSize = problems.WrongSize
-
-pub type SectorSize = layout.SectorSize
-
-pub type RowCount = layout.RowCount
-
-pub type DriveCount = layout.DriveCount
 
 pub type Layout = layout.Layout
 pub type Position = layout.Position
+pub type DriveCount = layout.DriveCount
+pub type RowCount = layout.RowCount
+pub type SectorSize = layout.SectorSize
+
 pub type BadLayout = layout.BadLayout
 pub type BadArgument = problems.BadArgument
+pub type WrongSize = problems.WrongSize
 
 // The code for one layout. Make it once, and use it for every group.
-pub type Code { pub readonly layout: Layout }
+pub type Code { pub readonly layout: Layout, encoder: plan.Plan }
 
 // `drives` includes the one that holds parity. Rounded up to a power of two and multiplied by
 // `rows`, it can be at most 256.
@@ -35,8 +33,11 @@ pub fn Code.new(drives: Int, rows: Int, sector_size: Int) -> Code fails BadLayou
     panic("the coefficients should suit every layout that's accepted")
   }
 
-  Code { layout: shape }
+  Code { layout: shape, encoder: plan.Plan.new(shape, shape.check_positions()) }
 }
+
+// Fills in a group's parity and global checks from its data sectors.
+pub fn Code.encode(self, edit group: [u8]) fails BadArgument { @encoder.apply(edit group) }
 
 // Rebuilds the only lost sector of a row. It takes just that row, and works for any row of a group.
 pub fn Code.repair_row(self, edit row: [u8], lost_drive: Int) fails BadArgument {

@@ -1,7 +1,53 @@
 import random
+import ./tests/plain
 
 // These end in each of the kernels' block sizes, and on either side of them.
 const sector_sizes = [1, 15, 16, 17, 63, 64, 65, 255, 256, 257, 520]
+
+// A generated Layout may have sectors too large to allocate, so this takes only its shape.
+fn code_like(shape: Layout, size: u8) -> Code { Code.new(shape.drives, shape.rows, size % 100 + 1) }
+
+fn sector(code: Code, group: [u8], position: Position) -> [u8] {
+  group[code.layout.offset(position)..code.layout.end(position)]
+}
+
+fn expect_sound_encoding(code: Code, seed: Int) {
+  var rng = random.new(seed)
+  before = rng.bytes(code.layout.group_size())
+  var group = copy before
+  code.encode(edit group)
+  expect plain.is_sound(code.layout.drives, code.layout.rows, group)
+  for position in code.layout.data_positions() {
+    expect sector(code, group, position) == sector(code, before, position)
+  }
+}
+
+test "encoding satisfies every equation, and leaves the data alone" (
+  shape: Layout,
+  size: u8,
+  seed: u32,
+) {
+  expect_sound_encoding(code_like(shape, size), seed)
+}
+
+test "sectors of any size are encoded" {
+  (drives, rows) = each((2, 3), (3, 2), (4, 1), (6, 5))
+  expect_sound_encoding(Code.new(drives, rows, each(sector_sizes)), 1)
+}
+
+// If this fails, groups that are already on disk can no longer be repaired.
+test "the stored format" {
+  var group: List<u8> = [1, 2, 3, 0, 4, 5, 6, 0, 7, 0, 0, 0]
+  Code.new(4, 3, 1).encode(edit group)
+  expect group == [1, 2, 3, 0, 4, 5, 6, 7, 7, 254, 236, 21]
+}
+
+test "a buffer of the wrong size isn't encoded" {
+  size = each(0, 11, 13)
+  var group = List.filled(size, u8(7))
+  expect Code.new(4, 3, 1).encode(edit group) fails :wrong_size(WrongSize { expected: 12, .. })
+  expect group == List.filled(size, u8(7))
+}
 
 test "a row is repaired from its own sectors" {
   size = each(sector_sizes)

@@ -3,6 +3,31 @@
 // Each works through a row in blocks, and keeps a block's sums in vector registers while it visits
 // the sectors, so that a byte is loaded once. Smaller blocks finish a sector of an odd size.
 
+import ./field
+
+// A factor's products with each low and each high half of a byte. Tables of 16 bytes are looked up
+// by a vector shuffle.
+pub type Multiplier { low: [u8; 16], high: [u8; 16] }
+
+const multipliers = List.filled_by(256, factor => make_multiplier(u8(factor)))
+
+fn make_multiplier(factor: u8) -> Multiplier {
+  var low = [u8(0); 16], high = [u8(0); 16]
+  for half in 0..16 {
+    low[half] = field.multiply(factor, u8(half))
+    high[half] = field.multiply(factor, u8(half << 4))
+  }
+
+  Multiplier { low, high }
+}
+
+// A sector of a row, and its factor in each of two sums.
+pub type Term { offset: Size, first: Multiplier, second: Multiplier }
+
+pub fn Term.new(offset: Size, first: u8, second: u8) -> Term {
+  Term { offset, first: multipliers[first], second: multipliers[second] }
+}
+
 // Sets the sector at offset `target` to the XOR of the row's other sectors.
 pub simd fn restore_parity(edit row: [u8], sector_size: Size, target: Size) {
   require sector_size > 0
@@ -31,4 +56,75 @@ inline fn restore_blocks<n>(edit row: [u8], sector_size: Size, target: Size, sta
   }
 
   at
+}
+
+// Adds each term's multiples to the two sums, which are a sector long. If there's a `target`, the
+// same pass sets the sector at that offset to the XOR of the terms.
+pub simd fn sum_row(
+  edit row: [u8],
+  terms: [Term],
+  target: Size?,
+  edit first: [u8],
+  edit second: [u8],
+) {
+  require first.size == second.size
+
+  // 64 bytes is the most whose three sums fit in AVX2's registers.
+  var done = sum_blocks<64>(edit row, terms, target, edit first, edit second, 0)
+  done = sum_blocks<16>(edit row, terms, target, edit first, edit second, done)
+  _ = sum_blocks<1>(edit row, terms, target, edit first, edit second, done)
+}
+
+inline fn sum_blocks<n>(
+  edit row: [u8],
+  terms: [Term],
+  target: Size?,
+  edit first: [u8],
+  edit second: [u8],
+  start: Size,
+) -> Size {
+  require first.size == second.size
+
+  var at = start
+  while at + n <= first.size {
+    var parity = [u8(0); n], first_sum = [u8(0); n], second_sum = [u8(0); n]
+    for k in 0..n { first_sum[k] = first[at + k] }
+    for k in 0..n { second_sum[k] = second[at + k] }
+
+    for term in terms {
+      block = row[term.offset + at..term.offset + at + n]
+      row.prefetch(term.offset + at + row.size)  // The group's next row is summed next.
+
+      var low = [u8(0); n], high = [u8(0); n]
+      for k in 0..n {
+        parity[k] ^= block[k]
+        low[k] = block[k] & 15
+        high[k] = block[k] >> 4
+      }
+
+      add_products(edit first_sum, term.first, low, high)
+      add_products(edit second_sum, term.second, low, high)
+    }
+
+    for k in 0..n { first[at + k] = first_sum[k] }
+    for k in 0..n { second[at + k] = second_sum[k] }
+    if target is some(offset) {
+      edit restored = row[offset + at..offset + at + n]
+      for k in 0..n { restored[k] = parity[k] }
+    }
+
+    at += n
+  }
+
+  at
+}
+
+inline fn add_products<n>(edit sum: [u8; n], factor: Multiplier, low: [u8; n], high: [u8; n]) {
+  for k in 0..n { sum[k] ^= factor.low[low[k]] ^ factor.high[high[k]] }
+}
+
+pub simd fn add(edit target: [u8], source: [u8]) {
+  require target.size == source.size
+
+  for i in 0..target.size { target[i] ^= source[i] }
 }

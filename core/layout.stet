@@ -84,6 +84,9 @@ pub fn Layout.offset(self, position: Position) -> Size {
   position.row * @row_size() + position.drive * @sector_size
 }
 
+// Where a sector ends in a group's buffer.
+pub fn Layout.end(self, position: Position) -> Size { @offset(position) + @sector_size }
+
 // Whether this is one of the group's data sectors.
 pub fn Layout.is_data(self, position: Position) -> Bool {
   @has(position)

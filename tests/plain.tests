@@ -43,6 +43,23 @@ fn coefficient(drives: Int, rows: Int, equation: Int, sector: Int) -> u8 {
   }
 }
 
+// Whether every byte of the group satisfies every equation.
+pub fn is_sound(drives: Int, rows: Int, group: [u8]) -> Bool {
+  sector_size = group.size / (drives * rows)
+  for equation in 0..rows + 2 {
+    var sum = List.filled(sector_size, u8(0))
+    for sector in 0..drives * rows {
+      factor = coefficient(drives, rows, equation, sector)
+      if factor == 0 { continue }
+      for i in 0..sector_size { sum[i] ^= multiply(factor, group[sector * sector_size + i]) }
+    }
+
+    if sum.any(byte => byte != 0) { return false }
+  }
+
+  true
+}
+
 // The lost sectors that the equations leave open, found by Gaussian elimination.
 pub fn undetermined(drives: Int, rows: Int, lost: [Int]) -> List<Int> {
   var matrix = List.filled_by(rows + 2, equation => {
