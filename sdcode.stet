@@ -14,6 +14,7 @@ import ./core/problems { check_size }
 
 pub type Layout = layout.Layout
 pub type Position = layout.Position
+pub type Plan = plan.Plan
 pub type DriveCount = layout.DriveCount
 pub type RowCount = layout.RowCount
 pub type SectorSize = layout.SectorSize
@@ -21,9 +22,10 @@ pub type SectorSize = layout.SectorSize
 pub type BadLayout = layout.BadLayout
 pub type BadArgument = problems.BadArgument
 pub type WrongSize = problems.WrongSize
+pub type Unrecoverable = problems.Unrecoverable
 
 // The code for one layout. Make it once, and use it for every group.
-pub type Code { pub readonly layout: Layout, encoder: plan.Plan }
+pub type Code { pub readonly layout: Layout, encoder: Plan }
 
 // `drives` includes the one that holds parity. Rounded up to a power of two and multiplied by
 // `rows`, it can be at most 256.
@@ -33,11 +35,27 @@ pub fn Code.new(drives: Int, rows: Int, sector_size: Int) -> Code fails BadLayou
     panic("the coefficients should suit every layout that's accepted")
   }
 
-  Code { layout: shape, encoder: plan.Plan.new(shape, shape.check_positions()) }
+  Code { layout: shape, encoder: plan.for_loss(shape, shape.check_positions()) }
 }
 
 // Fills in a group's parity and global checks from its data sectors.
-pub fn Code.encode(self, edit group: [u8]) fails BadArgument { @encoder.apply(edit group) }
+pub fn Code.encode(self, edit group: [u8]) fails BadArgument { plan.rebuild(@encoder, edit group) }
+
+// Rebuilds all of the lost sectors that it can, and then fails with `Unrecoverable` if any are
+// left. `lost` may be in any order and have repeats, and it doesn't matter what those sectors hold.
+pub fn Code.repair(self, edit group: [u8], lost: [Position]) fails BadArgument | Unrecoverable {
+  @plan_repair(lost).apply(edit group)
+}
+
+// Says what a repair would read, rebuild and give up on, before any sector has been read. The plan
+// can be applied to every group that has lost the same sectors, as they do when a drive dies.
+pub fn Code.plan_repair(self, lost: [Position]) -> Plan fails BadArgument {
+  for sector in lost {
+    if not @layout.has(sector) { fail :no_such_sector(sector) }
+  }
+
+  plan.for_loss(@layout, lost)
+}
 
 // Rebuilds the only lost sector of a row. It takes just that row, and works for any row of a group.
 pub fn Code.repair_row(self, edit row: [u8], lost_drive: Int) fails BadArgument {

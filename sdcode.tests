@@ -1,15 +1,9 @@
 import random
+import ./tests/groups { code_like, sector }
 import ./tests/plain
 
 // These end in each of the kernels' block sizes, and on either side of them.
 const sector_sizes = [1, 15, 16, 17, 63, 64, 65, 255, 256, 257, 520]
-
-// A generated Layout may have sectors too large to allocate, so this takes only its shape.
-fn code_like(shape: Layout, size: u8) -> Code { Code.new(shape.drives, shape.rows, size % 100 + 1) }
-
-fn sector(code: Code, group: [u8], position: Position) -> [u8] {
-  group[code.layout.offset(position)..code.layout.end(position)]
-}
 
 fn expect_sound_encoding(code: Code, seed: Int) {
   var rng = random.new(seed)

@@ -2,24 +2,67 @@
 
 import ./kernels { Term }
 import ./layout { Layout, Position }
-import ./problems { BadArgument, check_size }
+import ./problems { BadArgument, Unrecoverable, check_size }
 import ./solver { Solver }
 import ./triage { Triage, triage }
 
-pub type Plan { layout: Layout, loss: Triage, joint: JointRepair? }
+// Each list is in the order of a group's buffer, with no repeats.
+pub type Plan {
+  layout: Layout,
+  // The lost sectors that `apply` fills in. It writes no others.
+  pub readonly rebuilt: List<Position>,
+  // The lost sectors that nothing could work out from what survives.
+  pub readonly unrecoverable: List<Position>,
+  // The sectors that `apply` needs. It doesn't matter what the rest of the buffer holds.
+  pub readonly reads: List<Position>,
+  joint: JointRepair?,
+}
 
 // What it takes to rebuild sectors that their own rows can't.
 type JointRepair { solver: Solver, survivors: List<List<Term>> }
 
-pub fn Plan.new(layout: Layout, lost: [Position]) -> Plan {
+// This isn't a method, so that the package's users can't reach it with an unverified layout.
+pub fn for_loss(layout: Layout, lost: [Position]) -> Plan {
   loss = triage(lost)
   joint = if loss.extras.is_empty() { none } else { JointRepair.new(layout, loss) }
-  Plan { layout, loss, joint }
+  Plan {
+    layout,
+    rebuilt: loss.rebuilt,
+    unrecoverable: loss.unrecoverable,
+    reads: sectors_to_read(layout, loss),
+    joint,
+  }
 }
 
-pub fn Plan.apply(self, edit group: [u8]) fails BadArgument {
-  check_size(group, @layout.group_size())
-  if @joint is some(joint) { joint.apply(@layout, edit group) }
+// Rebuilds all that it can, and then fails with `Unrecoverable` if anything is still lost.
+pub fn Plan.apply(self, edit group: [u8]) fails BadArgument | Unrecoverable {
+  rebuild(self, edit group)
+  if not @unrecoverable.is_empty() { fail Unrecoverable { sectors: @unrecoverable } }
+}
+
+// Fills in the plan's `rebuilt` sectors.
+pub fn rebuild(plan: Plan, edit group: [u8]) fails BadArgument {
+  check_size(group, plan.layout.group_size())
+  if plan.joint is some(joint) { return joint.apply(plan.layout, edit group) }
+
+  (size, row_size) = (plan.layout.sector_size, plan.layout.row_size())
+  for sector in plan.rebuilt {
+    edit row = group[sector.row * row_size..(sector.row + 1) * row_size]
+    kernels.restore_parity(edit row, size, sector.drive * size)
+  }
+}
+
+// The global checks involve every row, while a row's parity involves only that row.
+fn sectors_to_read(layout: Layout, loss: Triage) -> List<Position> {
+  var is_needed = List.filled(layout.rows * layout.drives, not loss.extras.is_empty())
+  if loss.extras.is_empty() {
+    for sector in loss.rebuilt {
+      is_needed[sector.row * layout.drives..(sector.row + 1) * layout.drives].fill(true)
+    }
+  }
+
+  for sector in loss.rebuilt { is_needed[sector.row * layout.drives + sector.drive] = false }
+  layout.positions().filter(sector => is_needed[sector.row * layout.drives + sector.drive])
 }
 
 fn JointRepair.new(layout: Layout, loss: Triage) -> JointRepair {

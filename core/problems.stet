@@ -1,7 +1,9 @@
 // The ways in which a call on a group can fail.
 
+import ./layout { Position }
+
 // A call that fails with one of these has changed nothing.
-pub type BadArgument = wrong_size(WrongSize) | no_such_drive(Int)
+pub type BadArgument = wrong_size(WrongSize) | no_such_drive(Int) | no_such_sector(Position)
 
 pub data WrongSize { expected: Size, actual: Size }
 
@@ -10,7 +12,17 @@ pub BadArgument is Shown {
     match self {
       :wrong_size(size) => "expected {size.expected} bytes, but was given {size.actual}"
       :no_such_drive(drive) => "the group has no drive {drive}"
+      :no_such_sector(position) => "the group has no {position}"
     }
+  }
+}
+
+// The sectors that are still lost, and have been left as they were. The rest have been rebuilt.
+pub data Unrecoverable { sectors: List<Position> }
+
+pub Unrecoverable is Shown {
+  fn text(self) -> Text {
+    "beyond recovery: {@sectors.map(sector => sector.text()).join(", ")}"
   }
 }
 
