@@ -10,7 +10,8 @@ import ./core/coefficients
 import ./core/kernels
 import ./core/layout
 import ./core/plan
-import ./core/problems { check_size }
+import ./core/problems { check_data_sector, check_sector, check_size }
+import ./core/update { Updater }
 
 pub type Layout = layout.Layout
 pub type Position = layout.Position
@@ -25,7 +26,7 @@ pub type WrongSize = problems.WrongSize
 pub type Unrecoverable = problems.Unrecoverable
 
 // The code for one layout. Make it once, and use it for every group.
-pub type Code { pub readonly layout: Layout, encoder: Plan }
+pub type Code { pub readonly layout: Layout, encoder: Plan, updater: Updater }
 
 // `drives` includes the one that holds parity. Rounded up to a power of two and multiplied by
 // `rows`, it can be at most 256.
@@ -35,7 +36,11 @@ pub fn Code.new(drives: Int, rows: Int, sector_size: Int) -> Code fails BadLayou
     panic("the coefficients should suit every layout that's accepted")
   }
 
-  Code { layout: shape, encoder: plan.for_loss(shape, shape.check_positions()) }
+  Code {
+    layout: shape,
+    encoder: plan.for_loss(shape, shape.check_positions()),
+    updater: Updater.new(shape),
+  }
 }
 
 // Fills in a group's parity and global checks from its data sectors.
@@ -50,10 +55,7 @@ pub fn Code.repair(self, edit group: [u8], lost: [Position]) fails BadArgument |
 // Says what a repair would read, rebuild and give up on, before any sector has been read. The plan
 // can be applied to every group that has lost the same sectors, as they do when a drive dies.
 pub fn Code.plan_repair(self, lost: [Position]) -> Plan fails BadArgument {
-  for sector in lost {
-    if not @layout.has(sector) { fail :no_such_sector(sector) }
-  }
-
+  for sector in lost { check_sector(@layout, sector) }
   plan.for_loss(@layout, lost)
 }
 
@@ -62,4 +64,22 @@ pub fn Code.repair_row(self, edit row: [u8], lost_drive: Int) fails BadArgument 
   check_size(row, @layout.row_size())
   if not (0 <= lost_drive < @layout.drives) { fail :no_such_drive(lost_drive) }
   kernels.restore_parity(edit row, @layout.sector_size, lost_drive * @layout.sector_size)
+}
+
+// Replaces a data sector, and patches the checks that depend on it. Only the sectors that
+// `update_positions` lists are read or written. The old contents have to be right, so if the target
+// is lost, repair it first.
+pub fn Code.update(self, edit group: [u8], target: Position, contents: [u8]) fails BadArgument {
+  check_size(group, @layout.group_size())
+  check_size(contents, @layout.sector_size)
+  check_data_sector(@layout, target)
+  @updater.apply(edit group, target, contents)
+}
+
+// The sectors to load before updating `target`, and to store afterward. There are at most five: the
+// target, its row's parity, the global checks and their row's parity. On two drives there can be
+// six, as each global check has its own row.
+pub fn Code.update_positions(self, target: Position) -> List<Position> fails BadArgument {
+  check_data_sector(@layout, target)
+  @updater.touched(target)
 }

@@ -128,3 +128,11 @@ pub simd fn add(edit target: [u8], source: [u8]) {
 
   for i in 0..target.size { target[i] ^= source[i] }
 }
+
+pub simd fn add_multiple(edit target: [u8], source: [u8], factor: u8) {
+  require target.size == source.size
+
+  low = multipliers[factor].low
+  high = multipliers[factor].high
+  for i in 0..target.size { target[i] ^= low[source[i] & 15] ^ high[source[i] >> 4] }
+}

@@ -1,9 +1,13 @@
 // The ways in which a call on a group can fail.
 
-import ./layout { Position }
+import ./layout { Layout, Position }
 
 // A call that fails with one of these has changed nothing.
-pub type BadArgument = wrong_size(WrongSize) | no_such_drive(Int) | no_such_sector(Position)
+pub type BadArgument =
+  | wrong_size(WrongSize)
+  | no_such_drive(Int)
+  | no_such_sector(Position)
+  | not_data(Position)
 
 pub data WrongSize { expected: Size, actual: Size }
 
@@ -13,6 +17,7 @@ pub BadArgument is Shown {
       :wrong_size(size) => "expected {size.expected} bytes, but was given {size.actual}"
       :no_such_drive(drive) => "the group has no drive {drive}"
       :no_such_sector(position) => "the group has no {position}"
+      :not_data(position) => "{position} is a check sector, and can't hold data"
     }
   }
 }
@@ -28,4 +33,13 @@ pub Unrecoverable is Shown {
 
 pub fn check_size(bytes: [u8], expected: Size) fails BadArgument {
   if bytes.size != expected { fail :wrong_size(WrongSize { expected, actual: bytes.size }) }
+}
+
+pub fn check_sector(layout: Layout, sector: Position) fails BadArgument {
+  if not layout.has(sector) { fail :no_such_sector(sector) }
+}
+
+pub fn check_data_sector(layout: Layout, sector: Position) fails BadArgument {
+  check_sector(layout, sector)
+  if not layout.is_data(sector) { fail :not_data(sector) }
 }
