@@ -46,6 +46,31 @@ pub fn Code.new(drives: Int, rows: Int, sector_size: Int) -> Code fails BadLayou
 // Fills in a group's parity and global checks from its data sectors.
 pub fn Code.encode(self, edit group: [u8]) fails BadArgument { plan.rebuild(@encoder, edit group) }
 
+// Makes an encoded group that holds `data`, which has to be exactly `layout.data_size()` bytes.
+pub fn Code.pack(self, data: [u8]) -> List<u8> fails BadArgument {
+  check_size(data, @layout.data_size())
+  var group = List.filled(@layout.group_size(), u8(0))
+  size = @layout.sector_size
+  for i, sector in @layout.data_positions() {
+    group[@layout.offset(sector)..@layout.end(sector)].copy_from(data[i * size..(i + 1) * size])
+  }
+
+  @encode(edit group)
+  group
+}
+
+// Copies out a group's data sectors as they are, so repair any that are lost first.
+pub fn Code.unpack(self, group: [u8]) -> List<u8> fails BadArgument {
+  check_size(group, @layout.group_size())
+  var data = List<u8>()
+  data.reserve(@layout.data_size())
+  for sector in @layout.data_positions() {
+    data.extend(group[@layout.offset(sector)..@layout.end(sector)])
+  }
+
+  data
+}
+
 // Rebuilds all of the lost sectors that it can, and then fails with `Unrecoverable` if any are
 // left. `lost` may be in any order and have repeats, and it doesn't matter what those sectors hold.
 pub fn Code.repair(self, edit group: [u8], lost: [Position]) fails BadArgument | Unrecoverable {

@@ -43,6 +43,24 @@ test "a buffer of the wrong size isn't encoded" {
   expect group == List.filled(size, u8(7))
 }
 
+test "packed data fills the data sectors in order" {
+  expect Code.new(4, 3, 1).pack([1, 2, 3, 4, 5, 6, 7]) == [1, 2, 3, 0, 4, 5, 6, 7, 7, 254, 236, 21]
+}
+
+test "unpacking undoes packing" (shape: Layout, size: u8, seed: u32) {
+  code = code_like(shape, size)
+  var rng = random.new(seed)
+  data = rng.bytes(code.layout.data_size())
+  expect code.unpack(code.pack(data)) == data
+}
+
+test "packing and unpacking refuse the wrong size" {
+  code = Code.new(4, 3, 1)
+  bytes = List.filled(each(0, 6, 8, 13), u8(0))
+  expect code.pack(bytes) fails :wrong_size(_)
+  expect code.unpack(bytes) fails :wrong_size(_)
+}
+
 test "a row is repaired from its own sectors" {
   size = each(sector_sizes)
   code = Code.new(5, 4, size)
