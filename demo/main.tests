@@ -1,0 +1,9 @@
+import system { FakeStdout }
+
+test "the demo gets its text back, and then reports what it can't" {
+  var stdout = FakeStdout.new()
+  with Console = edit stdout { expect main() == 0 }
+  printed = stdout.out.utf8_lossy()
+  expect printed.contains("Everything is rebuilt:\n|Friday:| one dr|ive die|s, and |   P   |\n")
+  expect printed.contains("5 sectors are beyond recovery")
+}
