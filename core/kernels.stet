@@ -3,7 +3,13 @@
 // Each works through a row in blocks, and keeps a block's sums in vector registers while it visits
 // the sectors, so that a byte is loaded once. Smaller blocks finish a sector of an odd size.
 
+import cpu/simd512
 import ./field
+
+// The largest row that's fetched whole while the one before it is summed. A larger one would push
+// the current row out of the cache, so there each sector is fetched a little way ahead instead.
+const max_prefetched_row = 256 * 1024
+const prefetch_within_sector = 1024
 
 // A factor's products with each low and each high half of a byte. Tables of 16 bytes are looked up
 // by a vector shuffle.
@@ -69,6 +75,8 @@ pub simd fn sum_row(
 ) {
   require first.size == second.size
 
+  simd512.enable()
+
   // 64 bytes is the most whose three sums fit in AVX2's registers.
   var done = sum_blocks<64>(edit row, terms, target, edit first, edit second, 0)
   done = sum_blocks<16>(edit row, terms, target, edit first, edit second, done)
@@ -85,6 +93,7 @@ inline fn sum_blocks<n>(
 ) -> Size {
   require first.size == second.size
 
+  ahead = if row.size <= max_prefetched_row { row.size } else { prefetch_within_sector }
   var at = start
   while at + n <= first.size {
     var parity = [u8(0); n], first_sum = [u8(0); n], second_sum = [u8(0); n]
@@ -93,7 +102,7 @@ inline fn sum_blocks<n>(
 
     for term in terms {
       block = row[term.offset + at..term.offset + at + n]
-      row.prefetch(term.offset + at + row.size)  // The group's next row is summed next.
+      row.prefetch(term.offset + at + ahead)
 
       var low = [u8(0); n], high = [u8(0); n]
       for k in 0..n {
