@@ -11,6 +11,7 @@ import ./core/kernels
 import ./core/layout
 import ./core/plan
 import ./core/problems { check_data_sector, check_sector, check_size }
+import ./core/triage
 import ./core/update { Updater }
 
 pub type Layout = layout.Layout
@@ -80,6 +81,35 @@ pub fn Code.repair(self, edit group: [u8], lost: [Position]) fails BadArgument |
 // Says what a repair would read, rebuild and give up on, before any sector has been read. The plan
 // can be applied to every group that has lost the same sectors, as they do when a drive dies.
 pub fn Code.plan_repair(self, lost: [Position]) -> Plan fails BadArgument {
+  claim fails == lost.any(sector => not @layout.has(sector))
+
+  // Every lost sector is either rebuilt or reported, and no other sector is.
+  claim if succeeds {
+    every sector in lost {
+      result.rebuilt.has(sector) != result.unrecoverable.has(sector)
+    }
+  }
+
+  claim if succeeds {
+    every sector in result.rebuilt { lost.has(sector) }
+  }
+
+  claim if succeeds {
+    every sector in result.unrecoverable { lost.has(sector) }
+  }
+
+  // The only lost sector of a row is never given up on.
+  claim if succeeds {
+    every sector in result.unrecoverable {
+      any other in lost { other.row == sector.row and other != sector }
+    }
+  }
+
+  // Nor is anything, if all that's lost is on one drive or is one of two other sectors.
+  claim every dead: Int, a: Position, b: Position {
+    if succeeds and triage.is_within(lost, dead, a, b) { result.unrecoverable.is_empty() }
+  }
+
   for sector in lost { check_sector(@layout, sector) }
   plan.for_loss(@layout, lost)
 }
