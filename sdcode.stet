@@ -45,7 +45,11 @@ pub fn Code.new(drives: Int, rows: Int, sector_size: Int) -> Code fails BadLayou
 }
 
 // Fills in a group's parity and global checks from its data sectors.
-pub fn Code.encode(self, edit group: [u8]) fails BadArgument { plan.rebuild(@encoder, edit group) }
+pub fn Code.encode(self, edit group: [u8]) fails BadArgument {
+  claim if fails { group == old group }
+
+  plan.rebuild(@encoder, edit group)
+}
 
 // Makes an encoded group that holds `data`, which has to be exactly `layout.data_size()` bytes.
 pub fn Code.pack(self, data: [u8]) -> List<u8> fails BadArgument {
@@ -75,6 +79,8 @@ pub fn Code.unpack(self, group: [u8]) -> List<u8> fails BadArgument {
 // Rebuilds all of the lost sectors that it can, and then fails with `Unrecoverable` if any are
 // left. `lost` may be in any order and have repeats, and it doesn't matter what those sectors hold.
 pub fn Code.repair(self, edit group: [u8], lost: [Position]) fails BadArgument | Unrecoverable {
+  claim if fails BadArgument(_) { group == old group }
+
   @plan_repair(lost).apply(edit group)
 }
 
@@ -116,6 +122,9 @@ pub fn Code.plan_repair(self, lost: [Position]) -> Plan fails BadArgument {
 
 // Rebuilds the only lost sector of a row. It takes just that row, and works for any row of a group.
 pub fn Code.repair_row(self, edit row: [u8], lost_drive: Int) fails BadArgument {
+  claim fails == (row.size != @layout.row_size() or lost_drive < 0 or lost_drive >= @layout.drives)
+  claim if fails { row == old row }
+
   check_size(row, @layout.row_size())
   if not (0 <= lost_drive < @layout.drives) { fail :no_such_drive(lost_drive) }
   kernels.restore_parity(edit row, @layout.sector_size, lost_drive * @layout.sector_size)
@@ -125,6 +134,12 @@ pub fn Code.repair_row(self, edit row: [u8], lost_drive: Int) fails BadArgument 
 // `update_positions` lists are read or written. The old contents have to be right, so if the target
 // is lost, repair it first.
 pub fn Code.update(self, edit group: [u8], target: Position, contents: [u8]) fails BadArgument {
+  claim succeeds
+    == (group.size == @layout.group_size()
+      and contents.size == @layout.sector_size
+      and @layout.is_data(target))
+  claim if fails { group == old group }
+
   check_size(group, @layout.group_size())
   check_size(contents, @layout.sector_size)
   check_data_sector(@layout, target)

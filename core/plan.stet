@@ -36,6 +36,12 @@ pub fn for_loss(layout: Layout, lost: [Position]) -> Plan {
 
 // Rebuilds all that it can, and then fails with `Unrecoverable` if anything is still lost.
 pub fn Plan.apply(self, edit group: [u8]) fails BadArgument | Unrecoverable {
+  claim (fails BadArgument(_)) == (group.size != @layout.group_size())
+  claim if fails BadArgument(_) { group == old group }
+
+  // A loss is never silent.
+  claim succeeds == (group.size == @layout.group_size() and @unrecoverable.is_empty())
+
   rebuild(self, edit group)
   if not @unrecoverable.is_empty() { fail Unrecoverable { sectors: @unrecoverable } }
 }
