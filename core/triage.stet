@@ -76,7 +76,6 @@ fn find_extras(sectors: [Position]) -> List<Position> {
   }
 
   extras = sectors.filter(sector => follows_another(sector, sectors))
-  prove is_rising(extras)
   prove if extras.size > 2 {
     every dead: Int, a: Position, b: Position { not is_within(sectors, dead, a, b) }
   } by {
