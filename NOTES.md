@@ -14,3 +14,17 @@
 5. A repair never changes a sector that it doesn't rebuild, and encoding never changes my data.
 6. A layout is never used until its coefficients have been verified.
 7. A call that's refused for a bad argument changes nothing.
+
+## Other rules
+- A layout needs at least 2 drives, and at least one sector left for data.
+- The list of lost sectors may be in any order, and have repeats. The lists that come back are in
+  the order of the buffer, without repeats.
+- If the rows have lost more than two sectors beyond one each, no sector of a row that lost several
+  is rebuilt. Those sectors are left as they were.
+- A repair that needs the global checks reads every surviving sector of the group. It still takes a
+  row's only lost sector from that row alone.
+- Only a data sector can be updated, and its old contents have to be in the buffer, so a lost one
+  has to be repaired first. Other sectors, including checks, may be lost during an update.
+- `pack` takes exactly one group's worth of data, and doesn't pad it.
+- `Layout.offset` and `Layout.end` panic for a position outside the group, as an index would. The
+  calls on a `Code` fail with `BadArgument` instead.
