@@ -1,3 +1,4 @@
+import random
 import ./layout { max_rows }
 import ../tests/plain
 
@@ -44,4 +45,53 @@ test "the powers of a generator and their squares are refused" {
     for _ in 0..position.row * 8 + position.drive { power = plain.multiply(power, 2) }
     Pair { first: power, second: plain.multiply(power, power) }
   })
+}
+
+// Every other two of these sectors have a slope of their own, so nothing else is wrong with them.
+test "two sectors of a row that the first check can't tell apart are refused" {
+  shape = Layout.new(2, 3, 1)
+  (row, second) = (each(0..3), u8(each(0, 7)))
+  expect not verify(shape, position => {
+    if position == Position { row, drive: 1 } {
+      Pair { first: 0, second }
+    } else {
+      of(shape, position)
+    }
+  })
+}
+
+// Whether Gaussian elimination recovers one sector in every row and two more. If there's only one
+// more, it gets only the first global check, since that's all that the solver uses.
+fn can_solve_everything(shape: Layout, table: [Pair]) -> Bool {
+  for mask in 0..1 << table.size {
+    lost = plain.set_bits(mask)
+    extras = lost.size - Set.of(lost.map(i => i / shape.drives)).size
+    if not (1 <= extras <= 2) { continue }
+
+    var matrix = List.filled_by(shape.rows, row => {
+      lost.map(i => u8(if i / shape.drives == row { 1 } else { 0 }))
+    })
+
+    matrix.push(lost.map(i => table[i].first))
+    if extras == 2 { matrix.push(lost.map(i => table[i].second)) }
+    if not plain.undetermined_by(matrix, lost).is_empty() { return false }
+  }
+
+  true
+}
+
+test "random coefficients are accepted exactly when every promised loss can be solved" {
+  set_time_limit(120s)
+  (drives, rows) = each((2, 3), (3, 2), (4, 1))
+  shape = Layout.new(drives, rows, 1)
+  var rng = random.new(drives), accepted = 0
+  for _ in 0..500 {
+    // With so few values, good and bad tables are both common.
+    table = shape.positions().map(_ => Pair { first: u8(rng.below(8)), second: u8(rng.below(8)) })
+    is_accepted = verify(shape, position => table[shape.offset(position)])
+    expect is_accepted == can_solve_everything(shape, table)
+    if is_accepted { accepted += 1 }
+  }
+
+  expect 50 <= accepted <= 450
 }

@@ -62,10 +62,15 @@ pub fn is_sound(drives: Int, rows: Int, group: [u8]) -> Bool {
 
 // The lost sectors that the equations leave open, found by Gaussian elimination.
 pub fn undetermined(drives: Int, rows: Int, lost: [Int]) -> List<Int> {
-  var matrix = List.filled_by(rows + 2, equation => {
+  matrix = List.filled_by(rows + 2, equation => {
     lost.map(sector => coefficient(drives, rows, equation, sector))
   })
 
+  undetermined_by(matrix, lost)
+}
+
+// The same for any equations. Each is a line of the matrix, with a column for each lost sector.
+pub fn undetermined_by(take matrix: List<List<u8>>, lost: [Int]) -> List<Int> {
   var rank = 0
   for column in 0..lost.size {
     found = matrix[rank..].find_where(line => line[column] != 0) else continue
