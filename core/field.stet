@@ -1,5 +1,7 @@
 // Arithmetic on bytes as members of the field GF(256). Adding and subtracting are both XOR.
 
+part proofs/field
+
 // What x^8 reduces to, modulo the usual polynomial x^8 + x^4 + x^3 + x^2 + 1. It's part of the
 // stored format.
 const reduction: u8 = 0x1d
@@ -11,13 +13,42 @@ const period = 255
 const powers = list_powers()
 const logarithms = list_logarithms()
 
+// What a product is, without the tables: long multiplication, a bit of b at a time.
+pub spec fn times(a: u8, b: u8) -> u8 {
+  opaque
+
+  decreases b
+
+  if b == 0 {
+    0
+  } else {
+    times_two(times(a, b >> 1)) ^ (if b & 1 == 1 { a } else { 0 })
+  }
+}
+
+// This spells the polynomial out again, so that a slip in the tables can't be in both.
+fn times_two(a: u8) -> u8 {
+  (a <<% 1) ^ (if a >= 0x80 { 0b1_1101 } else { 0 })
+}
+
 pub fn multiply(a: u8, b: u8) -> u8 {
-  if a == 0 or b == 0 { 0 } else { powers[Int(logarithms[a]) + logarithms[b]] }
+  claim result == times(a, b) by { tables_multiply(a, b) }
+
+  look_up_product(a, b)
 }
 
 pub fn divide(a: u8, b: u8) -> u8 {
   require b != 0
+  claim times(result, b) == a by { tables_divide(a, b) }
 
+  look_up_quotient(a, b)
+}
+
+fn look_up_product(a: u8, b: u8) -> u8 {
+  if a == 0 or b == 0 { 0 } else { powers[Int(logarithms[a]) + logarithms[b]] }
+}
+
+fn look_up_quotient(a: u8, b: u8) -> u8 {
   if a == 0 { 0 } else { powers[Int(logarithms[a]) + period - logarithms[b]] }
 }
 
