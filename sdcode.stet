@@ -28,12 +28,17 @@ pub type Unrecoverable = problems.Unrecoverable
 
 // The code for one layout. Make it once, and use it for every group.
 pub type Code { pub readonly layout: Layout, encoder: Plan, updater: Updater }
+  claim coefficients.is_solvable(@layout)
 
 // `drives` includes the one that holds parity. Rounded up to a power of two and multiplied by
 // `rows`, it can be at most 256.
 pub fn Code.new(drives: Int, rows: Int, sector_size: Int) -> Code fails BadLayout {
+  // A layout is never used until its coefficients have been verified.
+  claim before plan.for_loss(used, _) { coefficients.verify_layout(used) returned true }
+  claim before Updater.new(used) { coefficients.verify_layout(used) returned true }
+
   shape = Layout.new(drives, rows, sector_size)
-  if not coefficients.verify(shape, position => coefficients.of(shape, position)) {
+  if not coefficients.verify_layout(shape) {
     panic("the coefficients should suit every layout that's accepted")
   }
 

@@ -3,15 +3,12 @@
 // In a sound group, each row's sectors add up to zero. So do all of the group's sectors when each
 // is multiplied by its first coefficient, and again by its second.
 
-import ./field
+part proofs/coefficients
+
+import ./field { times }
+import ./format { weights }
 import ./layout { Layout, Position, drive_bits }
-
-// One number for each of the two global checks.
-pub data Pair { first: u8, second: u8 }
-
-pub fn Pair.minus(self, other: Pair) -> Pair {
-  Pair { first: @first ^ other.first, second: @second ^ other.second }
-}
+import ./pair { Pair, determinant }
 
 // This formula is part of the stored format.
 //
@@ -19,35 +16,136 @@ pub fn Pair.minus(self, other: Pair) -> Pair {
 // The label has bits of its own, above the drives', so no two rows can share a slope.
 pub fn of(layout: Layout, position: Position) -> Pair {
   require layout.has(position)
+  claim result == weights(layout, position.row, position.drive)
 
+  proof weights_by_label(layout, position.row, position.drive)
   drive = u8(position.drive)
   row_label = u8(position.row << drive_bits(layout.drives))
   Pair { first: drive, second: field.multiply(drive, row_label ^ drive) }
 }
 
+// Every sector's coefficients, row by row.
+pub fn table_of(layout: Layout) -> List<List<Pair>> {
+  claim is_table_of(layout, result)
+
+  List.filled_by(layout.rows, row => {
+    List.filled_by(layout.drives, drive => of(layout, Position { row, drive }))
+  })
+}
+
+spec fn is_table_of(layout: Layout, table: [List<Pair>]) -> Bool {
+  table.size == layout.rows and every row, pairs in table {
+    pairs.size == layout.drives and every drive, own in pairs { own == weights(layout, row, drive) }
+  }
+}
+
+// Two lost sectors of a row, by their drives. The row's parity gives the anchor in terms of the
+// extra, which then counts in the global checks by how its coefficients differ from the anchor's.
+pub data Link { row: Int, anchor: Int, extra: Int }
+
+pub spec fn Link.is_in(self, layout: Layout) -> Bool {
+  0 <= @row < layout.rows
+    and 0 <= @anchor < layout.drives
+    and 0 <= @extra < layout.drives
+    and @anchor != @extra
+}
+
+pub spec fn Link.difference(self, layout: Layout) -> Pair {
+  weights(layout, @row, @extra).minus(weights(layout, @row, @anchor))
+}
+
+// Whether one repair can have both of these. A row has only one anchor.
+pub spec fn Link.can_go_with(self, other: Link) -> Bool {
+  @row != other.row or (@anchor == other.anchor and @extra != other.extra)
+}
+
+// All that the solver needs of the coefficients: the first global check determines any one extra,
+// and both together determine any two.
+pub spec fn is_solvable(layout: Layout) -> Bool {
+  opaque
+
+  (every a: Link {
+    if a.is_in(layout) { a.difference(layout).first != 0 }
+  })
+    and every a: Link, b: Link {
+      if a.is_in(layout) and b.is_in(layout) and a.can_go_with(b) {
+        determinant(a.difference(layout), b.difference(layout)) != 0
+      }
+    }
+}
+
+pub fn verify_layout(layout: Layout) -> Bool {
+  claim any verify(table) returned verdict { is_table_of(layout, table) and result == verdict }
+  claim if result { is_solvable(layout) }
+
+  // The formula suits every layout.
+  claim result
+
+  table = table_of(layout)
+  proof formula_has_distinct_slopes(layout, table)
+  is_accepted = verify(table)
+  proof if is_accepted { distinct_slopes_are_solvable(layout, table) }
+  is_accepted
+}
+
 // Whether these coefficients can recover any one sector in every row, and any two more.
 //
-// A row's parity gives one of its lost sectors in terms of the others, which then count in the
-// global checks by how their coefficients differ from that one's. Two such sectors can be solved
-// for exactly when those differences have different slopes. So every difference needs a slope, no
-// two from the same sector may share one, and nor may two from different rows.
-pub fn verify(layout: Layout, coefficients_of: pure fn(Position) -> Pair) -> Bool {
+// Two extras can be solved for exactly when their differences from their anchors have different
+// slopes. So every difference needs a slope, no two from the same sector may share one, and nor may
+// two from different rows.
+fn verify(table: [List<Pair>]) -> Bool {
+  claim result == has_distinct_slopes(table)
+
   var last_used_by: [Position?; 256] = [none; 256]
-  for position in layout.positions() {
-    own = coefficients_of(position)
-    for drive in 0..layout.drives {
-      if drive == position.drive { continue }
-      difference = coefficients_of(Position { ..position, drive }).minus(own)
-      if difference.first == 0 { return false }
+  for row, pairs in table {
+    invariant is_checked_before(table, last_used_by, Link { row, anchor: 0, extra: 0 })
 
-      slope = field.divide(difference.second, difference.first)
-      if last_used_by[slope] is some(user) and (user == position or user.row != position.row) {
-        return false
+    for anchor, own in pairs {
+      invariant is_checked_before(table, last_used_by, Link { row, anchor, extra: 0 })
+
+      position = Position { row, drive: anchor }
+      for extra, other in pairs {
+        spec link = Link { row, anchor, extra }
+
+        invariant is_checked_before(table, last_used_by, link)
+
+        if extra == anchor { continue }
+        prove has_link(table, link), slope_of(table, link) == other.minus(own).slope()
+        slope = other.minus(own).slope() else return false
+        if last_used_by[slope] is some(user) and (user == position or user.row != row) {
+          return false
+        }
+
+        last_used_by[slope] = position
       }
-
-      last_used_by[slope] = position
     }
   }
 
   true
+}
+
+spec fn has_distinct_slopes(table: [List<Pair>]) -> Bool {
+  (every a: Link {
+    if has_link(table, a) { slope_of(table, a) is not none }
+  })
+    and every a: Link, b: Link {
+      if has_link(table, a) and has_link(table, b) and a.can_go_with(b) {
+        slope_of(table, a) != slope_of(table, b)
+      }
+    }
+}
+
+spec fn has_link(table: [List<Pair>], link: Link) -> Bool {
+  table.get(link.row) is some(pairs)
+    and 0 <= link.anchor < pairs.size
+    and 0 <= link.extra < pairs.size
+    and link.anchor != link.extra
+}
+
+spec fn slope_of(table: [List<Pair>], link: Link) -> u8? {
+  opaque
+
+  require has_link(table, link)
+
+  table[link.row][link.extra].minus(table[link.row][link.anchor]).slope()
 }

@@ -2,12 +2,18 @@ import random
 import ./layout { max_rows }
 import ../tests/plain
 
+fn accepts(shape: Layout, coefficients_of: fn(Position) -> Pair) -> Bool {
+  verify(List.filled_by(shape.rows, row => {
+    List.filled_by(shape.drives, drive => coefficients_of(Position { row, drive }))
+  }))
+}
+
 // A layout with fewer rows has the same coefficients for those, so this covers every layout.
 test "the tallest layout on each number of drives is verified" {
   set_time_limit(120s)
   for drives in 2..=256 {
     tallest = Layout.new(drives, max_rows(drives), 1)
-    expect verify(tallest, position => of(tallest, position))
+    expect accepts(tallest, position => of(tallest, position))
   }
 }
 
@@ -20,19 +26,19 @@ test "the coefficients, worked by hand" {
 
 test "coefficients that repeat in each row are refused" {
   shape = Layout.new(4, 2, 1)
-  expect not verify(shape, position => of(shape, Position { ..position, row: 0 }))
+  expect not accepts(shape, position => of(shape, Position { ..position, row: 0 }))
 }
 
 test "coefficients that can't tell two drives apart are refused" {
   shape = Layout.new(4, 2, 1)
-  expect not verify(shape, position => of(shape, Position {
+  expect not accepts(shape, position => of(shape, Position {
     ..position,
     drive: position.drive / 2,
   }))
 }
 
 test "a second check that only repeats the first is refused" {
-  expect not verify(Layout.new(4, 1, 1), position => {
+  expect not accepts(Layout.new(4, 1, 1), position => {
     Pair { first: u8(position.drive), second: u8(position.drive) }
   })
 }
@@ -40,7 +46,7 @@ test "a second check that only repeats the first is refused" {
 // The textbook choice for a Reed-Solomon code looks as good, but some losses defeat it.
 test "the powers of a generator and their squares are refused" {
   shape = Layout.new(8, 16, 1)
-  expect not verify(shape, position => {
+  expect not accepts(shape, position => {
     var power: u8 = 1
     for _ in 0..position.row * 8 + position.drive { power = plain.multiply(power, 2) }
     Pair { first: power, second: plain.multiply(power, power) }
@@ -51,7 +57,7 @@ test "the powers of a generator and their squares are refused" {
 test "two sectors of a row that the first check can't tell apart are refused" {
   shape = Layout.new(2, 3, 1)
   (row, second) = (each(0..3), u8(each(0, 7)))
-  expect not verify(shape, position => {
+  expect not accepts(shape, position => {
     if position == Position { row, drive: 1 } {
       Pair { first: 0, second }
     } else {
@@ -88,7 +94,7 @@ test "random coefficients are accepted exactly when every promised loss can be s
   for _ in 0..500 {
     // With so few values, good and bad tables are both common.
     table = shape.positions().map(_ => Pair { first: u8(rng.below(8)), second: u8(rng.below(8)) })
-    is_accepted = verify(shape, position => table[shape.offset(position)])
+    is_accepted = accepts(shape, position => table[shape.offset(position)])
     expect is_accepted == can_solve_everything(shape, table)
     if is_accepted { accepted += 1 }
   }

@@ -4,9 +4,10 @@
 // so putting that in its place leaves two equations whose only unknowns are the extras. Cramer's
 // rule then gives each extra as a sum of multiples of the surviving sectors.
 
-import ./coefficients { Pair }
+import ./coefficients
 import ./field
 import ./layout { Layout, Position }
+import ./pair { Pair, determinant }
 import ./triage { Triage }
 
 pub type Solver {
@@ -50,8 +51,4 @@ fn Solver.reduced(self, sector: Position) -> Pair {
   own = coefficients.of(@layout, sector)
   anchor = @anchors[sector.row] else return own
   own.minus(coefficients.of(@layout, anchor))
-}
-
-fn determinant(a: Pair, b: Pair) -> u8 {
-  field.multiply(a.first, b.second) ^ field.multiply(a.second, b.first)
 }
