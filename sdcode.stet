@@ -29,6 +29,8 @@ pub type Unrecoverable = problems.Unrecoverable
 // The code for one layout. Make it once, and use it for every group.
 pub type Code { pub readonly layout: Layout, encoder: Plan, updater: Updater }
   claim coefficients.is_solvable(@layout)
+  claim @encoder.layout == @layout and @updater.layout == @layout
+  claim every sector: Position { @encoder.rebuilt.has(sector) == @layout.is_check(sector) }
 
 // `drives` includes the one that holds parity. Rounded up to a power of two and multiplied by
 // `rows`, it can be at most 256.
@@ -44,7 +46,7 @@ pub fn Code.new(drives: Int, rows: Int, sector_size: Int) -> Code fails BadLayou
 
   Code {
     layout: shape,
-    encoder: plan.for_loss(shape, shape.check_positions()),
+    encoder: plan.for_loss(shape, triage.of_checks(shape)),
     updater: Updater.new(shape),
   }
 }
@@ -84,7 +86,20 @@ pub fn Code.unpack(self, group: [u8]) -> List<u8> fails BadArgument {
 // Rebuilds all of the lost sectors that it can, and then fails with `Unrecoverable` if any are
 // left. `lost` may be in any order and have repeats, and it doesn't matter what those sectors hold.
 pub fn Code.repair(self, edit group: [u8], lost: [Position]) fails BadArgument | Unrecoverable {
+  spec is_valid = (old group).size == @layout.group_size()
+    and every sector in lost { @layout.has(sector) }
+
+  claim (fails BadArgument(_)) == not is_valid
   claim if fails BadArgument(_) { group == old group }
+
+  // It gives up on just what the plan does.
+  claim if is_valid { succeeds == @plan_repair(lost).unrecoverable.is_empty() }
+  claim if fails Unrecoverable(problem) { problem.sectors == @plan_repair(lost).unrecoverable }
+
+  // It succeeds after a dead drive and any two other sectors.
+  claim every dead: Int, a: Position, b: Position {
+    if is_valid and triage.is_within(lost, dead, a, b) { succeeds }
+  }
 
   @plan_repair(lost).apply(edit group)
 }
@@ -122,7 +137,7 @@ pub fn Code.plan_repair(self, lost: [Position]) -> Plan fails BadArgument {
   }
 
   for sector in lost { check_sector(@layout, sector) }
-  plan.for_loss(@layout, lost)
+  plan.for_loss(@layout, triage.triage(lost))
 }
 
 // Rebuilds the only lost sector of a row. It takes just that row, and works for any row of a group.

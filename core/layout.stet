@@ -25,6 +25,13 @@ pub Position is Shown {
   fn text(self) -> Text { "row {@row} of drive {@drive}" }
 }
 
+// Whether the sectors are in the order of a group's buffer, with no repeats.
+pub spec fn is_rising(sectors: [Position]) -> Bool {
+  every j in 0..sectors.size {
+    every i in 0..j { sectors[i] < sectors[j] }
+  }
+}
+
 pub type BadLayout = bad_drive_count | too_many_rows(Int) | no_room_for_data | bad_sector_size
 
 pub BadLayout is Shown {
@@ -94,9 +101,24 @@ pub fn Layout.is_data(self, position: Position) -> Bool {
     and position.row * (@drives - 1) + position.drive < @data_sectors()
 }
 
+pub spec fn Layout.is_check(self, position: Position) -> Bool {
+  @has(position) and not @is_data(position)
+}
+
 // Every sector of a group, in the order of its buffer.
 pub fn Layout.positions(self) -> List<Position> {
-  List.filled_by(@rows * @drives, i => Position { row: i / @drives, drive: i % @drives })
+  claim every sector: Position { result.has(sector) == @has(sector) }
+  claim is_rising(result)
+
+  all = List.filled_by(@rows * @drives, i => Position { row: i / @drives, drive: i % @drives })
+  prove every sector: Position {
+    if @has(sector) { all.has(sector) }
+  } by {
+    index_splits(sector.row, sector.drive, @drives)
+    prove all.get(sector.row * @drives + sector.drive) == sector
+  }
+
+  all
 }
 
 pub fn Layout.data_positions(self) -> List<Position> {
@@ -105,10 +127,15 @@ pub fn Layout.data_positions(self) -> List<Position> {
 
 // The parity sectors and the global checks.
 pub fn Layout.check_positions(self) -> List<Position> {
+  claim every sector: Position { result.has(sector) == @is_check(sector) }
+
   @positions().filter(position => not @is_data(position))
 }
 
 // The sectors that are lost if this drive dies.
 pub fn Layout.drive_positions(self, drive: Int) -> List<Position> {
+  claim every sector in result { sector.drive == drive and 0 <= sector.row < @rows }
+  claim result.size == @rows, is_rising(result)
+
   List.filled_by(@rows, row => Position { row, drive })
 }

@@ -1,14 +1,15 @@
 // The work of rebuilding one set of lost sectors. Encoding is the plan that rebuilds the checks.
 
+import ./coefficients { is_solvable }
 import ./kernels { Term }
-import ./layout { Layout, Position }
+import ./layout { Layout, Position, is_rising }
 import ./problems { BadArgument, Unrecoverable, check_size }
 import ./solver { Solver }
-import ./triage { Triage, triage }
+import ./triage { Triage }
 
 // Each list is in the order of a group's buffer, with no repeats.
 pub type Plan {
-  layout: Layout,
+  pub readonly layout: Layout,
   // The lost sectors that `apply` fills in. It writes no others.
   pub readonly rebuilt: List<Position>,
   // The lost sectors that nothing could work out from what survives.
@@ -17,13 +18,41 @@ pub type Plan {
   pub readonly reads: List<Position>,
   joint: JointRepair?,
 }
+  claim is_rising(@rebuilt), is_rising(@unrecoverable), is_rising(@reads)
+  claim every sector in @rebuilt { @layout.has(sector) }
+  // It reads the survivors of the rows that it needs, and never a lost sector.
+  claim every sector: Position {
+    @reads.has(sector) == is_input(@layout, @rebuilt, @joint is not none, sector)
+  }
+  claim every sector in @unrecoverable { not @reads.has(sector) }
+  // It uses the global checks only if a row needs them.
+  claim (@joint is none) == is_one_per_row(@rebuilt)
+  claim if @joint is some(joint) {
+    joint.solver.layout == @layout
+      and every sector: Position { joint.solver.is_lost(sector) == @rebuilt.has(sector) }
+  }
+
+pub spec fn is_one_per_row(sectors: [Position]) -> Bool {
+  every a in sectors {
+    every b in sectors { a.row != b.row or a == b }
+  }
+}
+
+spec fn is_input(layout: Layout, rebuilt: [Position], is_joint: Bool, sector: Position) -> Bool {
+  layout.has(sector)
+    and not rebuilt.has(sector)
+    and (is_joint or any other in rebuilt { other.row == sector.row })
+}
 
 // What it takes to rebuild sectors that their own rows can't.
 type JointRepair { solver: Solver, survivors: List<List<Term>> }
 
 // This isn't a method, so that the package's users can't reach it with an unverified layout.
-pub fn for_loss(layout: Layout, lost: [Position]) -> Plan {
-  loss = triage(lost)
+pub fn for_loss(layout: Layout, take loss: Triage) -> Plan {
+  proved require is_solvable(layout), every sector in loss.rebuilt { layout.has(sector) }
+  claim result.layout == layout
+  claim result.rebuilt == loss.rebuilt and result.unrecoverable == loss.unrecoverable
+
   joint = if loss.extras.is_empty() { none } else { JointRepair.new(layout, loss) }
   Plan {
     layout,
@@ -41,6 +70,7 @@ pub fn Plan.apply(self, edit group: [u8]) fails BadArgument | Unrecoverable {
 
   // A loss is never silent.
   claim succeeds == (group.size == @layout.group_size() and @unrecoverable.is_empty())
+  claim if fails Unrecoverable(problem) { problem.sectors == @unrecoverable }
 
   rebuild(self, edit group)
   if not @unrecoverable.is_empty() { fail Unrecoverable { sectors: @unrecoverable } }
@@ -60,18 +90,26 @@ pub fn rebuild(plan: Plan, edit group: [u8]) fails BadArgument {
 
 // The global checks involve every row, while a row's parity involves only that row.
 fn sectors_to_read(layout: Layout, loss: Triage) -> List<Position> {
-  var is_needed = List.filled(layout.rows * layout.drives, not loss.extras.is_empty())
-  if loss.extras.is_empty() {
-    for sector in loss.rebuilt {
-      is_needed[sector.row * layout.drives..(sector.row + 1) * layout.drives].fill(true)
-    }
+  proved require every sector in loss.rebuilt { layout.has(sector) }
+  claim every sector: Position {
+    result.has(sector) == is_input(layout, loss.rebuilt, not loss.extras.is_empty(), sector)
   }
 
-  for sector in loss.rebuilt { is_needed[sector.row * layout.drives + sector.drive] = false }
-  layout.positions().filter(sector => is_needed[sector.row * layout.drives + sector.drive])
+  claim is_rising(result)
+
+  anchors = loss.anchors(layout)
+  layout.positions().filter(sector => {
+    is_needed = not loss.extras.is_empty() or anchors[sector.row] is not none
+    is_needed and anchors[sector.row] != sector and not loss.extras.has(sector)
+  })
 }
 
 fn JointRepair.new(layout: Layout, loss: Triage) -> JointRepair {
+  proved require is_solvable(layout), every sector in loss.rebuilt { layout.has(sector) }
+  proved require not loss.extras.is_empty()
+  claim result.solver.layout == layout and result.solver.extras == loss.extras
+  claim every sector: Position { result.solver.is_lost(sector) == loss.rebuilt.has(sector) }
+
   solver = Solver.new(layout, loss)
   var survivors = List.filled(layout.rows, List<Term>())
   for sector in layout.positions() {

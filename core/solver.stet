@@ -4,27 +4,45 @@
 // so putting that in its place leaves two equations whose only unknowns are the extras. Cramer's
 // rule then gives each extra as a sum of multiples of the surviving sectors.
 
-import ./coefficients
+import ./coefficients { is_solvable }
 import ./field
 import ./layout { Layout, Position }
 import ./pair { Pair, determinant }
 import ./triage { Triage }
 
 pub type Solver {
-  layout: Layout,
+  pub readonly layout: Layout,
   anchors: List<Position?>,  // One for each row.
   pub readonly extras: List<Position>,
 }
+  claim is_solvable(@layout)
+  claim @anchors.size == @layout.rows
+  claim every row, entry in @anchors {
+    if entry is some(anchor) { @layout.has(anchor) and anchor.row == row }
+  }
+  claim @extras.size == 1 or (@extras.size == 2 and @extras[0] != @extras[1])
+  claim every extra in @extras {
+    @layout.has(extra) and @anchors[extra.row] is some(anchor) and anchor != extra
+  }
 
 pub fn Solver.new(layout: Layout, loss: Triage) -> Solver {
   require 1 <= loss.extras.size <= 2
+  proved require is_solvable(layout), every sector in loss.rebuilt { layout.has(sector) }
+  claim result.layout == layout and result.extras == loss.extras
+  claim every sector: Position { result.is_lost(sector) == loss.rebuilt.has(sector) }
 
-  var anchors: List<Position?> = List.filled(layout.rows, none)
-  for sector in reverse loss.rebuilt { anchors[sector.row] = sector }
-  Solver { layout, anchors, extras: loss.extras }
+  Solver { layout, anchors: loss.anchors(layout), extras: loss.extras }
 }
 
-pub fn Solver.anchor(self, row: Int) -> Position? { @anchors[row] }
+pub spec fn Solver.is_lost(self, sector: Position) -> Bool {
+  @layout.has(sector) and (@anchors[sector.row] == sector or @extras.has(sector))
+}
+
+pub fn Solver.anchor(self, row: Int) -> Position? {
+  require 0 <= row < @layout.rows
+
+  @anchors[row]
+}
 
 pub fn Solver.anchor_of_extra(self, extra: Position) -> Position {
   @anchors[extra.row] else panic("an extra follows another lost sector of its row")

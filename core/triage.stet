@@ -5,15 +5,24 @@
 // more, then leaving out any one still leaves two that use up both checks, so no sector of a row
 // that lost several is determined by what survives.
 
-import ./layout { Position, global_checks }
+import ./layout { Layout, Position, global_checks, is_rising }
 
 // Each list is in the order of a group's buffer, with no repeats.
-pub data Triage {
-  rebuilt: List<Position>,
-  unrecoverable: List<Position>,
+pub type Triage {
+  pub readonly rebuilt: List<Position>,
+  pub readonly unrecoverable: List<Position>,
   // The rebuilt sectors that need the global checks: all but the first that each row lost.
-  extras: List<Position>,
+  pub readonly extras: List<Position>,
 }
+  claim is_rising(@rebuilt), is_rising(@unrecoverable), is_rising(@extras)
+  claim @extras.size <= 2
+  claim every sector in @extras { @rebuilt.has(sector) }
+  claim every sector in @rebuilt { @extras.has(sector) == follows_another(sector, @rebuilt) }
+  // Nothing that's rebuilt depends on a sector that stays lost.
+  claim @extras.is_empty() or @unrecoverable.is_empty()
+  claim every sector in @rebuilt {
+    every other in @unrecoverable { other.row != sector.row }
+  }
 
 // `lost` may be in any order, and may name a sector more than once.
 pub fn triage(lost: [Position]) -> Triage {
@@ -48,6 +57,78 @@ pub fn triage(lost: [Position]) -> Triage {
   }
 }
 
+// The first sector that each row rebuilds, if there is one.
+pub fn Triage.anchors(self, layout: Layout) -> List<Position?> {
+  proved require every sector in @rebuilt { layout.has(sector) }
+  claim result.size == layout.rows
+  claim every row, entry in result {
+    if entry is some(anchor) { @rebuilt.has(anchor) and anchor.row == row }
+  }
+
+  claim every sector in @rebuilt {
+    result[sector.row] is some(anchor) and @extras.has(sector) == (sector != anchor)
+  }
+
+  var anchors: List<Position?> = List.filled(layout.rows, none)
+  for at, sector in reverse @rebuilt {
+    invariant anchors.size == layout.rows
+    invariant every row, entry in anchors {
+      if entry is some(anchor) { @rebuilt.has(anchor) and anchor.row == row }
+    }
+
+    invariant every i in at..@rebuilt.size {
+      anchors[@rebuilt[i].row] is some(anchor) and anchor.drive <= @rebuilt[i].drive
+    }
+
+    anchors[sector.row] = sector
+  }
+
+  anchors
+}
+
+// Encoding is a repair of the check sectors.
+pub fn of_checks(layout: Layout) -> Triage {
+  claim every sector: Position { result.rebuilt.has(sector) == layout.is_check(sector) }
+  claim result.extras.size == 2
+
+  checks = layout.check_positions()
+  spec (a, b) = global_check_positions(layout)
+  prove is_within(checks, layout.drives - 1, a, b)
+
+  loss = triage(checks)
+  proof follower_is_extra(layout, loss, a)
+  proof follower_is_extra(layout, loss, b)
+  loss
+}
+
+spec fn global_check_positions(layout: Layout) -> (Position, Position) {
+  claim every sector: Position {
+    layout.is_check(sector)
+      == ((layout.has(sector) and sector.drive == layout.drives - 1)
+        or sector == result.0
+        or sector == result.1)
+  }
+
+  last = Position { row: layout.rows - 1, drive: layout.drives - 2 }
+  (
+    if last.drive == 0 {
+      Position { ..last, row: last.row - 1 }
+    } else {
+      Position { ..last, drive: last.drive - 1 }
+    },
+    last,
+  )
+}
+
+// The sector after a global check is a check too, and so it's an extra.
+proof fn follower_is_extra(layout: Layout, loss: Triage, sector: Position) {
+  require every other: Position { loss.rebuilt.has(other) == layout.is_check(other) }
+  require layout.is_check(sector), sector.drive < layout.drives - 1
+  claim loss.extras.has(Position { ..sector, drive: sector.drive + 1 })
+
+  prove loss.rebuilt.has(sector), loss.rebuilt.has(Position { ..sector, drive: sector.drive + 1 })
+}
+
 pub spec fn is_within(lost: [Position], dead: Int, a: Position, b: Position) -> Bool {
   every sector in lost { sector.drive == dead or sector == a or sector == b }
 }
@@ -60,12 +141,6 @@ fn in_order(lost: [Position]) -> List<Position> {
   var sectors = lost.sorted()
   sectors.dedup()
   sectors
-}
-
-spec fn is_rising(sectors: [Position]) -> Bool {
-  every j in 0..sectors.size {
-    every i in 0..j { sectors[i] < sectors[j] }
-  }
 }
 
 fn find_extras(sectors: [Position]) -> List<Position> {

@@ -2,18 +2,24 @@
 //
 // The code is linear, so each check sector changes by a fixed multiple of the data's change.
 
+import ./coefficients { is_solvable }
 import ./kernels
 import ./layout { Layout, Position }
 import ./solver { Solver }
-import ./triage { triage }
+import ./triage
 
 // A check sector, and what a change to one data sector is multiplied by on its way there.
 type Patch { sector: Position, factor: u8 }
 
-pub type Updater { layout: Layout, solver: Solver }
+pub type Updater { pub readonly layout: Layout, solver: Solver }
+  claim @solver.layout == @layout and @solver.extras.size == 2
+  claim every sector: Position { @solver.is_lost(sector) == @layout.is_check(sector) }
 
 pub fn Updater.new(layout: Layout) -> Updater {
-  Updater { layout, solver: Solver.new(layout, triage(layout.check_positions())) }
+  proved require is_solvable(layout)
+  claim result.layout == layout
+
+  Updater { layout, solver: Solver.new(layout, triage.of_checks(layout)) }
 }
 
 pub fn Updater.apply(self, edit group: [u8], target: Position, contents: [u8]) {
