@@ -145,9 +145,14 @@ pub fn Code.repair_row(self, edit row: [u8], lost_drive: Int) fails BadArgument 
   claim fails == (row.size != @layout.row_size() or lost_drive < 0 or lost_drive >= @layout.drives)
   claim if fails { row == old row }
 
+  // The lost sector becomes the XOR of the others, which don't change.
+  claim if succeeds {
+    kernels.is_restored(@layout, row, old row, lost_drive, @layout.sector_size)
+  }
+
   check_size(row, @layout.row_size())
   if not (0 <= lost_drive < @layout.drives) { fail :no_such_drive(lost_drive) }
-  kernels.restore_parity(edit row, @layout.sector_size, lost_drive * @layout.sector_size)
+  kernels.restore_parity(@layout, edit row, lost_drive)
 }
 
 // Replaces a data sector, and patches the checks that depend on it. Only the sectors that

@@ -25,3 +25,27 @@ pub spec fn weights(layout: Layout, row: Int, drive: Int) -> Pair {
   (j, k) = (u8.wrap(drive), u8.wrap(row * width(layout.drives) + drive))
   Pair { first: j, second: times(j, k) }
 }
+
+// Byte `i` of a sector. A buffer that has just one row is read as row 0.
+pub spec fn byte(layout: Layout, group: [u8], row: Int, drive: Int, i: Int) -> u8 {
+  opaque
+
+  group.get(row * layout.row_size() + drive * layout.sector_size + i) else 0
+}
+
+// The XOR of byte `i` of a row's first `count` sectors.
+pub spec fn row_sum(layout: Layout, group: [u8], row: Int, i: Int, count: Int) -> u8 {
+  if count <= 0 { return 0 }
+  row_sum(layout, group, row, i, count - 1) ^ byte(layout, group, row, count - 1, i)
+}
+
+// The XOR of byte `i` of a row's sectors on the other drives. This drive's is in it twice, and so
+// cancels out.
+pub spec fn rest_of_row(layout: Layout, group: [u8], row: Int, drive: Int, i: Int) -> u8 {
+  row_sum(layout, group, row, i, layout.drives) ^ byte(layout, group, row, drive, i)
+}
+
+// Whether two buffers differ at most in the bytes from `start` to `end`.
+pub spec fn is_same_outside(a: [u8], b: [u8], start: Int, end: Int) -> Bool {
+  a.size == b.size and every at in 0..a.size { start <= at < end or a[at] == b[at] }
+}

@@ -5,6 +5,8 @@
 
 import cpu/simd512
 import ./field
+import ./format { byte, is_same_outside, rest_of_row, row_sum }
+import ./layout { Layout }
 
 // The largest row that's fetched whole while the one before it is summed. A larger one would push
 // the current row out of the cache, so there each sector is fetched a little way ahead instead.
@@ -34,34 +36,90 @@ pub fn Term.new(offset: Size, first: u8, second: u8) -> Term {
   Term { offset, first: multipliers[first], second: multipliers[second] }
 }
 
-// Sets the sector at offset `target` to the XOR of the row's other sectors.
-pub simd fn restore_parity(edit row: [u8], sector_size: Size, target: Size) {
-  require sector_size > 0
+// Whether the lost drive's first `done` bytes are now the XOR of the rest of the row, and nothing
+// else has changed.
+pub spec fn is_restored(layout: Layout, row: [u8], before: [u8], lost: Int, done: Int) -> Bool {
+  start = lost * layout.sector_size
+  is_same_outside(row, before, start, start + done) and every at in start..start + done {
+    row.get(at) == rest_of_row(layout, before, 0, lost, at - start)
+  }
+}
 
-  var done = restore_blocks<256>(edit row, sector_size, target, 0)
-  done = restore_blocks<16>(edit row, sector_size, target, done)
-  _ = restore_blocks<1>(edit row, sector_size, target, done)
+// Sets the sector on the lost drive to the XOR of the row's other sectors.
+pub simd fn restore_parity(layout: Layout, edit row: [u8], lost: Size) {
+  require row.size == layout.row_size(), lost < layout.drives
+  claim is_restored(layout, row, old row, lost, layout.sector_size)
+
+  before: ProofOnly<List<u8>> = proof_only(row)
+  var done = restore_blocks<256>(layout, edit row, lost, 0, before)
+  done = restore_blocks<16>(layout, edit row, lost, done, before)
+  _ = restore_blocks<1>(layout, edit row, lost, done, before)
 }
 
 // Does as many whole blocks of n bytes as fit after `start`, and returns where they end.
-inline fn restore_blocks<n>(edit row: [u8], sector_size: Size, target: Size, start: Size) -> Size {
-  require sector_size > 0
+inline fn restore_blocks<n>(
+  layout: Layout,
+  edit row: [u8],
+  lost: Size,
+  start: Size,
+  before: ProofOnly<List<u8>>,
+) -> Size {
+  proved require row.size == layout.row_size(), lost < layout.drives, start <= layout.sector_size
+  proved require is_restored(layout, row, before, lost, start)
+  claim is_restored(layout, row, before, lost, result)
+  claim result <= layout.sector_size < result + n
 
+  target = lost * layout.sector_size
   var at = start
-  while at + n <= sector_size {
+  while at + n <= layout.sector_size {
+    invariant at <= layout.sector_size, is_restored(layout, row, before, lost, at)
+
     var parity = [u8(0); n]
-    for offset in 0..row.size by sector_size {
-      if offset == target { continue }
+    for drive in 0..layout.drives {
+      invariant every k in 0..n {
+        parity[k] == parity_so_far(layout, before, lost, at + k, drive)
+      }
+
+      if drive == lost { continue }
+      offset = drive * layout.sector_size
       block = row[offset + at..offset + at + n]
-      for k in 0..n { parity[k] ^= block[k] }
+      prove offset + layout.sector_size <= target or target + layout.sector_size <= offset
+      prove every k in 0..n { block[k] == byte(layout, before, 0, drive, at + k) }
+      add_block(edit parity, block)
     }
 
-    edit restored = row[target + at..target + at + n]
-    for k in 0..n { restored[k] = parity[k] }
+    store_block(edit row, target + at, parity)
     at += n
   }
 
   at
+}
+
+// The XOR of byte `i` of the first `count` sectors, leaving out the lost one.
+spec fn parity_so_far(layout: Layout, row: [u8], lost: Size, i: Int, count: Int) -> u8 {
+  claim result
+    == row_sum(layout, row, 0, i, count)
+      ^ (if lost < count { byte(layout, row, 0, lost, i) } else { 0 })
+
+  if count <= 0 { return 0 }
+  earlier = parity_so_far(layout, row, lost, i, count - 1)
+  if count - 1 == lost { earlier } else { earlier ^ byte(layout, row, 0, count - 1, i) }
+}
+
+inline fn add_block<n>(edit sum: [u8; n], block: [u8]) {
+  proved require block.size == n
+  claim every k in 0..n { sum[k] == (old sum)[k] ^ block[k] }
+
+  for k in 0..n { sum[k] ^= block[k] }
+}
+
+inline fn store_block<n>(edit bytes: [u8], start: Size, block: [u8; n]) {
+  proved require start + n <= bytes.size
+  claim is_same_outside(bytes, old bytes, start, start + n)
+  claim every at in start..start + n { bytes[at] == block[at - start] }
+
+  edit stored = bytes[start..start + n]
+  for k in 0..n { stored[k] = block[k] }
 }
 
 // Adds each term's multiples to the two sums, which are a sector long. If there's a `target`, the

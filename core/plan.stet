@@ -81,10 +81,10 @@ pub fn rebuild(plan: Plan, edit group: [u8]) fails BadArgument {
   check_size(group, plan.layout.group_size())
   if plan.joint is some(joint) { return joint.apply(plan.layout, edit group) }
 
-  (size, row_size) = (plan.layout.sector_size, plan.layout.row_size())
+  row_size = plan.layout.row_size()
   for sector in plan.rebuilt {
     edit row = group[sector.row * row_size..(sector.row + 1) * row_size]
-    kernels.restore_parity(edit row, size, sector.drive * size)
+    kernels.restore_parity(plan.layout, edit row, sector.drive)
   }
 }
 
