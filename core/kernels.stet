@@ -3,10 +3,13 @@
 // Each works through a row in blocks, and keeps a block's sums in vector registers while it visits
 // the sectors, so that a byte is loaded once. Smaller blocks finish a sector of an odd size.
 
+part proofs/kernels
+
 import cpu/simd512
-import ./field
+import ./field { times }
 import ./format { byte, is_same_outside, rest_of_row, row_sum }
 import ./layout { Layout }
+import ./pair { Pair }
 
 // The largest row that's fetched whole while the one before it is summed. A larger one would push
 // the current row out of the cache, so there each sector is fetched a little way ahead instead.
@@ -29,11 +32,34 @@ fn make_multiplier(factor: u8) -> Multiplier {
   Multiplier { low, high }
 }
 
-// A sector of a row, and its factor in each of two sums.
-pub type Term { offset: Size, first: Multiplier, second: Multiplier }
+spec fn Multiplier.product(self, value: u8) -> u8 { @low[value & 15] ^ @high[value >> 4] }
 
-pub fn Term.new(offset: Size, first: u8, second: u8) -> Term {
-  Term { offset, first: multipliers[first], second: multipliers[second] }
+spec fn Multiplier.multiplies_by(self, factor: u8) -> Bool {
+  opaque
+
+  every value: u8 { @product(value) == times(factor, value) }
+}
+
+// A sector of a row, and its factor in each of two sums.
+pub type Term {
+  pub readonly offset: Size,
+  pub readonly factors: ProofOnly<Pair>,
+  first: Multiplier,
+  second: Multiplier,
+}
+  claim @first.multiplies_by(@factors.first) and @second.multiplies_by(@factors.second)
+
+pub fn Term.new(offset: Size, factors: Pair) -> Term {
+  claim result.offset == offset and result.factors == factors
+
+  proof multiplier_was_checked(factors.first)
+  proof multiplier_was_checked(factors.second)
+  Term {
+    offset,
+    factors: proof_only(factors),
+    first: multipliers[factors.first],
+    second: multipliers[factors.second],
+  }
 }
 
 // Whether the lost drive's first `done` bytes are now the XOR of the rest of the row, and nothing
@@ -95,17 +121,6 @@ inline fn restore_blocks<n>(
   at
 }
 
-// The XOR of byte `i` of the first `count` sectors, leaving out the lost one.
-spec fn parity_so_far(layout: Layout, row: [u8], lost: Size, i: Int, count: Int) -> u8 {
-  claim result
-    == row_sum(layout, row, 0, i, count)
-      ^ (if lost < count { byte(layout, row, 0, lost, i) } else { 0 })
-
-  if count <= 0 { return 0 }
-  earlier = parity_so_far(layout, row, lost, i, count - 1)
-  if count - 1 == lost { earlier } else { earlier ^ byte(layout, row, 0, count - 1, i) }
-}
-
 inline fn add_block<n>(edit sum: [u8; n], block: [u8]) {
   proved require block.size == n
   claim every k in 0..n { sum[k] == (old sum)[k] ^ block[k] }
@@ -122,6 +137,55 @@ inline fn store_block<n>(edit bytes: [u8], start: Size, block: [u8; n]) {
   for k in 0..n { stored[k] = block[k] }
 }
 
+// The XOR of byte `i` of each term's sector.
+pub spec fn parity_of(terms: [Term], row: [u8], i: Int) -> u8 {
+  last = terms.last() else return 0
+  parity_of(terms[..terms.size - 1], row, i) ^ (row.get(last.offset + i) else 0)
+}
+
+// The two sums of byte `i` of each term's sector, times its factors.
+pub spec fn sums_of(terms: [Term], row: [u8], i: Int) -> Pair {
+  last = terms.last() else return pair.zero
+  sums_of(terms[..terms.size - 1], row, i)
+    .plus(last.factors.scaled(row.get(last.offset + i) else 0))
+}
+
+// Whether the terms and the target are all in the row, and no term overlaps the target.
+pub spec fn are_placed(terms: [Term], target: Size?, size: Int, row_size: Int) -> Bool {
+  (every term in terms { term.offset + size <= row_size })
+    and if target is some(start) {
+      start + size <= row_size
+        and every term in terms { term.offset + size <= start or start + size <= term.offset }
+    } else {
+      true
+    }
+}
+
+// Whether the target's first `done` bytes are now the XOR of the terms, and nothing else has
+// changed.
+pub spec fn has_parity(row: [u8], before: [u8], terms: [Term], target: Size?, done: Int) -> Bool {
+  start = target else return row == before
+  is_same_outside(row, before, start, start + done)
+    and every at in start..start + done { row.get(at) == parity_of(terms, before, at - start) }
+}
+
+// What the buffers held when `sum_row` began.
+spec data Inputs { row: List<u8>, first: List<u8>, second: List<u8> }
+
+// Whether the terms have been added to the sums' first `done` bytes, and to no others.
+spec fn has_sums(first: [u8], second: [u8], before: Inputs, terms: [Term], done: Int) -> Bool {
+  0 <= done <= first.size
+    and first.size == second.size
+    and is_same_outside(first, before.first, 0, done)
+    and is_same_outside(second, before.second, 0, done)
+    and (every i in 0..done {
+      first[i] == before.first[i] ^ sums_of(terms, before.row, i).first
+    })
+    and every i in 0..done {
+      second[i] == before.second[i] ^ sums_of(terms, before.row, i).second
+    }
+}
+
 // Adds each term's multiples to the two sums, which are a sector long. If there's a `target`, the
 // same pass sets the sector at that offset to the XOR of the terms.
 pub simd fn sum_row(
@@ -132,13 +196,23 @@ pub simd fn sum_row(
   edit second: [u8],
 ) {
   require first.size == second.size
+  proved require are_placed(terms, target, first.size, row.size)
+  claim has_parity(row, old row, terms, target, first.size)
+  claim every i in 0..first.size {
+    first[i] == (old first)[i] ^ sums_of(terms, old row, i).first
+  }
+
+  claim every i in 0..first.size {
+    second[i] == (old second)[i] ^ sums_of(terms, old row, i).second
+  }
 
   simd512.enable()
 
   // 64 bytes is the most whose three sums fit in AVX2's registers.
-  var done = sum_blocks<64>(edit row, terms, target, edit first, edit second, 0)
-  done = sum_blocks<16>(edit row, terms, target, edit first, edit second, done)
-  _ = sum_blocks<1>(edit row, terms, target, edit first, edit second, done)
+  before: ProofOnly<Inputs> = proof_only(Inputs { row, first, second })
+  var done = sum_blocks<64>(edit row, terms, target, edit first, edit second, 0, before)
+  done = sum_blocks<16>(edit row, terms, target, edit first, edit second, done, before)
+  _ = sum_blocks<1>(edit row, terms, target, edit first, edit second, done, before)
 }
 
 inline fn sum_blocks<n>(
@@ -148,56 +222,115 @@ inline fn sum_blocks<n>(
   edit first: [u8],
   edit second: [u8],
   start: Size,
+  before: ProofOnly<Inputs>,
 ) -> Size {
   require first.size == second.size
+  proved require are_placed(terms, target, first.size, row.size)
+  proved require has_parity(row, before.row, terms, target, start)
+  proved require has_sums(first, second, before, terms, start)
+  claim has_parity(row, before.row, terms, target, result)
+  claim has_sums(first, second, before, terms, result)
+  claim result <= first.size < result + n
 
   ahead = if row.size <= max_prefetched_row { row.size } else { prefetch_within_sector }
   var at = start
   while at + n <= first.size {
-    var parity = [u8(0); n], first_sum = [u8(0); n], second_sum = [u8(0); n]
-    for k in 0..n { first_sum[k] = first[at + k] }
-    for k in 0..n { second_sum[k] = second[at + k] }
+    invariant has_parity(row, before.row, terms, target, at)
+    invariant has_sums(first, second, before, terms, at)
 
-    for term in terms {
-      block = row[term.offset + at..term.offset + at + n]
-      row.prefetch(term.offset + at + ahead)
-
-      var low = [u8(0); n], high = [u8(0); n]
-      for k in 0..n {
-        parity[k] ^= block[k]
-        low[k] = block[k] & 15
-        high[k] = block[k] >> 4
+    var parity = [u8(0); n]
+    var first_sum = load_block<n>(first, at)
+    var second_sum = load_block<n>(second, at)
+    for done, term in terms {
+      invariant every k in 0..n { parity[k] == parity_of(terms[..done], before.row, at + k) }
+      invariant every k in 0..n {
+        first_sum[k] == first[at + k] ^ sums_of(terms[..done], before.row, at + k).first
       }
 
-      add_products(edit first_sum, term.first, low, high)
-      add_products(edit second_sum, term.second, low, high)
+      invariant every k in 0..n {
+        second_sum[k] == second[at + k] ^ sums_of(terms[..done], before.row, at + k).second
+      }
+
+      block = row[term.offset + at..term.offset + at + n]
+      row.prefetch(term.offset + at + ahead)
+      prove every k in 0..n { block[k] == before.row[term.offset + at + k] }
+
+      add_block(edit parity, block)
+      add_products(edit first_sum, edit second_sum, term, block)
+      prove every k in 0..n {
+        sums = sums_of(terms[..done + 1], before.row, at + k)
+        first_sum[k] == first[at + k] ^ sums.first and second_sum[k] == second[at + k] ^ sums.second
+      } by {
+        next_term(terms, done, before.row, at + k)
+      }
     }
 
-    for k in 0..n { first[at + k] = first_sum[k] }
-    for k in 0..n { second[at + k] = second_sum[k] }
-    if target is some(offset) {
-      edit restored = row[offset + at..offset + at + n]
-      for k in 0..n { restored[k] = parity[k] }
-    }
-
+    store_block(edit first, at, first_sum)
+    store_block(edit second, at, second_sum)
+    if target is some(offset) { store_block(edit row, offset + at, parity) }
     at += n
   }
 
   at
 }
 
-inline fn add_products<n>(edit sum: [u8; n], factor: Multiplier, low: [u8; n], high: [u8; n]) {
-  for k in 0..n { sum[k] ^= factor.low[low[k]] ^ factor.high[high[k]] }
+inline fn load_block<n>(bytes: [u8], start: Size) -> [u8; n] {
+  proved require start + n <= bytes.size
+  claim every k in 0..n { result[k] == bytes[start + k] }
+
+  var block = [u8(0); n]
+  for k in 0..n { block[k] = bytes[start + k] }
+  block
+}
+
+inline fn add_products<n>(edit first: [u8; n], edit second: [u8; n], term: Term, block: [u8]) {
+  proved require block.size == n
+  claim every k in 0..n {
+    first[k] == (old first)[k] ^ times(term.factors.first, block[k])
+  }
+
+  claim every k in 0..n {
+    second[k] == (old second)[k] ^ times(term.factors.second, block[k])
+  }
+
+  var low = [u8(0); n], high = [u8(0); n]
+  for k in 0..n {
+    low[k] = block[k] & 15
+    high[k] = block[k] >> 4
+  }
+
+  prove every k in 0..n {
+    term.first.product(block[k]) == times(term.factors.first, block[k])
+  }
+
+  prove every k in 0..n {
+    term.second.product(block[k]) == times(term.factors.second, block[k])
+  }
+
+  for k in 0..n {
+    first[k] ^= term.first.low[low[k]] ^ term.first.high[high[k]]
+  }
+
+  for k in 0..n {
+    second[k] ^= term.second.low[low[k]] ^ term.second.high[high[k]]
+  }
 }
 
 pub simd fn add(edit target: [u8], source: [u8]) {
   require target.size == source.size
+  claim every i in 0..target.size { target[i] == (old target)[i] ^ source[i] }
 
   for i in 0..target.size { target[i] ^= source[i] }
 }
 
 pub simd fn add_multiple(edit target: [u8], source: [u8], factor: u8) {
   require target.size == source.size
+  claim every i in 0..target.size { target[i] == (old target)[i] ^ times(factor, source[i]) }
+
+  proof multiplier_was_checked(factor)
+  prove every i in 0..source.size {
+    multipliers[factor].product(source[i]) == times(factor, source[i])
+  }
 
   low = multipliers[factor].low
   high = multipliers[factor].high

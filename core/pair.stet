@@ -7,8 +7,17 @@ import ./field { times }
 // One number for each of the two global checks.
 pub data Pair { first: u8, second: u8 }
 
+pub const zero = Pair { first: 0, second: 0 }
+
 pub fn Pair.minus(self, other: Pair) -> Pair {
   Pair { first: @first ^ other.first, second: @second ^ other.second }
+}
+
+// Adding is the same as subtracting, but claims read better with both.
+pub spec fn Pair.plus(self, other: Pair) -> Pair { @minus(other) }
+
+pub spec fn Pair.scaled(self, factor: u8) -> Pair {
+  Pair { first: times(@first, factor), second: times(@second, factor) }
 }
 
 // This is none if the first number is 0.

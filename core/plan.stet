@@ -46,6 +46,8 @@ spec fn is_input(layout: Layout, rebuilt: [Position], is_joint: Bool, sector: Po
 
 // What it takes to rebuild sectors that their own rows can't.
 type JointRepair { solver: Solver, survivors: List<List<Term>> }
+  claim @survivors.size == @solver.layout.rows
+  claim every row, terms in @survivors { fits_row(@solver, row, terms) }
 
 // This isn't a method, so that the package's users can't reach it with an unverified layout.
 pub fn for_loss(layout: Layout, take loss: Triage) -> Plan {
@@ -79,7 +81,7 @@ pub fn Plan.apply(self, edit group: [u8]) fails BadArgument | Unrecoverable {
 // Fills in the plan's `rebuilt` sectors.
 pub fn rebuild(plan: Plan, edit group: [u8]) fails BadArgument {
   check_size(group, plan.layout.group_size())
-  if plan.joint is some(joint) { return joint.apply(plan.layout, edit group) }
+  if plan.joint is some(joint) { return joint.apply(edit group) }
 
   row_size = plan.layout.row_size()
   for sector in plan.rebuilt {
@@ -111,30 +113,58 @@ fn JointRepair.new(layout: Layout, loss: Triage) -> JointRepair {
   claim every sector: Position { result.solver.is_lost(sector) == loss.rebuilt.has(sector) }
 
   solver = Solver.new(layout, loss)
-  var survivors = List.filled(layout.rows, List<Term>())
-  for sector in layout.positions() {
-    if solver.anchor(sector.row) == sector or loss.extras.has(sector) { continue }
-    factors = solver.factors(sector)
-    survivors[sector.row].push(
-      Term.new(sector.drive * layout.sector_size, factors.first, factors.second)
-    )
-  }
-
+  survivors = List.filled_by(layout.rows, row => list_survivors(solver, row))
   JointRepair { solver, survivors }
 }
 
-fn JointRepair.apply(self, layout: Layout, edit group: [u8]) {
+fn list_survivors(solver: Solver, row: Size) -> List<Term> {
+  require row < solver.layout.rows
+  claim fits_row(solver, row, result)
+
+  var terms = List<Term>()
+  for drive in 0..solver.layout.drives {
+    invariant fits_row(solver, row, terms)
+
+    sector = Position { row, drive }
+    if solver.is_lost(sector) { continue }
+    terms.push(Term.new(drive * solver.layout.sector_size, solver.factors(sector)))
+  }
+
+  terms
+}
+
+spec fn fits_row(solver: Solver, row: Int, terms: [Term]) -> Bool {
+  require 0 <= row < solver.layout.rows
+
+  kernels.are_placed(
+    terms,
+    anchor_offset(solver, row),
+    solver.layout.sector_size,
+    solver.layout.row_size(),
+  )
+}
+
+// Where a row's anchor begins in that row.
+fn anchor_offset(solver: Solver, row: Size) -> Size? {
+  require row < solver.layout.rows
+
+  (try solver.anchor(row)).drive * solver.layout.sector_size
+}
+
+fn JointRepair.apply(self, edit group: [u8]) {
+  require group.size == @solver.layout.group_size()
+
+  layout = @solver.layout
   (size, row_size) = (layout.sector_size, layout.row_size())
   var first = List.filled(size, u8(0)), second = List.filled(size, u8(0))
 
   // One pass repairs the easy rows and adds up the extras. It leaves the anchor of a hard row
   // lacking just that row's extras.
   for row, terms in @survivors {
-    target = @solver.anchor(row).map(anchor => anchor.drive * size)
     kernels.sum_row(
       edit group[row * row_size..(row + 1) * row_size],
       terms,
-      target,
+      anchor_offset(@solver, row),
       edit first,
       edit second,
     )

@@ -34,7 +34,7 @@ pub fn Solver.new(layout: Layout, loss: Triage) -> Solver {
   Solver { layout, anchors: loss.anchors(layout), extras: loss.extras }
 }
 
-pub spec fn Solver.is_lost(self, sector: Position) -> Bool {
+pub fn Solver.is_lost(self, sector: Position) -> Bool {
   @layout.has(sector) and (@anchors[sector.row] == sector or @extras.has(sector))
 }
 
