@@ -6,6 +6,9 @@
 
 pub module
 
+// A panic partway through a repair or an update would leave a group half written.
+must not panic
+
 import ./core/coefficients
 import ./core/kernels
 import ./core/layout
@@ -40,9 +43,7 @@ pub fn Code.new(drives: Int, rows: Int, sector_size: Int) -> Code fails BadLayou
   claim before Updater.new(used) { coefficients.verify_layout(used) returned true }
 
   shape = Layout.new(drives, rows, sector_size)
-  if not coefficients.verify_layout(shape) {
-    panic("the coefficients should suit every layout that's accepted")
-  }
+  if not coefficients.verify_layout(shape) { never }
 
   Code {
     layout: shape,

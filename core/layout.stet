@@ -92,7 +92,12 @@ pub fn Layout.offset(self, position: Position) -> Size {
 }
 
 // Where a sector ends in a group's buffer.
-pub fn Layout.end(self, position: Position) -> Size { @offset(position) + @sector_size }
+pub fn Layout.end(self, position: Position) -> Size {
+  require @has(position)
+  claim result <= @group_size()
+
+  @offset(position) + @sector_size
+}
 
 // Whether this is one of the group's data sectors.
 pub fn Layout.is_data(self, position: Position) -> Bool {
@@ -110,19 +115,35 @@ pub fn Layout.positions(self) -> List<Position> {
   claim every sector: Position { result.has(sector) == @has(sector) }
   claim is_rising(result)
 
-  all = List.filled_by(@rows * @drives, i => Position { row: i / @drives, drive: i % @drives })
-  prove every sector: Position {
-    if @has(sector) { all.has(sector) }
-  } by {
-    index_splits(sector.row, sector.drive, @drives)
-    prove all.get(sector.row * @drives + sector.drive) == sector
-  }
-
-  all
+  first_positions(@rows * @drives, @drives)
 }
 
 pub fn Layout.data_positions(self) -> List<Position> {
-  @positions().filter(position => @is_data(position))
+  claim every sector: Position { result.has(sector) == @is_data(sector) }
+  claim result.size == @data_sectors(), is_rising(result)
+
+  first_positions(@data_sectors(), @drives - 1)
+}
+
+// The first `count` sectors of rows that are `width` sectors long.
+fn first_positions(count: Size, width: Size) -> List<Position> {
+  require width > 0
+  claim every sector: Position { result.has(sector) == is_among_first(sector, count, width) }
+  claim result.size == count, is_rising(result)
+
+  sectors = List.filled_by(count, i => Position { row: i / width, drive: i % width })
+  prove every sector: Position {
+    if is_among_first(sector, count, width) { sectors.has(sector) }
+  } by {
+    index_splits(sector.row, sector.drive, width)
+    prove sectors.get(sector.row * width + sector.drive) == sector
+  }
+
+  sectors
+}
+
+spec fn is_among_first(sector: Position, count: Int, width: Int) -> Bool {
+  0 <= sector.row and 0 <= sector.drive < width and sector.row * width + sector.drive < count
 }
 
 // The parity sectors and the global checks.

@@ -4,7 +4,7 @@
 // so putting that in its place leaves two equations whose only unknowns are the extras. Cramer's
 // rule then gives each extra as a sum of multiples of the surviving sectors.
 
-import ./coefficients { is_solvable }
+import ./coefficients { Link, is_solvable }
 import ./field
 import ./layout { Layout, Position }
 import ./pair { Pair, determinant }
@@ -45,27 +45,59 @@ pub fn Solver.anchor(self, row: Int) -> Position? {
 }
 
 pub fn Solver.anchor_of_extra(self, extra: Position) -> Position {
-  @anchors[extra.row] else panic("an extra follows another lost sector of its row")
+  proved require @extras.has(extra)
+
+  @anchors[extra.row] else never
 }
 
 // A surviving sector's factor in the first extra, and in the second. If there's only one extra, the
 // second factor is of no use.
 pub fn Solver.factors(self, survivor: Position) -> Pair {
-  first = @reduced(@extras[0])
+  require @layout.has(survivor)
 
-  // The stand-in makes a lone extra come from the first global check.
-  second = if @extras.size == 2 { @reduced(@extras[1]) } else { Pair { first: 0, second: 1 } }
-
+  (first, second) = @columns()
   own = @reduced(survivor)
-  whole = determinant(first, second)  // Verified coefficients keep this from being 0.
+  whole = determinant(first, second)
   Pair {
     first: field.divide(determinant(own, second), whole),
     second: field.divide(determinant(first, own), whole),
   }
 }
 
+// How the two extras count in the global checks.
+fn Solver.columns(self) -> (Pair, Pair) {
+  // This is what the coefficients were verified for.
+  claim determinant(result.0, result.1) != 0
+
+  first = @reduced(@extras[0])
+  spec a = @link(0)
+  proof unfold is_solvable(@layout)
+  prove a.is_in(@layout), first == a.difference(@layout)
+
+  // The stand-in makes a lone extra come from the first global check.
+  if @extras.size == 1 {
+    proof field.zero_and_one(first.first)
+    proof field.zero_and_one(first.second)
+    return (first, Pair { first: 0, second: 1 })
+  }
+
+  second = @reduced(@extras[1])
+  spec b = @link(1)
+  prove b.is_in(@layout), second == b.difference(@layout), a.can_go_with(b)
+  (first, second)
+}
+
+spec fn Solver.link(self, index: Int) -> Link {
+  require 0 <= index < @extras.size
+
+  extra = @extras[index]
+  Link { row: extra.row, anchor: @anchor_of_extra(extra).drive, extra: extra.drive }
+}
+
 // A sector's coefficients once its row's anchor has been taken out of the equations.
 fn Solver.reduced(self, sector: Position) -> Pair {
+  require @layout.has(sector)
+
   own = coefficients.of(@layout, sector)
   anchor = @anchors[sector.row] else return own
   own.minus(coefficients.of(@layout, anchor))

@@ -46,7 +46,11 @@ pub fn Updater.touched(self, target: Position) -> List<Position> {
 }
 
 fn Updater.patches(self, target: Position) -> List<Patch> {
-  anchor = @solver.anchor(target.row) else panic("every row has a check sector")
+  require @layout.is_data(target)
+  claim every patch in result { @layout.is_check(patch.sector) }
+
+  prove @solver.is_lost(Position { ..target, drive: @layout.drives - 1 })
+  anchor = @solver.anchor(target.row) else never
   var patches: List<Patch> = [Patch { sector: anchor, factor: 1 }]
 
   // An anchor is the XOR of the rest of its row, so it also changes with each extra there.
