@@ -1,7 +1,9 @@
 // The stored format, as README.md gives it, for claims to use. None of this is built.
 
+part proofs/format
+
 import ./field { times }
-import ./layout { Layout }
+import ./layout { Layout, Position }
 import ./pair { Pair }
 
 // The number of drives, rounded up to a power of two.
@@ -27,25 +29,44 @@ pub spec fn weights(layout: Layout, row: Int, drive: Int) -> Pair {
 }
 
 // Byte `i` of a sector. A buffer that has just one row is read as row 0.
-pub spec fn byte(layout: Layout, group: [u8], row: Int, drive: Int, i: Int) -> u8 {
+pub spec fn byte(layout: Layout, group: [u8], sector: Position, i: Int) -> u8 {
   opaque
 
-  group.get(row * layout.row_size() + drive * layout.sector_size + i) else 0
+  group.get(sector.row * layout.row_size() + sector.drive * layout.sector_size + i) else 0
 }
 
 // The XOR of byte `i` of a row's first `count` sectors.
 pub spec fn row_sum(layout: Layout, group: [u8], row: Int, i: Int, count: Int) -> u8 {
   if count <= 0 { return 0 }
-  row_sum(layout, group, row, i, count - 1) ^ byte(layout, group, row, count - 1, i)
+  row_sum(layout, group, row, i, count - 1)
+    ^ byte(layout, group, Position { row, drive: count - 1 }, i)
 }
 
-// The XOR of byte `i` of a row's sectors on the other drives. This drive's is in it twice, and so
+// The XOR of byte `i` of the other sectors in this one's row. Its own is in it twice, and so
 // cancels out.
-pub spec fn rest_of_row(layout: Layout, group: [u8], row: Int, drive: Int, i: Int) -> u8 {
-  row_sum(layout, group, row, i, layout.drives) ^ byte(layout, group, row, drive, i)
+pub spec fn rest_of_row(layout: Layout, group: [u8], sector: Position, i: Int) -> u8 {
+  row_sum(layout, group, sector.row, i, layout.drives) ^ byte(layout, group, sector, i)
 }
 
 // Whether two buffers differ at most in the bytes from `start` to `end`.
 pub spec fn is_same_outside(a: [u8], b: [u8], start: Int, end: Int) -> Bool {
   a.size == b.size and every at in 0..a.size { start <= at < end or a[at] == b[at] }
+}
+
+pub spec fn is_same_sector(layout: Layout, a: [u8], b: [u8], sector: Position) -> Bool {
+  every i in 0..layout.sector_size { byte(layout, a, sector, i) == byte(layout, b, sector, i) }
+}
+
+// Whether two groups differ at most in these sectors.
+pub spec fn is_same_except(layout: Layout, a: [u8], b: [u8], sectors: [Position]) -> Bool {
+  every sector: Position {
+    if layout.has(sector) and not sectors.has(sector) { is_same_sector(layout, a, b, sector) }
+  }
+}
+
+// Whether a sector now holds the XOR of what the rest of its row held before.
+pub spec fn is_from_own_row(layout: Layout, group: [u8], before: [u8], sector: Position) -> Bool {
+  every i in 0..layout.sector_size {
+    byte(layout, group, sector, i) == rest_of_row(layout, before, sector, i)
+  }
 }

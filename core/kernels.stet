@@ -8,7 +8,7 @@ part proofs/kernels
 import cpu/simd512
 import ./field { times }
 import ./format { byte, is_same_outside, rest_of_row, row_sum }
-import ./layout { Layout }
+import ./layout { Layout, Position }
 import ./pair { Pair }
 
 // The largest row that's fetched whole while the one before it is summed. A larger one would push
@@ -67,7 +67,7 @@ pub fn Term.new(offset: Size, factors: Pair) -> Term {
 pub spec fn is_restored(layout: Layout, row: [u8], before: [u8], lost: Int, done: Int) -> Bool {
   start = lost * layout.sector_size
   is_same_outside(row, before, start, start + done) and every at in start..start + done {
-    row.get(at) == rest_of_row(layout, before, 0, lost, at - start)
+    row.get(at) == rest_of_row(layout, before, Position { row: 0, drive: lost }, at - start)
   }
 }
 
@@ -110,7 +110,10 @@ inline fn restore_blocks<n>(
       offset = drive * layout.sector_size
       block = row[offset + at..offset + at + n]
       prove offset + layout.sector_size <= target or target + layout.sector_size <= offset
-      prove every k in 0..n { block[k] == byte(layout, before, 0, drive, at + k) }
+      prove every k in 0..n {
+        block[k] == byte(layout, before, Position { row: 0, drive }, at + k)
+      }
+
       add_block(edit parity, block)
     }
 

@@ -4,6 +4,7 @@ import ./coefficients { is_solvable }
 import ./kernels { Term }
 import ./layout { Layout, Position, is_rising }
 import ./problems { BadArgument, Unrecoverable, check_size }
+import ./sectors
 import ./solver { Solver }
 import ./triage { Triage }
 
@@ -83,11 +84,7 @@ pub fn rebuild(plan: Plan, edit group: [u8]) fails BadArgument {
   check_size(group, plan.layout.group_size())
   if plan.joint is some(joint) { return joint.apply(edit group) }
 
-  row_size = plan.layout.row_size()
-  for sector in plan.rebuilt {
-    edit row = group[sector.row * row_size..(sector.row + 1) * row_size]
-    kernels.restore_parity(plan.layout, edit row, sector.drive)
-  }
+  for sector in plan.rebuilt { sectors.restore(plan.layout, edit group, sector) }
 }
 
 // The global checks involve every row, while a row's parity involves only that row.
@@ -172,8 +169,7 @@ fn JointRepair.apply(self, edit group: [u8]) {
 
   for i, extra in @solver.extras {
     solved = if i == 0 { first[..] } else { second[..] }
-    anchor = @solver.anchor_of_extra(extra)
-    group[layout.offset(extra)..layout.end(extra)].copy_from(solved)
-    kernels.add(edit group[layout.offset(anchor)..layout.end(anchor)], solved)
+    sectors.write(layout, edit group, extra, solved)
+    sectors.add(layout, edit group, @solver.anchor_of_extra(extra), solved)
   }
 }

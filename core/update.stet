@@ -5,6 +5,7 @@
 import ./coefficients { is_solvable }
 import ./kernels
 import ./layout { Layout, Position }
+import ./sectors
 import ./solver { Solver }
 import ./triage
 
@@ -28,13 +29,11 @@ pub fn Updater.apply(self, edit group: [u8], target: Position, contents: [u8]) {
     contents.size == @layout.sector_size
 
   var change = copy contents
-  edit stored = group[@layout.offset(target)..@layout.end(target)]
-  kernels.add(edit change, stored)
-  stored.copy_from(contents)
+  kernels.add(edit change, group[@layout.offset(target)..@layout.end(target)])
+  sectors.write(@layout, edit group, target, contents)
 
   for patch in @patches(target) {
-    edit check = group[@layout.offset(patch.sector)..@layout.end(patch.sector)]
-    kernels.add_multiple(edit check, change, patch.factor)
+    sectors.add_multiple(@layout, edit group, patch.sector, change, patch.factor)
   }
 }
 

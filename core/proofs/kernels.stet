@@ -37,9 +37,13 @@ proof fn next_term(terms: [Term], done: Int, row: [u8], i: Int) {
 spec fn parity_so_far(layout: Layout, row: [u8], lost: Size, i: Int, count: Int) -> u8 {
   claim result
     == row_sum(layout, row, 0, i, count)
-      ^ (if lost < count { byte(layout, row, 0, lost, i) } else { 0 })
+      ^ (if lost < count { byte(layout, row, Position { row: 0, drive: lost }, i) } else { 0 })
 
   if count <= 0 { return 0 }
   earlier = parity_so_far(layout, row, lost, i, count - 1)
-  if count - 1 == lost { earlier } else { earlier ^ byte(layout, row, 0, count - 1, i) }
+  if count - 1 == lost {
+    earlier
+  } else {
+    earlier ^ byte(layout, row, Position { row: 0, drive: count - 1 }, i)
+  }
 }
