@@ -4,8 +4,11 @@
 // so putting that in its place leaves two equations whose only unknowns are the extras. Cramer's
 // rule then gives each extra as a sum of multiples of the surviving sectors.
 
+part proofs/solver
+
 import ./coefficients { Link, is_solvable }
 import ./field
+import ./format { byte }
 import ./layout { Layout, Position }
 import ./pair { Pair, determinant }
 import ./triage { Triage }
@@ -101,4 +104,75 @@ fn Solver.reduced(self, sector: Position) -> Pair {
   own = coefficients.of(@layout, sector)
   anchor = @anchors[sector.row] else return own
   own.minus(coefficients.of(@layout, anchor))
+}
+
+// The rest of this file says what a repair has to write, for byte `i` of each sector.
+
+// The XOR of the survivors among a row's first `count` sectors.
+pub spec fn Solver.row_parity(self, group: [u8], row: Int, i: Int, count: Int) -> u8 {
+  require 0 <= row < @layout.rows, 0 <= count <= @layout.drives
+
+  if count == 0 { return 0 }
+  sector = Position { row, drive: count - 1 }
+  earlier = @row_parity(group, row, i, count - 1)
+  if @is_lost(sector) { earlier } else { earlier ^ byte(@layout, group, sector, i) }
+}
+
+// What those survivors add to the two extras.
+pub spec fn Solver.row_share(self, group: [u8], row: Int, i: Int, count: Int) -> Pair {
+  require 0 <= row < @layout.rows, 0 <= count <= @layout.drives
+
+  if count == 0 { return pair.zero }
+  sector = Position { row, drive: count - 1 }
+  earlier = @row_share(group, row, i, count - 1)
+  if @is_lost(sector) { return earlier }
+  earlier.plus(@factors_of(sector).scaled(byte(@layout, group, sector, i)))
+}
+
+// This is `factors`, in a form that a proof doesn't look inside unless it has to.
+pub spec fn Solver.factors_of(self, survivor: Position) -> Pair {
+  opaque
+
+  require @layout.has(survivor)
+
+  @factors(survivor)
+}
+
+// What the first `count` rows add to the two extras.
+pub spec fn Solver.shares(self, group: [u8], i: Int, count: Int) -> Pair {
+  require 0 <= count <= @layout.rows
+
+  if count == 0 { return pair.zero }
+  @shares(group, i, count - 1).plus(@row_share(group, count - 1, i, @layout.drives))
+}
+
+pub spec fn Solver.solved(self, group: [u8], index: Int, i: Int) -> u8 {
+  both = @shares(group, i, @layout.rows)
+  if index == 0 { both.first } else { both.second }
+}
+
+// What a sector holds once the first `placed` extras have been written and added to their anchors.
+pub spec fn Solver.repaired(self, group: [u8], sector: Position, i: Int, placed: Int) -> u8 {
+  opaque
+
+  require @layout.has(sector), 0 <= placed <= @extras.size
+
+  (first, second) = (@solved(group, 0, i), @solved(group, 1, i))
+  if placed > 0 and sector == @extras[0] { return first }
+  if placed > 1 and sector == @extras[1] { return second }
+  if @anchors[sector.row] != sector { return byte(@layout, group, sector, i) }
+
+  @row_parity(group, sector.row, i, @layout.drives)
+    ^ (if placed > 0 and @extras[0].row == sector.row { first } else { 0 })
+    ^ (if placed > 1 and @extras[1].row == sector.row { second } else { 0 })
+}
+
+pub spec fn Solver.is_repaired(self, group: [u8], before: [u8], placed: Int) -> Bool {
+  require 0 <= placed <= @extras.size
+
+  every sector: Position, i: Int {
+    if @layout.has(sector) and 0 <= i < @layout.sector_size {
+      byte(@layout, group, sector, i) == @repaired(before, sector, i, placed)
+    }
+  }
 }

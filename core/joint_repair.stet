@@ -1,0 +1,132 @@
+// What it takes to rebuild sectors that their own rows can't.
+
+part proofs/joint_repair
+
+import ./format { byte, is_row_of, is_same_sector }
+import ./kernels { Term }
+import ./layout { Position }
+import ./sectors
+import ./solver { Solver }
+
+pub type JointRepair { pub readonly solver: Solver, survivors: List<List<Term>> }
+  claim @survivors.size == @solver.layout.rows
+  claim every row, terms in @survivors {
+    fits_row(@solver, row, terms) and are_survivors(@solver, row, terms, @solver.layout.drives)
+  }
+
+pub fn JointRepair.new(take solver: Solver) -> JointRepair {
+  claim result.solver == solver
+
+  survivors = List.filled_by(solver.layout.rows, row => list_survivors(solver, row))
+  JointRepair { solver, survivors }
+}
+
+fn list_survivors(solver: Solver, row: Size) -> List<Term> {
+  require row < solver.layout.rows
+  claim fits_row(solver, row, result), are_survivors(solver, row, result, solver.layout.drives)
+
+  var terms = List<Term>()
+  for drive in 0..solver.layout.drives {
+    invariant fits_row(solver, row, terms), are_survivors(solver, row, terms, drive)
+
+    sector = Position { row, drive }
+    if solver.is_lost(sector) { continue }
+    proof unfold solver.factors_of(sector)
+    terms.push(Term.new(drive * solver.layout.sector_size, solver.factors(sector)))
+  }
+
+  terms
+}
+
+// Where a row's anchor begins in that row.
+fn anchor_offset(solver: Solver, row: Size) -> Size? {
+  require row < solver.layout.rows
+
+  (try solver.anchor(row)).drive * solver.layout.sector_size
+}
+
+pub fn JointRepair.apply(self, edit group: [u8]) {
+  require group.size == @solver.layout.group_size()
+  claim @solver.is_repaired(group, old group, @solver.extras.size)
+
+  layout = @solver.layout
+  var first = List.filled(layout.sector_size, u8(0))
+  var second = List.filled(layout.sector_size, u8(0))
+  before: ProofOnly<List<u8>> = proof_only(group)
+
+  // One pass repairs the easy rows and adds up the extras. It leaves the anchor of a hard row
+  // lacking just that row's extras.
+  for row in 0..layout.rows {
+    invariant has_anchors(@solver, group, before, row)
+    invariant has_shares(@solver, first, second, before, row)
+
+    @sum_row(row, edit group, edit first, edit second, before)
+  }
+
+  prove @solver.is_repaired(group, before, 0)
+  place_extra(@solver, 0, edit group, first, before)
+  if @solver.extras.size == 2 { place_extra(@solver, 1, edit group, second, before) }
+}
+
+fn JointRepair.sum_row(
+  self,
+  row: Size,
+  edit group: [u8],
+  edit first: [u8],
+  edit second: [u8],
+  before: ProofOnly<List<u8>>,
+) {
+  require row < @solver.layout.rows, group.size == @solver.layout.group_size()
+  proved require has_anchors(@solver, group, before, row)
+  proved require has_shares(@solver, first, second, before, row)
+  claim has_anchors(@solver, group, before, row + 1)
+  claim has_shares(@solver, first, second, before, row + 1)
+
+  layout = @solver.layout
+  (start, end) = (row * layout.row_size(), (row + 1) * layout.row_size())
+  proof format.row_is_a_range(layout, group, row)
+  proof terms_add_up(@solver, row, @survivors[row], group[start..end], before)
+  kernels.sum_row(
+    edit group[start..end],
+    @survivors[row],
+    anchor_offset(@solver, row),
+    edit first,
+    edit second,
+  )
+
+  proof if @solver.anchor(row) is some(anchor) {
+    format.one_sector_changed(layout, group, old group, anchor)
+    format.sector_is_a_range(layout, group, anchor)
+    prove every i in 0..layout.sector_size {
+      byte(layout, group, anchor, i) == @solver.row_parity(before, row, i, layout.drives)
+    }
+  } else {
+    prove group == old group
+  }
+}
+
+fn place_extra(
+  solver: Solver,
+  index: Size,
+  edit group: [u8],
+  solved: [u8],
+  before: ProofOnly<List<u8>>,
+) {
+  require index < solver.extras.size
+  require group.size == solver.layout.group_size(), solved.size == solver.layout.sector_size
+  proved require solver.is_repaired(group, before, index)
+  proved require every i, value in solved { value == solver.solved(before, index, i) }
+  claim solver.is_repaired(group, before, index + 1)
+
+  layout = solver.layout
+  extra = solver.extras[index]
+  sectors.write(layout, edit group, extra, solved)
+  sectors.add(layout, edit group, solver.anchor_of_extra(extra), solved)
+  prove every sector: Position, i: Int {
+    if layout.has(sector) and 0 <= i < layout.sector_size {
+      byte(layout, group, sector, i) == solver.repaired(before, sector, i, index + 1)
+    }
+  } by {
+    solver.one_more_placed(before, sector, i, index)
+  }
+}
