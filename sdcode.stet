@@ -10,6 +10,7 @@ pub module
 must not panic
 
 import ./core/coefficients
+import ./core/format { is_same_except, is_same_sector }
 import ./core/kernels
 import ./core/layout
 import ./core/plan
@@ -56,6 +57,11 @@ pub fn Code.new(drives: Int, rows: Int, sector_size: Int) -> Code fails BadLayou
 pub fn Code.encode(self, edit group: [u8]) fails BadArgument {
   claim if fails { group == old group }
 
+  // It never changes the data.
+  claim every sector: Position {
+    if @layout.is_data(sector) { is_same_sector(@layout, group, old group, sector) }
+  }
+
   plan.rebuild(@encoder, edit group)
 }
 
@@ -101,6 +107,15 @@ pub fn Code.repair(self, edit group: [u8], lost: [Position]) fails BadArgument |
   claim every dead: Int, a: Position, b: Position {
     if is_valid and triage.is_within(lost, dead, a, b) { succeeds }
   }
+
+  // It changes only lost sectors, and leaves those that it gives up on as they were.
+  claim is_same_except(@layout, group, old group, lost)
+  claim if fails Unrecoverable(problem) {
+    every sector in problem.sectors { is_same_sector(@layout, group, old group, sector) }
+  }
+
+  // A row's only lost sector becomes the XOR of the rest of that row, whatever other rows hold.
+  claim if is_valid { plan.has_easy_rows(@layout, group, old group, lost) }
 
   @plan_repair(lost).apply(edit group)
 }

@@ -66,6 +66,8 @@ pub spec fn is_same_except(layout: Layout, a: [u8], b: [u8], sectors: [Position]
 
 // Whether a sector now holds the XOR of what the rest of its row held before.
 pub spec fn is_from_own_row(layout: Layout, group: [u8], before: [u8], sector: Position) -> Bool {
+  opaque
+
   every i in 0..layout.sector_size {
     byte(layout, group, sector, i) == rest_of_row(layout, before, sector, i)
   }

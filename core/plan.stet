@@ -1,12 +1,13 @@
 // The work of rebuilding one set of lost sectors. Encoding is the plan that rebuilds the checks.
 
 import ./coefficients { is_solvable }
+import ./format { is_from_own_row, is_same_except, rest_of_row }
 import ./joint_repair { JointRepair }
 import ./layout { Layout, Position, is_rising }
 import ./problems { BadArgument, Unrecoverable, check_size }
 import ./sectors
 import ./solver { Solver }
-import ./triage { Triage }
+import ./triage { Triage, is_only_loss }
 
 // Each list is in the order of a group's buffer, with no repeats.
 pub type Plan {
@@ -33,10 +34,8 @@ pub type Plan {
       and every sector: Position { joint.solver.is_lost(sector) == @rebuilt.has(sector) }
   }
 
-pub spec fn is_one_per_row(sectors: [Position]) -> Bool {
-  every a in sectors {
-    every b in sectors { a.row != b.row or a == b }
-  }
+pub spec fn is_one_per_row(lost: [Position]) -> Bool {
+  every sector in lost { is_only_loss(sector, lost) }
 }
 
 spec fn is_input(layout: Layout, rebuilt: [Position], is_joint: Bool, sector: Position) -> Bool {
@@ -70,16 +69,61 @@ pub fn Plan.apply(self, edit group: [u8]) fails BadArgument | Unrecoverable {
   claim succeeds == (group.size == @layout.group_size() and @unrecoverable.is_empty())
   claim if fails Unrecoverable(problem) { problem.sectors == @unrecoverable }
 
+  // It changes only the sectors that it rebuilds.
+  claim is_same_except(@layout, group, old group, @rebuilt)
+
+  // A row's only lost sector becomes the XOR of the rest of that row, whatever other rows hold.
+  claim if group.size == @layout.group_size() { has_easy_rows(@layout, group, old group, @rebuilt) }
+
   rebuild(self, edit group)
   if not @unrecoverable.is_empty() { fail Unrecoverable { sectors: @unrecoverable } }
 }
 
 // Fills in the plan's `rebuilt` sectors.
 pub fn rebuild(plan: Plan, edit group: [u8]) fails BadArgument {
-  check_size(group, plan.layout.group_size())
-  if plan.joint is some(joint) { return joint.apply(edit group) }
+  claim fails == (group.size != plan.layout.group_size())
+  claim if fails { group == old group }
+  claim is_same_except(plan.layout, group, old group, plan.rebuilt)
+  claim if succeeds { has_easy_rows(plan.layout, group, old group, plan.rebuilt) }
 
-  for sector in plan.rebuilt { sectors.restore(plan.layout, edit group, sector) }
+  check_size(group, plan.layout.group_size())
+  joint = plan.joint else return restore_rows(plan.layout, edit group, plan.rebuilt)
+  joint.apply(edit group)
+
+  proof joint.solver.survivors_are_kept(group, old group)
+  prove every sector in plan.rebuilt {
+    if is_only_loss(sector, plan.rebuilt) { is_from_own_row(plan.layout, group, old group, sector) }
+  } by {
+    joint.solver.only_loss_is_from_own_row(group, old group, sector)
+  }
+}
+
+// Whether each row that lost just one sector has had it rebuilt from that row alone.
+pub spec fn has_easy_rows(layout: Layout, group: [u8], before: [u8], lost: [Position]) -> Bool {
+  every sector in lost {
+    if is_only_loss(sector, lost) { is_from_own_row(layout, group, before, sector) }
+  }
+}
+
+fn restore_rows(layout: Layout, edit group: [u8], lost: [Position]) {
+  require group.size == layout.group_size()
+  proved require is_rising(lost), is_one_per_row(lost), every sector in lost { layout.has(sector) }
+  claim is_same_except(layout, group, old group, lost)
+  claim every sector in lost { is_from_own_row(layout, group, old group, sector) }
+
+  for done, sector in lost {
+    invariant is_same_except(layout, group, old group, lost[..done])
+    invariant every earlier in 0..done { is_from_own_row(layout, group, old group, lost[earlier]) }
+
+    prove every earlier in lost[..done] { earlier.row != sector.row }
+    prove every i in 0..layout.sector_size {
+      rest_of_row(layout, group, sector, i) == rest_of_row(layout, old group, sector, i)
+    } by {
+      format.sum_of_same_row(layout, group, old group, sector.row, i, layout.drives)
+    }
+
+    sectors.restore(layout, edit group, sector)
+  }
 }
 
 // The global checks involve every row, while a row's parity involves only that row.

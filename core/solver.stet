@@ -8,7 +8,7 @@ part proofs/solver
 
 import ./coefficients { Link, is_solvable }
 import ./field
-import ./format { byte }
+import ./format { byte, row_sum }
 import ./layout { Layout, Position }
 import ./pair { Pair, determinant }
 import ./triage { Triage }

@@ -129,6 +129,11 @@ proof fn follower_is_extra(layout: Layout, loss: Triage, sector: Position) {
   prove loss.rebuilt.has(sector), loss.rebuilt.has(Position { ..sector, drive: sector.drive + 1 })
 }
 
+// Whether its row lost no other sector.
+pub spec fn is_only_loss(sector: Position, lost: [Position]) -> Bool {
+  every other in lost { other.row != sector.row or other == sector }
+}
+
 pub spec fn is_within(lost: [Position], dead: Int, a: Position, b: Position) -> Bool {
   every sector in lost { sector.drive == dead or sector == a or sector == b }
 }
