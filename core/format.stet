@@ -72,3 +72,34 @@ pub spec fn is_from_own_row(layout: Layout, group: [u8], before: [u8], sector: P
     byte(layout, group, sector, i) == rest_of_row(layout, before, sector, i)
   }
 }
+
+// What byte `i` of a row's first `count` sectors adds to the two global checks.
+pub spec fn row_checks(layout: Layout, group: [u8], row: Int, i: Int, count: Int) -> Pair {
+  if count <= 0 { return pair.zero }
+  value = byte(layout, group, Position { row, drive: count - 1 }, i)
+  row_checks(layout, group, row, i, count - 1).plus(weights(layout, row, count - 1).scaled(value))
+}
+
+// What the first `count` rows add to them.
+pub spec fn global_checks(layout: Layout, group: [u8], i: Int, count: Int) -> Pair {
+  if count <= 0 { return pair.zero }
+  global_checks(layout, group, i, count - 1)
+    .plus(row_checks(layout, group, count - 1, i, layout.drives))
+}
+
+pub spec fn has_row_parity(layout: Layout, group: [u8], i: Int) -> Bool {
+  every row in 0..layout.rows { row_sum(layout, group, row, i, layout.drives) == 0 }
+}
+
+// Whether byte `i` of the sectors adds up to zero in each row, and in both global checks.
+pub spec fn is_sound_at(layout: Layout, group: [u8], i: Int) -> Bool {
+  has_row_parity(layout, group, i) and global_checks(layout, group, i, layout.rows) == pair.zero
+}
+
+// Whether this is a group that satisfies every equation of the format.
+pub spec fn is_sound(layout: Layout, group: [u8]) -> Bool {
+  opaque
+
+  group.size == layout.group_size()
+    and every i in 0..layout.sector_size { is_sound_at(layout, group, i) }
+}

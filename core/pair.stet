@@ -30,3 +30,10 @@ pub fn determinant(a: Pair, b: Pair) -> u8 {
 
   field.multiply(a.first, b.second) ^ field.multiply(a.second, b.first)
 }
+
+// So much of a, and so much of b.
+pub spec fn mix(a: Pair, b: Pair, amounts: Pair) -> Pair {
+  opaque
+
+  a.scaled(amounts.first).plus(b.scaled(amounts.second))
+}

@@ -58,6 +58,11 @@ pub fn Solver.anchor_of_extra(self, extra: Position) -> Position {
 pub fn Solver.factors(self, survivor: Position) -> Pair {
   require @layout.has(survivor)
 
+  // These multiples of the extras count in the global checks just as the survivor does.
+  claim @mix(result) == @reduced(survivor) by {
+    pair.cramers_rule(@columns().0, @columns().1, @reduced(survivor), result)
+  }
+
   (first, second) = @columns()
   own = @reduced(survivor)
   whole = determinant(first, second)
@@ -88,6 +93,12 @@ fn Solver.columns(self) -> (Pair, Pair) {
   spec b = @link(1)
   prove b.is_in(@layout), second == b.difference(@layout), a.can_go_with(b)
   (first, second)
+}
+
+// What the extras add to the global checks if they hold these bytes, and their anchors make up for
+// it.
+pub spec fn Solver.mix(self, amounts: Pair) -> Pair {
+  pair.mix(@columns().0, @columns().1, amounts)
 }
 
 spec fn Solver.link(self, index: Int) -> Link {

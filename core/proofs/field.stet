@@ -114,3 +114,16 @@ pub proof fn distributes_right(a: u8, b: u8, c: u8) {
   commutes(a, c)
   commutes(a, b ^ c)
 }
+
+pub proof fn in_any_order(a: u8, b: u8, c: u8) {
+  spec product = times(a, times(b, c))
+
+  claim product == times(b, times(a, c)) and product == times(b, times(c, a))
+  claim product == times(c, times(a, b)) and product == times(c, times(b, a))
+
+  commutes(a, b)
+  commutes(a, c)
+  associates(a, b, c)
+  associates(b, a, c)
+  commutes(c, times(a, b))
+}
