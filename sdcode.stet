@@ -10,7 +10,7 @@ pub module
 must not panic
 
 import ./core/coefficients
-import ./core/format { is_same_except, is_same_sector }
+import ./core/format { is_same_except, is_same_sector, is_sound }
 import ./core/kernels
 import ./core/layout
 import ./core/plan
@@ -34,7 +34,7 @@ pub type Unrecoverable = problems.Unrecoverable
 pub type Code { pub readonly layout: Layout, encoder: Plan, updater: Updater }
   claim coefficients.is_solvable(@layout)
   claim @encoder.layout == @layout and @updater.layout == @layout
-  claim every sector: Position { @encoder.rebuilt.has(sector) == @layout.is_check(sector) }
+  claim plan.is_encoder(@encoder)
 
 // `drives` includes the one that holds parity. Rounded up to a power of two and multiplied by
 // `rows`, it can be at most 256.
@@ -46,16 +46,16 @@ pub fn Code.new(drives: Int, rows: Int, sector_size: Int) -> Code fails BadLayou
   shape = Layout.new(drives, rows, sector_size)
   if not coefficients.verify_layout(shape) { never }
 
-  Code {
-    layout: shape,
-    encoder: plan.for_loss(shape, triage.of_checks(shape)),
-    updater: Updater.new(shape),
-  }
+  Code { layout: shape, encoder: plan.for_checks(shape), updater: Updater.new(shape) }
 }
 
 // Fills in a group's parity and global checks from its data sectors.
 pub fn Code.encode(self, edit group: [u8]) fails BadArgument {
+  claim fails == (group.size != @layout.group_size())
   claim if fails { group == old group }
+
+  // The group satisfies the equations of the stored format.
+  claim if succeeds { is_sound(@layout, group) }
 
   // It never changes the data.
   claim every sector: Position {

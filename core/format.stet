@@ -57,6 +57,10 @@ pub spec fn is_same_sector(layout: Layout, a: [u8], b: [u8], sector: Position) -
   every i in 0..layout.sector_size { byte(layout, a, sector, i) == byte(layout, b, sector, i) }
 }
 
+pub spec fn is_same_in(layout: Layout, a: [u8], b: [u8], sectors: [Position]) -> Bool {
+  every sector in sectors { is_same_sector(layout, a, b, sector) }
+}
+
 // Whether two groups differ at most in these sectors.
 pub spec fn is_same_except(layout: Layout, a: [u8], b: [u8], sectors: [Position]) -> Bool {
   every sector: Position {

@@ -1,7 +1,9 @@
 // The work of rebuilding one set of lost sectors. Encoding is the plan that rebuilds the checks.
 
+part proofs/plan
+
 import ./coefficients { is_solvable }
-import ./format { is_from_own_row, is_same_except, rest_of_row }
+import ./format { is_from_own_row, is_same_except, is_same_in, is_sound, rest_of_row }
 import ./joint_repair { JointRepair }
 import ./layout { Layout, Position, is_rising }
 import ./problems { BadArgument, Unrecoverable, check_size }
@@ -49,6 +51,11 @@ pub fn for_loss(layout: Layout, take loss: Triage) -> Plan {
   proved require is_solvable(layout), every sector in loss.rebuilt { layout.has(sector) }
   claim result.layout == layout
   claim result.rebuilt == loss.rebuilt and result.unrecoverable == loss.unrecoverable
+  claim if result.joint is some(joint) {
+    joint.solver.extras == loss.extras
+  } else {
+    loss.extras.is_empty()
+  }
 
   joint = if loss.extras.is_empty() { none } else { JointRepair.new(Solver.new(layout, loss)) }
   Plan {
@@ -58,6 +65,19 @@ pub fn for_loss(layout: Layout, take loss: Triage) -> Plan {
     reads: sectors_to_read(layout, loss),
     joint,
   }
+}
+
+pub fn for_checks(layout: Layout) -> Plan {
+  proved require is_solvable(layout)
+  claim result.layout == layout and is_encoder(result)
+
+  for_loss(layout, triage.of_checks(layout))
+}
+
+pub spec fn is_encoder(plan: Plan) -> Bool {
+  plan.joint is some(joint)
+    and joint.solver.extras.size == 2
+    and every sector: Position { plan.rebuilt.has(sector) == plan.layout.is_check(sector) }
 }
 
 // Rebuilds all that it can, and then fails with `Unrecoverable` if anything is still lost.
@@ -75,6 +95,9 @@ pub fn Plan.apply(self, edit group: [u8]) fails BadArgument | Unrecoverable {
   // A row's only lost sector becomes the XOR of the rest of that row, whatever other rows hold.
   claim if group.size == @layout.group_size() { has_easy_rows(@layout, group, old group, @rebuilt) }
 
+  // Each rebuilt sector holds what was lost, and it only takes `reads` to be right for that.
+  claim if group.size == @layout.group_size() { is_recovered(self, group, old group) }
+
   rebuild(self, edit group)
   if not @unrecoverable.is_empty() { fail Unrecoverable { sectors: @unrecoverable } }
 }
@@ -85,16 +108,28 @@ pub fn rebuild(plan: Plan, edit group: [u8]) fails BadArgument {
   claim if fails { group == old group }
   claim is_same_except(plan.layout, group, old group, plan.rebuilt)
   claim if succeeds { has_easy_rows(plan.layout, group, old group, plan.rebuilt) }
+  claim if succeeds { is_recovered(plan, group, old group) }
+  claim if succeeds and is_encoder(plan) { is_sound(plan.layout, group) }
 
   check_size(group, plan.layout.group_size())
-  joint = plan.joint else return restore_rows(plan.layout, edit group, plan.rebuilt)
-  joint.apply(edit group)
+  joint = plan.joint else {
+    restore_rows(plan.layout, edit group, plan.rebuilt)
+    proof rows_recover(plan, group, old group)
+    return
+  }
 
-  proof joint.solver.survivors_are_kept(group, old group)
-  prove every sector in plan.rebuilt {
-    if is_only_loss(sector, plan.rebuilt) { is_from_own_row(plan.layout, group, old group, sector) }
-  } by {
-    joint.solver.only_loss_is_from_own_row(group, old group, sector)
+  joint.apply(edit group)
+  proof joint_repair_is_right(plan, joint.solver, group, old group)
+}
+
+// Whether the rebuilt sectors are those of any sound group that the plan's `reads` came from.
+pub spec fn is_recovered(plan: Plan, group: [u8], before: [u8]) -> Bool {
+  opaque
+
+  every healthy: List<u8> {
+    if is_sound(plan.layout, healthy) and is_same_in(plan.layout, before, healthy, plan.reads) {
+      is_same_in(plan.layout, group, healthy, plan.rebuilt)
+    }
   }
 }
 

@@ -73,3 +73,83 @@ pub proof fn sum_of_same_row(layout: Layout, a: [u8], b: [u8], row: Int, i: Int,
 
   if count > 0 { sum_of_same_row(layout, a, b, row, i, count - 1) }
 }
+
+pub proof fn own_row_gives_back(
+  layout: Layout,
+  group: [u8],
+  before: [u8],
+  healthy: [u8],
+  lost: Position,
+) {
+  require layout.has(lost), is_from_own_row(layout, group, before, lost), is_sound(layout, healthy)
+  require every sector: Position {
+    if layout.has(sector) and sector.row == lost.row and sector != lost {
+      is_same_sector(layout, before, healthy, sector)
+    }
+  }
+
+  claim is_same_sector(layout, group, healthy, lost)
+
+  unfold is_sound(layout, healthy)
+  unfold is_from_own_row(layout, group, before, lost)
+  prove every i in 0..layout.sector_size {
+    byte(layout, group, lost, i) == byte(layout, healthy, lost, i)
+  } by {
+    sum_of_changed_row(layout, before, healthy, lost, i, layout.drives)
+  }
+}
+
+pub spec fn change_in(layout: Layout, a: [u8], b: [u8], sector: Position, i: Int) -> u8 {
+  byte(layout, a, sector, i) ^ byte(layout, b, sector, i)
+}
+
+proof fn sum_of_changed_row(
+  layout: Layout,
+  a: [u8],
+  b: [u8],
+  changed: Position,
+  i: Int,
+  count: Int,
+) {
+  spec change = if changed.drive < count { change_in(layout, a, b, changed, i) } else { 0 }
+
+  require layout.has(changed), 0 <= count <= layout.drives
+  require every sector: Position {
+    if layout.has(sector) and sector.row == changed.row and sector != changed {
+      byte(layout, a, sector, i) == byte(layout, b, sector, i)
+    }
+  }
+
+  claim row_sum(layout, a, changed.row, i, count)
+    == row_sum(layout, b, changed.row, i, count) ^ change
+
+  if count > 0 { sum_of_changed_row(layout, a, b, changed, i, count - 1) }
+}
+
+// The sectors cover the whole buffer.
+pub proof fn same_sectors_are_equal(layout: Layout, a: [u8], b: [u8]) {
+  require a.size == layout.group_size(), b.size == a.size, is_same_except(layout, a, b, [])
+  claim a == b
+
+  prove every at in 0..a.size { a[at] == b[at] } by {
+    (sector, i) = locate(layout, at)
+    sector_is_a_range(layout, a, sector)
+    sector_is_a_range(layout, b, sector)
+    prove byte(layout, a, sector, i) == byte(layout, b, sector, i)
+  }
+}
+
+// The sector that a byte of the buffer is in, and how far into it.
+spec fn locate(layout: Layout, at: Int) -> (Position, Int) {
+  opaque
+
+  require 0 <= at < layout.group_size()
+  claim layout.has(result.0), 0 <= result.1 < layout.sector_size
+  claim layout.offset(result.0) + result.1 == at
+
+  in_row = at % layout.row_size()
+  (
+    Position { row: at / layout.row_size(), drive: in_row / layout.sector_size },
+    in_row % layout.sector_size,
+  )
+}

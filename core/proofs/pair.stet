@@ -15,6 +15,11 @@ pub proof fn different_slopes_are_independent(a: Pair, b: Pair) {
   }
 }
 
+pub proof fn no_difference(a: Pair, b: Pair) {
+  require a.minus(b) == zero
+  claim a == b
+}
+
 pub proof fn regroups(a: Pair, b: Pair, c: Pair, d: Pair) {
   claim a.plus(b).plus(c.plus(d)) == a.plus(c).plus(b.plus(d))
 }

@@ -1,4 +1,4 @@
-// Why the solver's sums give back what was lost.
+// What a repair does within one row.
 
 part of solver
 

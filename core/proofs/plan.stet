@@ -1,0 +1,55 @@
+// Both kinds of repair keep the claims of `rebuild`.
+
+part of plan
+
+proof fn rows_recover(plan: Plan, group: [u8], before: [u8]) {
+  require plan.joint is none
+  require every sector in plan.rebuilt { is_from_own_row(plan.layout, group, before, sector) }
+  claim is_recovered(plan, group, before)
+
+  prove every healthy: List<u8>, sector: Position {
+    if is_sound(plan.layout, healthy)
+        and is_same_in(plan.layout, before, healthy, plan.reads)
+        and plan.rebuilt.has(sector) {
+      format.is_same_sector(plan.layout, group, healthy, sector)
+    }
+  } by {
+    prove every other: Position {
+      if plan.layout.has(other) and other.row == sector.row and other != sector {
+        plan.reads.has(other)
+      }
+    }
+
+    format.own_row_gives_back(plan.layout, group, before, healthy, sector)
+  }
+}
+
+proof fn joint_repair_is_right(plan: Plan, solver: Solver, group: [u8], before: [u8]) {
+  require plan.joint is some(joint) and joint.solver == solver
+  require group.size == plan.layout.group_size(),
+    solver.is_repaired(group, before, solver.extras.size)
+  claim is_same_except(plan.layout, group, before, plan.rebuilt)
+  claim has_easy_rows(plan.layout, group, before, plan.rebuilt)
+  claim is_recovered(plan, group, before)
+  claim if is_encoder(plan) { is_sound(plan.layout, group) }
+
+  solver.survivors_are_kept(group, before)
+  prove every sector in plan.rebuilt {
+    if is_only_loss(sector, plan.rebuilt) { is_from_own_row(plan.layout, group, before, sector) }
+  } by {
+    solver.only_loss_is_from_own_row(group, before, sector)
+  }
+
+  prove every healthy: List<u8> {
+    if is_sound(plan.layout, healthy) and is_same_in(plan.layout, before, healthy, plan.reads) {
+      is_same_in(plan.layout, group, healthy, plan.rebuilt)
+    }
+  } by {
+    solver.recovers(group, before, healthy)
+  }
+
+  if is_encoder(plan) {
+    solver.checks_use_every_equation()
+    solver.encodes(group, before)
+  }
+}
