@@ -10,7 +10,7 @@ pub module
 must not panic
 
 import ./core/coefficients
-import ./core/format { is_same_except, is_same_sector, is_sound }
+import ./core/format { is_damaged, is_same_except, is_same_sector, is_sound }
 import ./core/kernels
 import ./core/layout
 import ./core/plan
@@ -117,6 +117,21 @@ pub fn Code.repair(self, edit group: [u8], lost: [Position]) fails BadArgument |
   // A row's only lost sector becomes the XOR of the rest of that row, whatever other rows hold.
   claim if is_valid { plan.has_easy_rows(@layout, group, old group, lost) }
 
+  // If the group was sound before it lost these sectors, all that it doesn't give up on comes back.
+  claim every healthy: List<u8> {
+    if succeeds and is_damaged(@layout, old group, healthy, lost) { group == healthy }
+  } by {
+    plan.damage_is_undone(@plan_repair(lost), group, old group, healthy, lost)
+  }
+
+  claim every healthy: List<u8> {
+    if is_valid and is_damaged(@layout, old group, healthy, lost) {
+      is_same_except(@layout, group, healthy, @plan_repair(lost).unrecoverable)
+    }
+  } by {
+    plan.damage_is_undone(@plan_repair(lost), group, old group, healthy, lost)
+  }
+
   @plan_repair(lost).apply(edit group)
 }
 
@@ -124,6 +139,7 @@ pub fn Code.repair(self, edit group: [u8], lost: [Position]) fails BadArgument |
 // can be applied to every group that has lost the same sectors, as they do when a drive dies.
 pub fn Code.plan_repair(self, lost: [Position]) -> Plan fails BadArgument {
   claim fails == lost.any(sector => not @layout.has(sector))
+  claim if succeeds { result.layout == @layout }
 
   // Every lost sector is either rebuilt or reported, and no other sector is.
   claim if succeeds {

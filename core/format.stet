@@ -107,3 +107,8 @@ pub spec fn is_sound(layout: Layout, group: [u8]) -> Bool {
   group.size == layout.group_size()
     and every i in 0..layout.sector_size { is_sound_at(layout, group, i) }
 }
+
+// Whether `group` could be what's left of the sound group `healthy`, after it lost these sectors.
+pub spec fn is_damaged(layout: Layout, group: [u8], healthy: [u8], lost: [Position]) -> Bool {
+  is_sound(layout, healthy) and is_same_except(layout, group, healthy, lost)
+}

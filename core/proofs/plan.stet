@@ -53,3 +53,29 @@ proof fn joint_repair_is_right(plan: Plan, solver: Solver, group: [u8], before: 
     solver.encodes(group, before)
   }
 }
+
+pub proof fn damage_is_undone(
+  plan: Plan,
+  group: [u8],
+  before: [u8],
+  healthy: List<u8>,
+  lost: [Position],
+) {
+  require every sector: Position {
+    lost.has(sector) == (plan.rebuilt.has(sector) or plan.unrecoverable.has(sector))
+  }
+
+  require group.size == plan.layout.group_size(),
+    format.is_damaged(plan.layout, before, healthy, lost)
+  require is_recovered(plan, group, before),
+    is_same_except(plan.layout, group, before, plan.rebuilt)
+  claim is_same_except(plan.layout, group, healthy, plan.unrecoverable)
+  claim if plan.unrecoverable.is_empty() { group == healthy }
+
+  prove healthy.size == group.size
+  prove is_same_in(plan.layout, before, healthy, plan.reads)
+  prove is_same_in(plan.layout, group, healthy, plan.rebuilt)
+  prove is_same_except(plan.layout, group, healthy, plan.unrecoverable)
+
+  if plan.unrecoverable.is_empty() { format.same_sectors_are_equal(plan.layout, group, healthy) }
+}
