@@ -4,7 +4,7 @@
 // so putting that in its place leaves two equations whose only unknowns are the extras. Cramer's
 // rule then gives each extra as a sum of multiples of the surviving sectors.
 
-part proofs/solver, proofs/recovery
+part proofs/solver, proofs/recovery, proofs/linearity
 
 import ./coefficients { Link, is_solvable }
 import ./field
@@ -186,4 +186,19 @@ pub spec fn Solver.is_repaired(self, group: [u8], before: [u8], placed: Int) -> 
       byte(@layout, group, sector, i) == @repaired(before, sector, i, placed)
     }
   }
+}
+
+// What a change to one survivor is multiplied by on its way to a lost sector, counting just the
+// first `placed` extras.
+pub spec fn Solver.effect(self, changed: Position, sector: Position, placed: Int) -> u8 {
+  require @layout.has(changed), 0 <= placed <= @extras.size
+
+  if placed == 0 {
+    return if @anchors[changed.row] == sector { 1 } else { 0 }
+  }
+
+  earlier = @effect(changed, sector, placed - 1)
+  extra = @extras[placed - 1]
+  if sector != extra and sector != @anchor_of_extra(extra) { return earlier }
+  earlier ^ (if placed == 1 { @factors_of(changed).first } else { @factors_of(changed).second })
 }

@@ -127,3 +127,5 @@ pub proof fn in_any_order(a: u8, b: u8, c: u8) {
   associates(b, a, c)
   commutes(c, times(a, b))
 }
+
+pub proof fn regroups(a: u8, b: u8, c: u8, d: u8) { claim (a ^ b) ^ (c ^ d) == (a ^ c) ^ (b ^ d) }

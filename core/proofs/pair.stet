@@ -20,6 +20,10 @@ pub proof fn no_difference(a: Pair, b: Pair) {
   claim a == b
 }
 
+pub proof fn moves_last(a: Pair, b: Pair, x: Pair) {
+  claim a.plus(x).plus(b) == a.plus(b).plus(x) and a.plus(b.plus(x)) == a.plus(b).plus(x)
+}
+
 pub proof fn regroups(a: Pair, b: Pair, c: Pair, d: Pair) {
   claim a.plus(b).plus(c.plus(d)) == a.plus(c).plus(b.plus(d))
 }
