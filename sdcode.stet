@@ -10,7 +10,9 @@ pub module
 must not panic
 
 import ./core/coefficients
-import ./core/format { is_damaged, is_same_except, is_same_sector, is_sound }
+import ./core/format {
+  holds, is_damaged, is_reencoded, is_same_except, is_same_in, is_same_sector, is_sound,
+}
 import ./core/kernels
 import ./core/layout
 import ./core/plan
@@ -197,6 +199,37 @@ pub fn Code.update(self, edit group: [u8], target: Position, contents: [u8]) fai
       and @layout.is_data(target))
   claim if fails { group == old group }
 
+  // It stores the contents, and changes only the sectors that `update_positions` lists.
+  claim if succeeds { holds(@layout, group, target, contents) }
+  claim if succeeds {
+    is_same_except(@layout, group, old group, @update_positions(target))
+  } by {
+    @updater.leaves_the_rest(group, old group, target)
+  }
+
+  // A sound group stays sound, and has the same bytes as if it were encoded afresh.
+  claim if succeeds and is_sound(@layout, old group) { is_sound(@layout, group) } by {
+    @updater.keeps_sound(group, old group, target)
+  }
+
+  claim every fresh: List<u8> {
+    if succeeds and is_reencoded(@layout, fresh, old group, target, contents) { group == fresh }
+  } by {
+    @updater.matches_encoding(group, old group, fresh, target, contents)
+  }
+
+  // A sector comes out right if it and the target were, whatever the rest of the buffer holds.
+  claim every healthy: List<u8>, fresh: List<u8>, sector: Position {
+    if succeeds
+        and is_reencoded(@layout, fresh, healthy, target, contents)
+        and @layout.has(sector)
+        and is_same_in(@layout, old group, healthy, [target, sector]) {
+      is_same_sector(@layout, group, fresh, sector)
+    }
+  } by {
+    @updater.sector_matches_encoding(group, old group, fresh, healthy, target, contents, sector)
+  }
+
   check_size(group, @layout.group_size())
   check_size(contents, @layout.sector_size)
   check_data_sector(@layout, target)
@@ -207,6 +240,25 @@ pub fn Code.update(self, edit group: [u8], target: Position, contents: [u8]) fai
 // target, its row's parity, the global checks and their row's parity. On two drives there can be
 // six, as each global check has its own row.
 pub fn Code.update_positions(self, target: Position) -> List<Position> fails BadArgument {
+  claim succeeds == @layout.is_data(target)
+  claim if succeeds {
+    result.has(target) and result.size <= 6 and layout.is_rising(result)
+  }
+
+  claim if succeeds {
+    every sector in result { sector == target or @layout.is_check(sector) }
+  }
+
+  // Encoding afresh would change no other sector.
+  claim every healthy: List<u8>, fresh: List<u8>, contents: List<u8> {
+    if succeeds and is_reencoded(@layout, fresh, healthy, target, contents) {
+      is_same_except(@layout, fresh, healthy, result)
+    }
+  } by {
+    @updater.encoding_is_patching(fresh, healthy, target, contents)
+    @updater.leaves_the_rest(fresh, healthy, target)
+  }
+
   check_data_sector(@layout, target)
   @updater.touched(target)
 }

@@ -112,3 +112,29 @@ pub spec fn is_sound(layout: Layout, group: [u8]) -> Bool {
 pub spec fn is_damaged(layout: Layout, group: [u8], healthy: [u8], lost: [Position]) -> Bool {
   is_sound(layout, healthy) and is_same_except(layout, group, healthy, lost)
 }
+
+pub spec fn holds(layout: Layout, group: [u8], sector: Position, contents: [u8]) -> Bool {
+  contents.size == layout.sector_size
+    and every i in 0..layout.sector_size { byte(layout, group, sector, i) == contents[i] }
+}
+
+// Whether `fresh` is what encoding gives if one data sector of the sound group `healthy` is
+// replaced.
+pub spec fn is_reencoded(
+  layout: Layout,
+  fresh: [u8],
+  healthy: [u8],
+  target: Position,
+  contents: [u8],
+) -> Bool {
+  opaque
+
+  is_sound(layout, healthy)
+    and is_sound(layout, fresh)
+    and holds(layout, fresh, target, contents)
+    and every sector: Position {
+      if layout.is_data(sector) and sector != target {
+        is_same_sector(layout, fresh, healthy, sector)
+      }
+    }
+}

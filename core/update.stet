@@ -2,9 +2,13 @@
 //
 // The code is linear, so each check sector changes by a fixed multiple of the data's change.
 
+part proofs/update
+
 import ./coefficients { is_solvable }
+import ./field
+import ./format { byte, holds, is_reencoded, is_same_except, is_same_sector }
 import ./kernels
-import ./layout { Layout, Position }
+import ./layout { Layout, Position, is_rising }
 import ./sectors
 import ./solver { Solver }
 import ./triage
@@ -27,47 +31,103 @@ pub fn Updater.apply(self, edit group: [u8], target: Position, contents: [u8]) {
   require @layout.is_data(target),
     group.size == @layout.group_size(),
     contents.size == @layout.sector_size
+  claim holds(@layout, group, target, contents), @is_patched(group, old group, target)
 
   var change = copy contents
+  proof format.sector_is_a_range(@layout, group, target)
   kernels.add(edit change, group[@layout.offset(target)..@layout.end(target)])
   sectors.write(@layout, edit group, target, contents)
+  patches = @patches(target)
+  patch_all(@layout, edit group, patches, change)
 
-  for patch in @patches(target) {
-    sectors.add_multiple(@layout, edit group, patch.sector, change, patch.factor)
+  prove not is_listed(patches, target)
+  prove every sector: Position, i: Int {
+    if @layout.has(sector) and sector != target and 0 <= i < @layout.sector_size {
+      byte(@layout, group, sector, i) == @solver.patched(group, old group, target, sector, i)
+    }
+  } by {
+    prove change[i] == format.change_in(@layout, group, old group, target, i)
+    prove factor_in(patches, sector) == @solver.effect(target, sector, 2)
+    field.zero_and_one(change[i])
+  }
+}
+
+fn patch_all(layout: Layout, edit group: [u8], patches: [Patch], change: [u8]) {
+  require group.size == layout.group_size(), change.size == layout.sector_size
+  proved require are_distinct(patches), every patch in patches { layout.has(patch.sector) }
+  claim has_patches(layout, group, old group, patches, change)
+
+  for done, patch in patches {
+    invariant has_patches(layout, group, old group, patches[..done], change)
+
+    prove not is_listed(patches[..done], patch.sector)
+    sectors.add_multiple(layout, edit group, patch.sector, change, patch.factor)
   }
 }
 
 // The target and the checks that depend on it, in the order of a group's buffer.
 pub fn Updater.touched(self, target: Position) -> List<Position> {
   require @layout.is_data(target)
+  claim every sector: Position { result.has(sector) == @is_touched(target, sector) }
+  claim result.has(target), every sector in result { sector == target or @layout.is_check(sector) }
+  claim is_rising(result), result.size <= 6
 
   (@patches(target).map(patch => patch.sector) + [target]).sorted()
 }
 
 fn Updater.patches(self, target: Position) -> List<Patch> {
   require @layout.is_data(target)
-  claim every patch in result { @layout.is_check(patch.sector) }
+  claim are_effects(result, @solver, target, 2)
+  claim every patch in result { patch.factor != 0 }
+  claim result.size <= 5
 
-  prove @solver.is_lost(Position { ..target, drive: @layout.drives - 1 })
+  proof @solver.checks_use_every_equation()
   anchor = @solver.anchor(target.row) else never
   var patches: List<Patch> = [Patch { sector: anchor, factor: 1 }]
 
   // An anchor is the XOR of the rest of its row, so it also changes with each extra there.
   factors = @solver.factors(target)
+  proof unfold @solver.factors_of(target)
   for i, extra in @solver.extras {
+    invariant are_effects(patches, @solver, target, i), patches.size <= 1 + 2 * i
+
     factor = if i == 0 { factors.first } else { factors.second }
     merge(edit patches, extra, factor)
     merge(edit patches, @solver.anchor_of_extra(extra), factor)
   }
 
-  patches.retain(patch => patch.factor != 0)
+  drop_zeros(edit patches)
   patches
 }
 
 fn merge(edit patches: List<Patch>, sector: Position, factor: u8) {
+  proved require are_distinct(patches)
+  claim are_distinct(patches), patches.size <= old patches.size + 1
+  claim every other: Position {
+    is_listed(patches, other) == (other == sector or is_listed(old patches, other))
+  }
+
+  claim every other: Position {
+    factor_in(patches, other)
+      == if other == sector {
+        factor_in(old patches, other) ^ factor
+      } else {
+        factor_in(old patches, other)
+      }
+  }
+
   if edit patches.first_where(patch => patch.sector == sector) is some(earlier) {
     earlier.factor ^= factor
   } else {
     patches.push(Patch { sector, factor })
   }
+}
+
+fn drop_zeros(edit patches: List<Patch>) {
+  proved require are_distinct(patches)
+  claim are_distinct(patches), patches.size <= old patches.size
+  claim every patch in patches { patch.factor != 0 and (old patches).has(patch) }
+  claim every sector: Position { factor_in(patches, sector) == factor_in(old patches, sector) }
+
+  patches.retain(patch => patch.factor != 0)
 }
