@@ -17,6 +17,7 @@ import ./core/kernels
 import ./core/layout
 import ./core/plan
 import ./core/problems { check_data_sector, check_sector, check_size }
+import ./core/sectors
 import ./core/triage
 import ./core/update { Updater }
 
@@ -69,27 +70,25 @@ pub fn Code.encode(self, edit group: [u8]) fails BadArgument {
 
 // Makes an encoded group that holds `data`, which has to be exactly `layout.data_size()` bytes.
 pub fn Code.pack(self, data: [u8]) -> List<u8> fails BadArgument {
-  check_size(data, @layout.data_size())
-  var group = List.filled(@layout.group_size(), u8(0))
-  size = @layout.sector_size
-  for i, sector in @layout.data_positions() {
-    group[@layout.offset(sector)..@layout.end(sector)].copy_from(data[i * size..(i + 1) * size])
+  claim fails == (data.size != @layout.data_size())
+  claim if succeeds {
+    is_sound(@layout, result) and format.stores(@layout, result, data)
   }
 
+  check_size(data, @layout.data_size())
+  var group = List.filled(@layout.group_size(), u8(0))
+  sectors.write_each(@layout, edit group, @layout.data_positions(), data)
   @encode(edit group)
   group
 }
 
 // Copies out a group's data sectors as they are, so repair any that are lost first.
 pub fn Code.unpack(self, group: [u8]) -> List<u8> fails BadArgument {
-  check_size(group, @layout.group_size())
-  var data = List<u8>()
-  data.reserve(@layout.data_size())
-  for sector in @layout.data_positions() {
-    data.extend(group[@layout.offset(sector)..@layout.end(sector)])
-  }
+  claim fails == (group.size != @layout.group_size())
+  claim if succeeds { format.stores(@layout, group, result) }
 
-  data
+  check_size(group, @layout.group_size())
+  sectors.read_each(@layout, group, @layout.data_positions())
 }
 
 // Rebuilds all of the lost sectors that it can, and then fails with `Unrecoverable` if any are

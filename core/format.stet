@@ -138,3 +138,31 @@ pub spec fn is_reencoded(
       }
     }
 }
+
+// Whether the first `count` of these sectors hold the data, one after another.
+pub spec fn holds_in_order(
+  layout: Layout,
+  group: [u8],
+  sectors: [Position],
+  data: [u8],
+  count: Int,
+) -> Bool {
+  count <= sectors.size and every index: Int, i: Int {
+    if 0 <= index < count and 0 <= i < layout.sector_size {
+      byte(layout, group, sectors[index], i) == piece_byte(data, layout.sector_size, index, i)
+    }
+  }
+}
+
+// Byte `i` of one of the data's pieces, if it's cut into pieces of this size.
+pub spec fn piece_byte(data: [u8], size: Int, index: Int, i: Int) -> u8 {
+  opaque
+
+  data.get(index * size + i) else 0
+}
+
+// Whether this is what the group's data sectors hold, in the order of its buffer.
+pub spec fn stores(layout: Layout, group: [u8], data: [u8]) -> Bool {
+  data.size == layout.data_size()
+    and holds_in_order(layout, group, layout.data_positions(), data, layout.data_sectors())
+}

@@ -1,9 +1,9 @@
-// The ways to change one sector of a group. Each is proved to leave the others alone.
+// The ways to read and change a group's sectors. Each change is proved to leave the others alone.
 
 import ./field { times }
-import ./format { byte, is_from_own_row, is_same_except, rest_of_row }
+import ./format { byte, holds_in_order, is_from_own_row, is_same_except, rest_of_row }
 import ./kernels
-import ./layout { Layout, Position }
+import ./layout { Layout, Position, is_rising }
 
 pub fn write(layout: Layout, edit group: [u8], sector: Position, contents: [u8]) {
   require group.size == layout.group_size(), layout.has(sector), contents.size == layout.sector_size
@@ -61,4 +61,44 @@ pub fn restore(layout: Layout, edit group: [u8], sector: Position) {
     prove group[start..end].get(sector.drive * layout.sector_size + i)
       == rest_of_row(layout, row, Position { ..sector, row: 0 }, i)
   }
+}
+
+// Fills these sectors with the data, one after another.
+pub fn write_each(layout: Layout, edit group: [u8], targets: [Position], data: [u8]) {
+  require group.size == layout.group_size(), data.size == targets.size * layout.sector_size
+  proved require is_rising(targets), every sector in targets { layout.has(sector) }
+  claim holds_in_order(layout, group, targets, data, targets.size)
+  claim is_same_except(layout, group, old group, targets)
+
+  size = layout.sector_size
+  for done, sector in targets {
+    invariant holds_in_order(layout, group, targets, data, done)
+    invariant is_same_except(layout, group, old group, targets)
+
+    write(layout, edit group, sector, data[done * size..(done + 1) * size])
+    prove every i in 0..size {
+      byte(layout, group, sector, i) == format.piece_byte(data, size, done, i)
+    }
+  }
+}
+
+pub fn read_each(layout: Layout, group: [u8], sources: [Position]) -> List<u8> {
+  require group.size == layout.group_size(), sources.size * layout.sector_size <= group.size
+  proved require every sector in sources { layout.has(sector) }
+  claim result.size == sources.size * layout.sector_size
+  claim holds_in_order(layout, group, sources, result, sources.size)
+
+  size = layout.sector_size
+  var data = List<u8>()
+  data.reserve(sources.size * size)
+  for done, sector in sources {
+    invariant data.size == done * size, holds_in_order(layout, group, sources, data, done)
+
+    contents = group[layout.offset(sector)..layout.end(sector)]
+    proof format.sector_is_a_range(layout, group, sector)
+    proof format.one_more_piece(data, contents, size, done)
+    data.extend(contents)
+  }
+
+  data
 }

@@ -153,3 +153,25 @@ spec fn locate(layout: Layout, at: Int) -> (Position, Int) {
     in_row % layout.sector_size,
   )
 }
+
+pub proof fn one_more_piece(data: [u8], piece: [u8], size: Int, count: Int) {
+  require count >= 0, data.size == count * size, piece.size == size
+  claim every i in 0..size { piece_byte(data + piece, size, count, i) == piece[i] }
+  claim every index: Int, i: Int {
+    if 0 <= index < count and 0 <= i < size {
+      piece_byte(data + piece, size, index, i) == piece_byte(data, size, index, i)
+    }
+  }
+}
+
+pub proof fn stores_one_thing(layout: Layout, group: [u8], a: [u8], b: [u8]) {
+  require stores(layout, group, a), stores(layout, group, b)
+  claim a == b
+
+  size = layout.sector_size
+  prove every at in 0..a.size { a[at] == b[at] } by {
+    prove at / size < layout.data_sectors()
+    prove piece_byte(a, size, at / size, at % size) == a[at]
+    prove piece_byte(b, size, at / size, at % size) == b[at]
+  }
+}
