@@ -42,6 +42,10 @@ pub type Code { pub readonly layout: Layout, encoder: Plan, updater: Updater }
 // `drives` includes the one that holds parity. Rounded up to a power of two and multiplied by
 // `rows`, it can be at most 256.
 pub fn Code.new(drives: Int, rows: Int, sector_size: Int) -> Code fails BadLayout {
+  // It accepts every layout that `Layout.new` does.
+  claim succeeds == (Layout.new(drives, rows, sector_size) succeeds)
+  claim if succeeds { result.layout == Layout.new(drives, rows, sector_size) }
+
   // A layout is never used until its coefficients have been verified.
   claim before plan.for_loss(used, _) { coefficients.verify_layout(used) returned true }
   claim before Updater.new(used) { coefficients.verify_layout(used) returned true }

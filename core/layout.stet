@@ -62,6 +62,10 @@ pub fn max_rows(drives: DriveCount) -> RowCount { max_sectors >> drive_bits(driv
 pub fn drive_bits(drives: DriveCount) -> Int { u64(drives - 1).bit_width() }
 
 pub fn Layout.new(drives: Int, rows: Int, sector_size: Int) -> Layout fails BadLayout {
+  claim if succeeds {
+    result.drives == drives and result.rows == rows and result.sector_size == sector_size
+  }
+
   if not (2 <= drives <= max_sectors) { fail :bad_drive_count }
   if rows > max_rows(drives) { fail :too_many_rows(max_rows(drives)) }
   if rows < 1 or rows * (drives - 1) <= global_checks { fail :no_room_for_data }

@@ -48,15 +48,36 @@ pub fn restore(layout: Layout, edit group: [u8], sector: Position) {
   claim is_from_own_row(layout, group, old group, sector)
 
   (start, end) = (sector.row * layout.row_size(), (sector.row + 1) * layout.row_size())
-  spec row = group[start..end]
-  proof format.row_is_a_range(layout, group, sector.row)
   kernels.restore_parity(layout, edit group[start..end], sector.drive)
-  proof format.one_sector_changed(layout, group, old group, sector)
-  proof format.sector_is_a_range(layout, group, sector)
+  proof row_was_restored(layout, group, old group, sector)
+}
+
+// What the kernel does to a row's bytes, in terms of the whole group.
+pub proof fn row_was_restored(layout: Layout, group: [u8], before: [u8], sector: Position) {
+  spec start = sector.row * layout.row_size()
+  spec end = (sector.row + 1) * layout.row_size()
+
+  require group.size == layout.group_size(), layout.has(sector)
+  require format.is_same_outside(group, before, start, end)
+  require kernels.is_restored(
+    layout,
+    group[start..end],
+    before[start..end],
+    sector.drive,
+    layout.sector_size,
+  )
+
+  claim is_same_except(layout, group, before, [sector])
+  claim is_from_own_row(layout, group, before, sector)
+
+  row = before[start..end]
+  format.row_is_a_range(layout, before, sector.row)
+  format.one_sector_changed(layout, group, before, sector)
+  format.sector_is_a_range(layout, group, sector)
   prove every i in 0..layout.sector_size {
-    byte(layout, group, sector, i) == rest_of_row(layout, old group, sector, i)
+    byte(layout, group, sector, i) == rest_of_row(layout, before, sector, i)
   } by {
-    format.sum_of_copied_row(layout, row, old group, sector.row, i, layout.drives)
+    format.sum_of_copied_row(layout, row, before, sector.row, i, layout.drives)
     unfold byte(layout, row, Position { ..sector, row: 0 }, i)
     prove group[start..end].get(sector.drive * layout.sector_size + i)
       == rest_of_row(layout, row, Position { ..sector, row: 0 }, i)
