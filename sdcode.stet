@@ -18,6 +18,7 @@ import ./core/layout
 import ./core/plan
 import ./core/problems { check_data_sector, check_sector, check_size }
 import ./core/sectors
+import ./core/solver
 import ./core/triage
 import ./core/update { Updater }
 
@@ -173,8 +174,18 @@ pub fn Code.plan_repair(self, lost: [Position]) -> Plan fails BadArgument {
     if succeeds and triage.is_within(lost, dead, a, b) { result.unrecoverable.is_empty() }
   }
 
+  // Nobody could work out a sector that it gives up on.
+  claim if succeeds {
+    every sector in result.unrecoverable { format.is_undetermined(@layout, sector, lost) }
+  }
+
   for sector in lost { check_sector(@layout, sector) }
-  plan.for_loss(@layout, triage.triage(lost))
+  loss = triage.triage(lost)
+  prove every sector in loss.unrecoverable { format.is_undetermined(@layout, sector, lost) } by {
+    solver.is_beyond_recovery(@layout, sector, lost)
+  }
+
+  plan.for_loss(@layout, loss)
 }
 
 // Rebuilds the only lost sector of a row. It takes just that row, and works for any row of a group.

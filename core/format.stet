@@ -166,3 +166,27 @@ pub spec fn stores(layout: Layout, group: [u8], data: [u8]) -> Bool {
   data.size == layout.data_size()
     and holds_in_order(layout, group, layout.data_positions(), data, layout.data_sectors())
 }
+
+// Whether nobody could work this sector out. Whichever sound group lost these sectors, another has
+// the same survivors, and something else in this one.
+pub spec fn is_undetermined(layout: Layout, sector: Position, lost: [Position]) -> Bool {
+  opaque
+
+  every healthy: List<u8> {
+    if is_sound(layout, healthy) {
+      any other: List<u8> { is_lookalike(layout, other, healthy, sector, lost) }
+    }
+  }
+}
+
+pub spec fn is_lookalike(
+  layout: Layout,
+  other: [u8],
+  healthy: [u8],
+  sector: Position,
+  lost: [Position],
+) -> Bool {
+  opaque
+
+  is_damaged(layout, healthy, other, lost) and not is_same_sector(layout, healthy, other, sector)
+}

@@ -4,7 +4,7 @@
 // so putting that in its place leaves two equations whose only unknowns are the extras. Cramer's
 // rule then gives each extra as a sum of multiples of the surviving sectors.
 
-part proofs/solver, proofs/recovery, proofs/linearity
+part proofs/solver, proofs/recovery, proofs/linearity, proofs/exactness
 
 import ./coefficients { Link, is_solvable }
 import ./field

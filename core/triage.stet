@@ -44,10 +44,30 @@ pub fn triage(lost: [Position]) -> Triage {
     if is_within(lost, dead, a, b) { result.unrecoverable.is_empty() }
   }
 
+  // It only gives up on a sector if the others use up both global checks.
+  claim every sector in result.unrecoverable { has_two_extras_without(sector, lost) }
+
   sectors = in_order(lost)
   extras = find_extras(sectors)
   if extras.size <= global_checks {
     return Triage { rebuilt: sectors, unrecoverable: [], extras }
+  }
+
+  prove every sector in lost { has_two_extras_without(sector, lost) } by {
+    two_of_three_remain(lost, sector, extras[0], extras[1], extras[2])
+  }
+
+  give_up_on_hard_rows(sectors)
+}
+
+fn give_up_on_hard_rows(sectors: [Position]) -> Triage {
+  proved require is_rising(sectors)
+  claim every sector: Position {
+    result.rebuilt.has(sector) == (sectors.has(sector) and is_only_loss(sector, sectors))
+  }
+
+  claim every sector: Position {
+    result.unrecoverable.has(sector) == (sectors.has(sector) and not is_only_loss(sector, sectors))
   }
 
   Triage {
@@ -138,6 +158,21 @@ pub spec fn is_within(lost: [Position], dead: Int, a: Position, b: Position) -> 
   every sector in lost { sector.drive == dead or sector == a or sector == b }
 }
 
+// Whether `sector` would be an extra even if `ignored` hadn't been lost.
+pub spec fn is_extra_without(ignored: Position, sector: Position, lost: [Position]) -> Bool {
+  sector != ignored and lost.has(sector) and any other in lost {
+    other != ignored and other.row == sector.row and other.drive < sector.drive
+  }
+}
+
+pub spec fn has_two_extras_without(ignored: Position, lost: [Position]) -> Bool {
+  opaque
+
+  any a: Position, b: Position {
+    a != b and is_extra_without(ignored, a, lost) and is_extra_without(ignored, b, lost)
+  }
+}
+
 fn in_order(lost: [Position]) -> List<Position> {
   claim every sector in lost { result.has(sector) }
   claim every sector in result { lost.has(sector) }
@@ -172,6 +207,22 @@ proof fn three_extras_are_too_many(lost: [Position], x: Position, y: Position, z
   require follows_another(x, lost), follows_another(y, lost), follows_another(z, lost)
 
   claim every dead: Int, a: Position, b: Position { not is_within(lost, dead, a, b) }
+}
+
+proof fn two_of_three_remain(
+  lost: [Position],
+  ignored: Position,
+  x: Position,
+  y: Position,
+  z: Position,
+) {
+  require x < y and y < z, lost.has(x), lost.has(y), lost.has(z)
+  require follows_another(x, lost), follows_another(y, lost), follows_another(z, lost)
+  claim has_two_extras_without(ignored, lost)
+
+  prove is_extra_without(ignored, x, lost) or is_extra_without(ignored, y, lost)
+  prove is_extra_without(ignored, x, lost) or is_extra_without(ignored, z, lost)
+  prove is_extra_without(ignored, y, lost) or is_extra_without(ignored, z, lost)
 }
 
 fn follows_another(sector: Position, sectors: [Position]) -> Bool {

@@ -140,7 +140,7 @@ pub proof fn same_sectors_are_equal(layout: Layout, a: [u8], b: [u8]) {
 }
 
 // The sector that a byte of the buffer is in, and how far into it.
-spec fn locate(layout: Layout, at: Int) -> (Position, Int) {
+pub spec fn locate(layout: Layout, at: Int) -> (Position, Int) {
   opaque
 
   require 0 <= at < layout.group_size()
@@ -174,4 +174,15 @@ pub proof fn stores_one_thing(layout: Layout, group: [u8], a: [u8], b: [u8]) {
     prove piece_byte(a, size, at / size, at % size) == a[at]
     prove piece_byte(b, size, at / size, at % size) == b[at]
   }
+}
+
+pub proof fn locates(layout: Layout, sector: Position, i: Int) {
+  require layout.has(sector), 0 <= i < layout.sector_size
+  claim layout.offset(sector) + i < layout.group_size()
+    and locate(layout, layout.offset(sector) + i) == (sector, i)
+
+  prove layout.offset(sector) + i < layout.end(sector)
+
+  found = locate(layout, layout.offset(sector) + i).0
+  if found != sector { sectors_are_apart(layout, found, sector) }
 }
