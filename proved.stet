@@ -21,6 +21,7 @@ pub fn survives_a_drive_and_two_sectors(
   require data.size == code.layout.data_size(), junk.size == code.layout.group_size()
   require 0 <= dead < code.layout.drives, code.layout.has(a), code.layout.has(b)
   claim succeeds and result
+  claim terminates
 
   healthy = code.pack(data)
   lost = code.layout.drive_positions(dead) + [a, b]
@@ -37,6 +38,7 @@ pub fn a_row_repairs_itself(code: Code, data: [u8], lost: Position, junk: [u8]) 
   require data.size == code.layout.data_size(), junk.size == code.layout.group_size()
   require code.layout.has(lost)
   claim succeeds and result
+  claim terminates
 
   healthy = code.pack(data)
   var group = copy healthy
@@ -58,6 +60,7 @@ pub fn updating_matches_encoding(code: Code, data: [u8], target: Position, conte
   require data.size == code.layout.data_size(), contents.size == code.layout.sector_size
   require code.layout.is_data(target)
   claim succeeds and result
+  claim terminates
 
   var updated = code.pack(data)
   var fresh = copy updated
@@ -72,6 +75,7 @@ pub fn updating_matches_encoding(code: Code, data: [u8], target: Position, conte
 pub fn unpacking_undoes_packing(code: Code, data: [u8]) -> Bool {
   require data.size == code.layout.data_size()
   claim succeeds and result
+  claim terminates
 
   group = code.pack(data)
   unpacked = code.unpack(group)
