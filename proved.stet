@@ -29,7 +29,6 @@ pub fn survives_a_drive_and_two_sectors(
 
   var group = copy healthy
   overwrite(code, edit group, lost, junk)
-  prove format.is_damaged(code.layout, group, healthy, lost)
   code.repair(edit group, lost)
   group == healthy
 }

@@ -98,11 +98,7 @@ fn verify(table: [List<Pair>]) -> Bool {
 
   var last_used_by: [Position?; 256] = [none; 256]
   for row, pairs in table {
-    invariant is_checked_before(table, last_used_by, Link { row, anchor: 0, extra: 0 })
-
     for anchor, own in pairs {
-      invariant is_checked_before(table, last_used_by, Link { row, anchor, extra: 0 })
-
       position = Position { row, drive: anchor }
       for extra, other in pairs {
         spec link = Link { row, anchor, extra }

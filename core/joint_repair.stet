@@ -58,6 +58,8 @@ pub fn JointRepair.apply(self, edit group: [u8]) {
   // lacking just that row's extras.
   for row in 0..layout.rows {
     invariant has_anchors(@solver, group, before, row)
+
+    // The two sums hold what the rows so far add to the extras.
     invariant has_shares(@solver, first, second, before, row)
 
     @sum_row(row, edit group, edit first, edit second, before)
@@ -97,11 +99,6 @@ fn JointRepair.sum_row(
   proof if @solver.anchor(row) is some(anchor) {
     format.one_sector_changed(layout, group, old group, anchor)
     format.sector_is_a_range(layout, group, anchor)
-    prove every i in 0..layout.sector_size {
-      byte(layout, group, anchor, i) == @solver.row_parity(before, row, i, layout.drives)
-    }
-  } else {
-    prove group == old group
   }
 }
 

@@ -53,7 +53,6 @@ pub fn Term.new(offset: Size, factors: Pair) -> Term {
   claim result.offset == offset and result.factors == factors
 
   proof multiplier_was_checked(factors.first)
-  proof multiplier_was_checked(factors.second)
   Term {
     offset,
     factors: proof_only(factors),
@@ -239,6 +238,8 @@ inline fn sum_blocks<n>(
   var at = start
   while at + n <= first.size {
     invariant has_parity(row, before.row, terms, target, at)
+
+    // The sums have got just as far as the parity.
     invariant has_sums(first, second, before, terms, at)
 
     var parity = [u8(0); n]
@@ -302,14 +303,6 @@ inline fn add_products<n>(edit first: [u8; n], edit second: [u8; n], term: Term,
     high[k] = block[k] >> 4
   }
 
-  prove every k in 0..n {
-    term.first.product(block[k]) == times(term.factors.first, block[k])
-  }
-
-  prove every k in 0..n {
-    term.second.product(block[k]) == times(term.factors.second, block[k])
-  }
-
   for k in 0..n {
     first[k] ^= term.first.low[low[k]] ^ term.first.high[high[k]]
   }
@@ -331,9 +324,6 @@ pub simd fn add_multiple(edit target: [u8], source: [u8], factor: u8) {
   claim every i in 0..target.size { target[i] == (old target)[i] ^ times(factor, source[i]) }
 
   proof multiplier_was_checked(factor)
-  prove every i in 0..source.size {
-    multipliers[factor].product(source[i]) == times(factor, source[i])
-  }
 
   low = multipliers[factor].low
   high = multipliers[factor].high

@@ -135,15 +135,7 @@ fn first_positions(count: Size, width: Size) -> List<Position> {
   claim every sector: Position { result.has(sector) == is_among_first(sector, count, width) }
   claim result.size == count, is_rising(result)
 
-  sectors = List.filled_by(count, i => Position { row: i / width, drive: i % width })
-  prove every sector: Position {
-    if is_among_first(sector, count, width) { sectors.has(sector) }
-  } by {
-    index_splits(sector.row, sector.drive, width)
-    prove sectors.get(sector.row * width + sector.drive) == sector
-  }
-
-  sectors
+  List.filled_by(count, i => Position { row: i / width, drive: i % width })
 }
 
 spec fn is_among_first(sector: Position, count: Int, width: Int) -> Bool {

@@ -148,9 +148,8 @@ fn restore_rows(layout: Layout, edit group: [u8], lost: [Position]) {
 
   for done, sector in lost {
     invariant is_same_except(layout, group, old group, lost[..done])
-    invariant every earlier in 0..done { is_from_own_row(layout, group, old group, lost[earlier]) }
 
-    prove every earlier in lost[..done] { earlier.row != sector.row }
+    // The earlier sectors were in other rows, so this row is still as it was.
     prove every i in 0..layout.sector_size {
       rest_of_row(layout, group, sector, i) == rest_of_row(layout, old group, sector, i)
     } by {

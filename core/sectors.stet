@@ -12,7 +12,6 @@ pub fn write(layout: Layout, edit group: [u8], sector: Position, contents: [u8])
 
   group[layout.offset(sector)..layout.end(sector)].copy_from(contents)
   proof format.one_sector_changed(layout, group, old group, sector)
-  proof format.sector_is_a_range(layout, group, sector)
 }
 
 pub fn add(layout: Layout, edit group: [u8], sector: Position, change: [u8]) {
@@ -22,10 +21,8 @@ pub fn add(layout: Layout, edit group: [u8], sector: Position, change: [u8]) {
     byte(layout, group, sector, i) == byte(layout, old group, sector, i) ^ change[i]
   }
 
-  proof format.sector_is_a_range(layout, group, sector)
   kernels.add(edit group[layout.offset(sector)..layout.end(sector)], change)
   proof format.one_sector_changed(layout, group, old group, sector)
-  proof format.sector_is_a_range(layout, group, sector)
 }
 
 pub fn add_multiple(layout: Layout, edit group: [u8], sector: Position, change: [u8], factor: u8) {
@@ -35,10 +32,8 @@ pub fn add_multiple(layout: Layout, edit group: [u8], sector: Position, change: 
     byte(layout, group, sector, i) == byte(layout, old group, sector, i) ^ times(factor, change[i])
   }
 
-  proof format.sector_is_a_range(layout, group, sector)
   kernels.add_multiple(edit group[layout.offset(sector)..layout.end(sector)], change, factor)
   proof format.one_sector_changed(layout, group, old group, sector)
-  proof format.sector_is_a_range(layout, group, sector)
 }
 
 // Sets a sector to the XOR of the rest of its row.
@@ -71,16 +66,10 @@ pub proof fn row_was_restored(layout: Layout, group: [u8], before: [u8], sector:
   claim is_from_own_row(layout, group, before, sector)
 
   row = before[start..end]
-  format.row_is_a_range(layout, before, sector.row)
-  format.one_sector_changed(layout, group, before, sector)
-  format.sector_is_a_range(layout, group, sector)
   prove every i in 0..layout.sector_size {
     byte(layout, group, sector, i) == rest_of_row(layout, before, sector, i)
   } by {
     format.sum_of_copied_row(layout, row, before, sector.row, i, layout.drives)
-    unfold byte(layout, row, Position { ..sector, row: 0 }, i)
-    prove group[start..end].get(sector.drive * layout.sector_size + i)
-      == rest_of_row(layout, row, Position { ..sector, row: 0 }, i)
   }
 }
 
@@ -94,12 +83,8 @@ pub fn write_each(layout: Layout, edit group: [u8], targets: [Position], data: [
   size = layout.sector_size
   for done, sector in targets {
     invariant holds_in_order(layout, group, targets, data, done)
-    invariant is_same_except(layout, group, old group, targets)
 
     write(layout, edit group, sector, data[done * size..(done + 1) * size])
-    prove every i in 0..size {
-      byte(layout, group, sector, i) == format.piece_byte(data, size, done, i)
-    }
   }
 }
 

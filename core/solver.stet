@@ -84,7 +84,6 @@ fn Solver.columns(self) -> (Pair, Pair) {
 
   // The stand-in makes a lone extra come from the first global check.
   if @extras.size == 1 {
-    proof field.zero_and_one(first.first)
     proof field.zero_and_one(first.second)
     return (first, Pair { first: 0, second: 1 })
   }

@@ -91,11 +91,6 @@ pub fn Triage.anchors(self, layout: Layout) -> List<Position?> {
 
   var anchors: List<Position?> = List.filled(layout.rows, none)
   for at, sector in reverse @rebuilt {
-    invariant anchors.size == layout.rows
-    invariant every row, entry in anchors {
-      if entry is some(anchor) { @rebuilt.has(anchor) and anchor.row == row }
-    }
-
     invariant every i in at..@rebuilt.size {
       anchors[@rebuilt[i].row] is some(anchor) and anchor.drive <= @rebuilt[i].drive
     }
@@ -145,8 +140,6 @@ proof fn follower_is_extra(layout: Layout, loss: Triage, sector: Position) {
   require every other: Position { loss.rebuilt.has(other) == layout.is_check(other) }
   require layout.is_check(sector), sector.drive < layout.drives - 1
   claim loss.extras.has(Position { ..sector, drive: sector.drive + 1 })
-
-  prove loss.rebuilt.has(sector), loss.rebuilt.has(Position { ..sector, drive: sector.drive + 1 })
 }
 
 // Whether its row lost no other sector.
@@ -220,9 +213,11 @@ proof fn two_of_three_remain(
   require follows_another(x, lost), follows_another(y, lost), follows_another(z, lost)
   claim has_two_extras_without(ignored, lost)
 
-  prove is_extra_without(ignored, x, lost) or is_extra_without(ignored, y, lost)
-  prove is_extra_without(ignored, x, lost) or is_extra_without(ignored, z, lost)
-  prove is_extra_without(ignored, y, lost) or is_extra_without(ignored, z, lost)
+  // Ignoring a sector costs at most one extra: itself, or else the one that takes its place as
+  // anchor.
+  prove is_extra_without(ignored, x, lost) or is_extra_without(ignored, y, lost),
+    is_extra_without(ignored, x, lost) or is_extra_without(ignored, z, lost),
+    is_extra_without(ignored, y, lost) or is_extra_without(ignored, z, lost)
 }
 
 fn follows_another(sector: Position, sectors: [Position]) -> Bool {

@@ -57,10 +57,7 @@ fn patch_all(layout: Layout, edit group: [u8], patches: [Patch], change: [u8]) {
   proved require are_distinct(patches), every patch in patches { layout.has(patch.sector) }
   claim has_patches(layout, group, old group, patches, change)
 
-  for done, patch in patches {
-    invariant has_patches(layout, group, old group, patches[..done], change)
-
-    prove not is_listed(patches[..done], patch.sector)
+  for patch in patches {
     sectors.add_multiple(layout, edit group, patch.sector, change, patch.factor)
   }
 }

@@ -57,8 +57,6 @@ proof fn distinct_slopes_are_solvable(layout: Layout, table: [List<Pair>]) {
       determinant(a.difference(layout), b.difference(layout)) != 0
     }
   } by {
-    slope_in_table(layout, table, a)
-    slope_in_table(layout, table, b)
     pair.different_slopes_are_independent(a.difference(layout), b.difference(layout))
   }
 }
@@ -80,10 +78,7 @@ proof fn weights_by_label(layout: Layout, row: Int, drive: Int) {
   claim weights(layout, row, drive)
     == Pair { first: u8(drive), second: times(u8(drive), label_of(layout, row) ^ u8(drive)) }
 
-  unfold label_of(layout, row)
-  prove label_of(layout, row) ^ u8(drive) == row * format.width(layout.drives) + drive by {
-    cases drive_bits(layout.drives)
-  }
+  prove label_of(layout, row) ^ u8(drive) == row * format.width(layout.drives) + drive
 }
 
 spec fn expected_slope(layout: Layout, link: Link) -> u8 {
@@ -119,7 +114,6 @@ proof fn label_gives_row(layout: Layout, link: Link) {
   claim Int(expected_slope(layout, link)) >> drive_bits(layout.drives) == link.row
 
   unfold label_of(layout, link.row)
-  cases drive_bits(layout.drives)
 }
 
 proof fn slopes_differ(layout: Layout, a: Link, b: Link) {
@@ -139,7 +133,6 @@ proof fn formula_has_distinct_slopes(layout: Layout, table: [List<Pair>]) {
   prove every a: Link {
     if has_link(table, a) { slope_of(table, a) is not none }
   } by {
-    slope_in_table(layout, table, a)
     slope_by_label(layout, a)
   }
 
@@ -148,8 +141,6 @@ proof fn formula_has_distinct_slopes(layout: Layout, table: [List<Pair>]) {
       slope_of(table, a) != slope_of(table, b)
     }
   } by {
-    slope_in_table(layout, table, a)
-    slope_in_table(layout, table, b)
     slopes_differ(layout, a, b)
   }
 }

@@ -121,7 +121,6 @@ proof fn Solver.flips_sector(self, group: [u8], changed: Position, sector: Posit
     == byte(@layout, group, sector, i) ^ @flip_in(changed, sector)
 
   format.locates(@layout, sector, i)
-  format.sector_is_a_range(@layout, group, sector)
   format.sector_is_a_range(@layout, @flipped(group, changed), sector)
   unfold @flipped_byte(group, changed, @layout.offset(sector) + i)
 }
@@ -134,17 +133,13 @@ proof fn Solver.flipping_is_patching(self, group: [u8], changed: Position) {
   claim @is_patched(other, group, changed)
   claim byte(@layout, other, changed, 0) != byte(@layout, group, changed, 0)
 
-  unfold @flip_in(changed, changed)
   @flips_sector(group, changed, changed, 0)
   prove every sector: Position, i: Int {
     if @layout.has(sector) and sector != changed and 0 <= i < @layout.sector_size {
       byte(@layout, other, sector, i) == @patched(other, group, changed, sector, i)
     }
   } by {
-    @flips_sector(group, changed, changed, i)
     prove format.change_in(@layout, other, group, changed, i) == 1
-    @flips_sector(group, changed, sector, i)
-    unfold @flip_in(changed, sector)
     field.zero_and_one(@flip_in(changed, sector))
   }
 }

@@ -29,7 +29,6 @@ proof fn tables_multiply(a: u8, b: u8) {
   claim look_up_product(a, b) == times(a, b)
 
   pair_was_checked(a, b)
-  unfold times(a, b)
   if b != 0 { tables_multiply(a, b >> 1) }
 }
 
@@ -40,7 +39,6 @@ proof fn tables_divide(a: u8, b: u8) {
 
   pair_was_checked(a, b)
   tables_multiply(a, b)
-  tables_multiply(look_up_quotient(a, b), b)
 }
 
 pub proof fn cancels(a: u8, b: u8, factor: u8) {
@@ -56,9 +54,6 @@ pub proof fn zero_and_one(a: u8) {
   claim times(a, 0) == 0 and times(0, a) == 0
   claim times(a, 1) == a and times(1, a) == a
 
-  unfold times(a, 1) 2
-  unfold times(1, a)
-  unfold times(0, a)
   if a != 0 { zero_and_one(a >> 1) }
 }
 
@@ -80,9 +75,6 @@ pub proof fn reorders(a: u8, b: u8, c: u8) {
   decreases b
   claim times(times(a, b), c) == times(times(a, c), b)
 
-  zero_and_one(c)
-  unfold times(a, b)
-  unfold times(times(a, c), b)
   if b != 0 {
     reorders(a, b >> 1, c)
     distributes(times_two(times(a, b >> 1)), a, c)
@@ -103,7 +95,6 @@ pub proof fn associates(a: u8, b: u8, c: u8) {
 
   commutes(a, b)
   reorders(b, a, c)
-  commutes(a, times(b, c))
 }
 
 pub proof fn distributes_right(a: u8, b: u8, c: u8) {
@@ -111,8 +102,6 @@ pub proof fn distributes_right(a: u8, b: u8, c: u8) {
 
   distributes(b, c, a)
   commutes(a, b)
-  commutes(a, c)
-  commutes(a, b ^ c)
 }
 
 pub proof fn in_any_order(a: u8, b: u8, c: u8) {
@@ -122,10 +111,8 @@ pub proof fn in_any_order(a: u8, b: u8, c: u8) {
   claim product == times(c, times(a, b)) and product == times(c, times(b, a))
 
   commutes(a, b)
-  commutes(a, c)
   associates(a, b, c)
   associates(b, a, c)
-  commutes(c, times(a, b))
 }
 
 pub proof fn regroups(a: u8, b: u8, c: u8, d: u8) { claim (a ^ b) ^ (c ^ d) == (a ^ c) ^ (b ^ d) }

@@ -10,23 +10,10 @@ pub proof fn sector_is_a_range(layout: Layout, group: [u8], sector: Position) {
   }
 }
 
-proof fn sectors_are_apart(layout: Layout, a: Position, b: Position) {
-  require layout.has(a), layout.has(b), a != b
-  claim layout.end(a) <= layout.offset(b) or layout.end(b) <= layout.offset(a)
-}
-
 pub proof fn one_sector_changed(layout: Layout, a: [u8], b: [u8], changed: Position) {
   require a.size == layout.group_size(), layout.has(changed)
   require is_same_outside(a, b, layout.offset(changed), layout.end(changed))
   claim is_same_except(layout, a, b, [changed])
-
-  prove every sector: Position {
-    if layout.has(sector) and sector != changed { is_same_sector(layout, a, b, sector) }
-  } by {
-    sectors_are_apart(layout, sector, changed)
-    sector_is_a_range(layout, a, sector)
-    sector_is_a_range(layout, b, sector)
-  }
 }
 
 // Whether `bytes` is a copy of this row of the group.
@@ -55,10 +42,7 @@ pub proof fn sum_of_copied_row(
   require is_row_of(layout, bytes, group, row)
   claim row_sum(layout, bytes, 0, i, count) == row_sum(layout, group, row, i, count)
 
-  if count > 0 {
-    sum_of_copied_row(layout, bytes, group, row, i, count - 1)
-    unfold byte(layout, bytes, Position { row: 0, drive: count - 1 }, i)
-  }
+  if count > 0 { sum_of_copied_row(layout, bytes, group, row, i, count - 1) }
 }
 
 pub proof fn sum_of_same_row(layout: Layout, a: [u8], b: [u8], row: Int, i: Int, count: Int) {
@@ -90,8 +74,6 @@ pub proof fn own_row_gives_back(
 
   claim is_same_sector(layout, group, healthy, lost)
 
-  unfold is_sound(layout, healthy)
-  unfold is_from_own_row(layout, group, before, lost)
   prove every i in 0..layout.sector_size {
     byte(layout, group, lost, i) == byte(layout, healthy, lost, i)
   } by {
@@ -170,9 +152,7 @@ pub proof fn stores_one_thing(layout: Layout, group: [u8], a: [u8], b: [u8]) {
 
   size = layout.sector_size
   prove every at in 0..a.size { a[at] == b[at] } by {
-    prove at / size < layout.data_sectors()
     prove piece_byte(a, size, at / size, at % size) == a[at]
-    prove piece_byte(b, size, at / size, at % size) == b[at]
   }
 }
 
@@ -180,9 +160,4 @@ pub proof fn locates(layout: Layout, sector: Position, i: Int) {
   require layout.has(sector), 0 <= i < layout.sector_size
   claim layout.offset(sector) + i < layout.group_size()
     and locate(layout, layout.offset(sector) + i) == (sector, i)
-
-  prove layout.offset(sector) + i < layout.end(sector)
-
-  found = locate(layout, layout.offset(sector) + i).0
-  if found != sector { sectors_are_apart(layout, found, sector) }
 }

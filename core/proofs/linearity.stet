@@ -81,7 +81,6 @@ proof fn Solver.row_follows(
   pair.scaled_by_zero_and_one(@factors_of(sector))
   prove @factors_of(sector).scaled(own) == factors.scaled(own)
   pair.scaled_by_sum(@factors_of(sector), value, own)
-  pair.scaled_by_sum(factors, earlier, own)
   pair.regroups(
     @row_share(b, row, i, count - 1),
     factors.scaled(earlier),
@@ -250,7 +249,6 @@ pub proof fn Solver.sound_is_patched(self, after: [u8], before: [u8], changed: P
       byte(@layout, after, sector, i) == @patched(after, before, changed, sector, i)
     }
   } by {
-    prove @is_only_change(after, before, changed, i)
     if @is_lost(sector) {
       @patched_is_repaired(after, before, changed, i, sector)
       @byte_is_recovered(after, after, sector, i)

@@ -28,12 +28,7 @@ pub proof fn regroups(a: Pair, b: Pair, c: Pair, d: Pair) {
   claim a.plus(b).plus(c.plus(d)) == a.plus(c).plus(b.plus(d))
 }
 
-pub proof fn scaled_by_zero_and_one(a: Pair) {
-  claim a.scaled(0) == zero and a.scaled(1) == a
-
-  field.zero_and_one(a.first)
-  field.zero_and_one(a.second)
-}
+pub proof fn scaled_by_zero_and_one(a: Pair) { claim a.scaled(0) == zero and a.scaled(1) == a }
 
 pub proof fn sum_scaled(a: Pair, b: Pair, x: u8) {
   claim a.plus(b).scaled(x) == a.scaled(x).plus(b.scaled(x))
@@ -46,30 +41,24 @@ pub proof fn scaled_by_sum(a: Pair, x: u8, y: u8) {
   claim a.scaled(x ^ y) == a.scaled(x).plus(a.scaled(y))
 
   field.distributes_right(a.first, x, y)
-  field.distributes_right(a.second, x, y)
 }
 
 pub proof fn scaled_twice(a: Pair, x: u8, y: u8) {
   claim a.scaled(x).scaled(y) == a.scaled(times(x, y))
 
   field.associates(a.first, x, y)
-  field.associates(a.second, x, y)
 }
 
 pub proof fn simple_mixes(a: Pair, b: Pair) {
   claim mix(a, b, zero) == zero
   claim mix(a, b, Pair { first: 1, second: 0 }) == a
     and mix(a, b, Pair { first: 0, second: 1 }) == b
-
-  scaled_by_zero_and_one(a)
-  scaled_by_zero_and_one(b)
 }
 
 pub proof fn mixes_add(a: Pair, b: Pair, u: Pair, v: Pair) {
   claim mix(a, b, u.plus(v)) == mix(a, b, u).plus(mix(a, b, v))
 
   scaled_by_sum(a, u.first, v.first)
-  scaled_by_sum(b, u.second, v.second)
   regroups(a.scaled(u.first), a.scaled(v.first), b.scaled(u.second), b.scaled(v.second))
 }
 
@@ -78,7 +67,6 @@ pub proof fn mixes_scale(a: Pair, b: Pair, u: Pair, x: u8) {
 
   sum_scaled(a.scaled(u.first), b.scaled(u.second), x)
   scaled_twice(a, u.first, x)
-  scaled_twice(b, u.second, x)
 }
 
 proof fn determinants_balance(a: Pair, b: Pair, c: Pair) {
@@ -119,7 +107,6 @@ pub proof fn cramers_rule(a: Pair, b: Pair, goal: Pair, amounts: Pair) {
 
   determinants_balance(a, b, goal)
   mixes_scale(a, b, amounts, whole)
-  unfold mix(a, b, amounts.scaled(whole))
   field.cancels(mix(a, b, amounts).first, goal.first, whole)
   field.cancels(mix(a, b, amounts).second, goal.second, whole)
 }
@@ -130,7 +117,6 @@ pub proof fn only_zero_mixes_to_zero(a: Pair, b: Pair, amounts: Pair) {
 
   unfold mix(a, b, amounts)
   field.commutes(a.first, b.second)
-  field.commutes(a.second, b.first)
   multiples_never_meet(a, b, amounts.first, amounts.second)
   multiples_never_meet(b, a, amounts.second, amounts.first)
 }
@@ -139,7 +125,6 @@ proof fn multiples_never_meet(a: Pair, b: Pair, x: u8, y: u8) {
   require determinant(a, b) != 0, a.scaled(x) == b.scaled(y)
   claim x == 0
 
-  field.reorders(a.first, b.second, x)
   field.reorders(a.second, b.first, x)
   field.reorders(b.first, b.second, y)
   field.reorders(b.second, b.first, y)

@@ -14,12 +14,6 @@ proof fn rows_recover(plan: Plan, group: [u8], before: [u8]) {
       format.is_same_sector(plan.layout, group, healthy, sector)
     }
   } by {
-    prove every other: Position {
-      if plan.layout.has(other) and other.row == sector.row and other != sector {
-        plan.reads.has(other)
-      }
-    }
-
     format.own_row_gives_back(plan.layout, group, before, healthy, sector)
   }
 }
@@ -33,6 +27,7 @@ proof fn joint_repair_is_right(plan: Plan, solver: Solver, group: [u8], before: 
   claim is_recovered(plan, group, before)
   claim if is_encoder(plan) { is_sound(plan.layout, group) }
 
+  // This gives the first claim, and the rest follow in order.
   solver.survivors_are_kept(group, before)
   prove every sector in plan.rebuilt {
     if is_only_loss(sector, plan.rebuilt) { is_from_own_row(plan.layout, group, before, sector) }

@@ -40,8 +40,6 @@ proof fn Solver.role_matches_weights(self, sector: Position) {
 
   pair.simple_mixes(@columns().0, @columns().1)
   unfold @role(sector)
-  unfold @factors_of(sector)
-  unfold @anchor_weights(sector.row)
   prove @mix(@role(sector)) == @reduced(sector)
 }
 
@@ -55,8 +53,6 @@ proof fn Solver.one_more_in_error(self, group: [u8], before: [u8], sector: Posit
     == earlier.plus(@role(sector).scaled(value))
 
   unfold @role(sector)
-  unfold @row_error(group, before, sector.row, i, sector.drive)
-  unfold @row_error(group, before, sector.row, i, sector.drive + 1)
   field.zero_and_one(value)
   extras = @extras_among(group, sector.row, i, sector.drive)
   pair.regroups(
@@ -106,7 +102,6 @@ proof fn Solver.row_checks_show_error(
   if count == 0 {
     prove @row_error(group, before, row, i, count) == pair.zero
     pair.simple_mixes(@columns().0, @columns().1)
-    pair.scaled_by_zero_and_one(@anchor_weights(row))
     return
   }
 
@@ -164,7 +159,6 @@ proof fn Solver.checks_show_error(self, group: [u8], before: [u8], i: Int, rows:
   (a, b) = @columns()
   if rows == 0 {
     prove @error(group, before, i, rows) == pair.zero
-    pair.simple_mixes(a, b)
     return
   }
 
@@ -196,7 +190,6 @@ proof fn Solver.byte_is_recovered(self, healthy: [u8], before: [u8], sector: Pos
     )
   }
 
-  unfold @error(healthy, before, i, @layout.rows)
   pair.no_difference(@shares(before, i, @layout.rows), @extras_above(healthy, i, @layout.rows))
   if @anchors[sector.row] == sector { @anchor_decides_row(healthy, before, sector, i) }
 }
@@ -210,8 +203,6 @@ proof fn Solver.anchor_decides_row(self, group: [u8], before: [u8], anchor: Posi
 
   (row, count) = (anchor.row, @layout.drives)
   @row_splits(group, before, row, i, count)
-  unfold @lost_among(group, row, i, count)
-  unfold @repaired(before, anchor, i, @extras.size)
   extras = @extras_among(group, row, i, count)
   xor_moves_first(
     @row_parity(before, row, i, count),

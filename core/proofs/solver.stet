@@ -67,9 +67,6 @@ proof fn Solver.one_more_lost(self, group: [u8], sector: Position, i: Int) {
   claim @lost_among(group, sector.row, i, sector.drive + 1)
     == if @is_lost(sector) { earlier ^ byte(@layout, group, sector, i) } else { earlier }
 
-  unfold @lost_among(group, sector.row, i, sector.drive)
-  unfold @lost_among(group, sector.row, i, sector.drive + 1)
-
   (row, count) = (sector.row, sector.drive)
   extras = @extras_among(group, row, i, count)
   xor_moves_last(

@@ -87,7 +87,7 @@ pub proof fn Updater.leaves_the_rest(self, group: [u8], before: [u8], target: Po
     }
   }
 
-  prove every value: u8 { field.times(0, value) == 0 } by { field.zero_and_one(value) }
+  prove every value: u8 { field.times(0, value) == 0 }
 }
 
 pub proof fn Updater.encoding_is_patching(
@@ -100,7 +100,6 @@ pub proof fn Updater.encoding_is_patching(
   require @layout.is_data(target), is_reencoded(@layout, fresh, healthy, target, contents)
   claim @is_patched(fresh, healthy, target)
 
-  unfold is_reencoded(@layout, fresh, healthy, target, contents)
   @solver.sound_is_patched(fresh, healthy, target)
 }
 
@@ -121,7 +120,6 @@ pub proof fn Updater.sector_matches_encoding(
   claim is_same_sector(@layout, group, fresh, sector)
 
   @encoding_is_patching(fresh, healthy, target, contents)
-  prove holds(@layout, fresh, target, contents)
   unfold @is_patched(group, before, target)
   unfold @is_patched(fresh, healthy, target)
 }
@@ -144,8 +142,6 @@ pub proof fn Updater.matches_encoding(
   } by {
     @sector_matches_encoding(group, before, fresh, before, target, contents, sector)
   }
-
-  prove format.is_sound(@layout, fresh)
 
   format.same_sectors_are_equal(@layout, group, fresh)
 }
