@@ -86,10 +86,12 @@ fn overwrite(code: Code, edit group: [u8], lost: [Position], junk: [u8]) {
   require group.size == code.layout.group_size(), junk.size == group.size
   proved require every sector in lost { code.layout.has(sector) }
   claim format.is_same_except(code.layout, group, old group, lost)
+  claim format.is_same_in(code.layout, group, junk, lost)
 
   layout = code.layout
-  for sector in lost {
+  for done, sector in lost {
     invariant format.is_same_except(layout, group, old group, lost)
+    invariant format.is_same_in(layout, group, junk, lost[..done])
 
     sectors.write(layout, edit group, sector, junk[layout.offset(sector)..layout.end(sector)])
   }

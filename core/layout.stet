@@ -98,7 +98,7 @@ pub fn Layout.offset(self, position: Position) -> Size {
 // Where a sector ends in a group's buffer.
 pub fn Layout.end(self, position: Position) -> Size {
   require @has(position)
-  claim result <= @group_size()
+  claim result == @offset(position) + @sector_size, result <= @group_size()
 
   @offset(position) + @sector_size
 }

@@ -1,0 +1,18 @@
+import random
+import ./sdcode { Layout }
+import ./tests/groups { code_like }
+
+// A promise whose `require` nobody could meet would still be proved.
+test "real arguments meet what each promise requires" (shape: Layout, size: u8, seed: u32) {
+  code = code_like(shape, size)
+  var rng = random.new(seed)
+  data = rng.bytes(code.layout.data_size())
+  junk = rng.bytes(code.layout.group_size())
+  bad = rng.sample(shape.positions(), 2)
+  target = shape.data_positions()[rng.below(shape.data_sectors())]
+
+  expect survives_a_drive_and_two_sectors(code, data, rng.below(shape.drives), bad[0], bad[1], junk)
+  expect a_row_repairs_itself(code, data, bad[0], junk)
+  expect updating_matches_encoding(code, data, target, rng.bytes(code.layout.sector_size))
+  expect unpacking_undoes_packing(code, data)
+}
