@@ -33,11 +33,12 @@ pub fn Updater.apply(self, edit group: [u8], target: Position, contents: [u8]) {
     contents.size == @layout.sector_size
   claim holds(@layout, group, target, contents), @is_patched(group, old group, target)
 
+  // Both allocations come before the first write, since no proof rules out running out of memory.
+  patches = @patches(target)
   var change = copy contents
   proof format.sector_is_a_range(@layout, group, target)
   kernels.add(edit change, group[@layout.offset(target)..@layout.end(target)])
   sectors.write(@layout, edit group, target, contents)
-  patches = @patches(target)
   patch_all(@layout, edit group, patches, change)
 
   prove not is_listed(patches, target)
