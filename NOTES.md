@@ -14,6 +14,7 @@
 5. A repair never changes a sector that it doesn't rebuild, and encoding never changes my data.
 6. A layout is never used until its coefficients have been verified.
 7. A call that's refused for a bad argument changes nothing.
+8. No call on a `Code` or a `Plan` panics, which could leave my group half written.
 
 ## Other rules
 - A layout needs at least 2 drives, and at least one sector left for data.

@@ -70,23 +70,42 @@ sector size and number of groups:
     stet build bench/main.stet -o tmp/bench && tmp/bench 8 16 4096 2048
 
 ## What's proved, and what's tested
-**Proved,** for every call that returns:
-- A plan never gives up on anything when one drive and two other sectors are lost, and never on a
-  row's only lost sector.
-- A plan lists each lost sector as either rebuilt or unrecoverable, and lists no other as either.
-  Applying it to a buffer of the right size fails exactly when it lists something as unrecoverable.
+**Proved,** for every layout, sector size and contents. A group is *sound* if it satisfies the
+equations above, which core/format.stet states for the claims.
+- `encode` and `pack` give a sound group. `encode` leaves the data alone, and `unpack` undoes `pack`.
+- If a sound group loses one drive and any two other sectors, `repair` succeeds and every byte comes
+  back, whatever the lost sectors were left holding.
+- After any loss, each lost sector is either rebuilt with what it held in the sound group, or listed
+  as unrecoverable. `repair` and `apply` fail with the plan's list, exactly when it isn't empty.
+  Nobody could work out a listed sector: another sound group has the same survivors, and differs
+  there.
+- A row's only lost sector becomes the XOR of the rest of that row, whatever the other rows hold.
+- A repair changes only the sectors that it rebuilds. It's right as long as the plan's `reads` are,
+  and those never include a lost sector. Unless it rebuilds two sectors of one row, they're all in
+  the rows that it repairs.
+- `update` leaves a sound group with the same bytes as encoding it afresh. It changes only the
+  sectors in `update_positions`, at most six, and encoding afresh would change no others. Each of
+  them comes out right if it and the target were right before, whatever the rest of the buffer holds.
 - `encode`, `repair`, `apply`, `repair_row` and `update` change nothing when they refuse an argument.
+- `Code.new` verifies the coefficients before it uses them. The solver can solve whatever that check
+  accepts, and it accepts the coefficients of every layout.
+- No call panics, except `Layout.offset` and `Layout.end` for a position outside the group.
 
-**Checked at run time:** `Code.new` verifies that the coefficients can solve every such loss. The
-tests run that check on the tallest layout for each number of drives. Many indexes are also checked
-as the code runs, so it isn't proved that no call panics.
+proved.stet has the spec's three promises as short programs of real calls. The other claims are at
+the top of each function, starting from sdcode.stet, and most of their lemmas are in core/proofs/.
 
-**Only tested** is everything about the bytes themselves:
-- Encoding satisfies the equations above, as a separate plain version works them out.
-- A dead drive and two more sectors come back right: in every way on nine small layouts, and on
-  samples of the rest.
-- The unrecoverable list is the one that Gaussian elimination gives, a repair uses only the sectors
-  that it lists, and it changes only those that it rebuilds: for every loss in small groups, and
-  samples in larger ones.
-- A row with one loss is repaired without the other rows, and an update gives the same bytes as
-  encoding afresh.
+**Where the proofs stop.** They're about the source, vector loops included, and not about the machine
+code that's built from it. They don't cover speed or running out of memory, and they assume the claims
+of Stet's standard library. They take a group's sizes, and which of its sectors hold data, from
+`Layout`, as the code does. Nothing checks that the group you pass in is sound.
+
+**Only tested:**
+- The built vector code writes the format above, as a separate plain version works it out, both with
+  AVX-512 (if the machine has it) and without. So do the ordinary tests' calls, which shows that
+  core/format.stet has the right equations.
+- Which layouts are accepted, and that the checks are in the sectors that the format says.
+- An update changes at most four checks if there are more than two drives.
+- Which kind of `BadArgument` or `BadLayout` a refusal gives.
+
+The tests also repeat much of what's proved, and compare the unrecoverable list and the check of the
+coefficients with Gaussian elimination.
