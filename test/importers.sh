@@ -4,11 +4,19 @@
 set -e
 . tests/importers/project.sh
 
-sed -n '/^```stet$/,/^```$/{/^```/!p;}' README.md >"$project/example"
-expect_release "README.md's example" "intact: true" <"$project/example"
+sed -n '/^```stet$/,/^```$/{/^```/!p;}' README.md >"$folder/example"
+expect_release "README.md's example" "intact: true" <"$folder/example"
 
 for program in tests/importers/*.stet; do
   expect_release "$program" "$(sed -n 's|^// Prints: ||p' "$program")" <"$program"
 done
+
+# A call that's added to the package has to be added to the list.
+for name in $(sed -nE 's/^pub fn (Code|Plan|Layout)\.([a-z_]+)\(.*/\2/p' sdcode.stet core/*.stet); do
+  grep -qF ".$name(" tests/importers/calls.txt || { echo "calls.txt doesn't call $name"; exit 1; }
+done
+
+program_of <tests/importers/calls.txt >"$folder/program"
+expect_release "every call" done <"$folder/program"
 
 [ "$failures" = 0 ]

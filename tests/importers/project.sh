@@ -1,11 +1,13 @@
 # Makes a separate project that has added the package, as README.md says to. A script reads this in
 # with `.`, from the top of the package.
 
-project=$(mktemp -d)
-trap 'rm -rf "$project"' EXIT
+folder=$(mktemp -d)
+trap 'rm -rf "$folder"' EXIT
 package=$PWD
-(cd "$project" && stet new . tool empty && stet add "$package" home/sdcode) >"$project/log" 2>&1 ||
-  { cat "$project/log"; exit 1; }
+project=$folder/project
+mkdir "$project"
+(cd "$project" && stet new . tool empty && stet add "$package" home/sdcode) >"$folder/log" 2>&1 ||
+  { cat "$folder/log"; exit 1; }
 
 failures=0
 
@@ -14,9 +16,9 @@ failures=0
 expect_release() {
   sed 's|^import sdcode|import home/sdcode|' >"$project/src/main.stet"
   rm -rf "$project/proofs"  # No program gets a saved proof from the one before.
-  if ! (cd "$project" && stet prove && stet release) >"$project/log" 2>&1; then
+  if ! (cd "$project" && stet prove && stet release) >"$folder/log" 2>&1; then
     echo "$1: REFUSED"
-    cat "$project/log"
+    cat "$folder/log"
     failures=$((failures + 1))
   elif ! output=$("$project/out/main") || [ "$output" != "$2" ]; then
     echo "$1: WRONG: expected '$2', but it printed '$output'"
@@ -24,4 +26,24 @@ expect_release() {
   else
     echo "$1: released"
   fi
+}
+
+# Prints a program that makes each call on its input, as tests/importers/calls.txt has them, and
+# then prints "done". It prints a failure too, so that the code for its message is built.
+program_of() {
+  echo 'import sdcode { Code, Layout, Position }'
+  echo 'const sector = Position { row: 0, drive: 1 }'
+  number=0
+  while read -r call; do
+    number=$((number + 1))
+    echo "fn call_$number() { $call }"
+  done
+
+  echo 'fn main() {'
+  for each in $(seq "$number"); do
+    echo "  call_$each() catch problem { Console.print(\"{problem}\") }"
+  done
+
+  echo '  Console.print("done")'
+  echo '}'
 }

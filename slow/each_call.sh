@@ -1,0 +1,13 @@
+#!/bin/sh
+# What an importer has to prove depends on which calls it makes. So this releases a program for each
+# public call, which makes only that one. It starts from an empty cache, as a new user would.
+set -e
+. tests/importers/project.sh
+export STET_CACHE="$folder/cache"
+
+while read -r call; do
+  echo "$call" | program_of >"$folder/program"
+  expect_release "$call" done <"$folder/program"
+done <tests/importers/calls.txt
+
+[ "$failures" = 0 ]
