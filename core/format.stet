@@ -37,7 +37,9 @@ pub spec fn byte(layout: Layout, group: [u8], sector: Position, i: Int) -> u8 {
 
 // The XOR of byte `i` of a row's first `count` sectors.
 pub spec fn row_sum(layout: Layout, group: [u8], row: Int, i: Int, count: Int) -> u8 {
-  if count <= 0 { return 0 }
+  require 0 <= row < layout.rows, 0 <= count <= layout.drives
+
+  if count == 0 { return 0 }
   row_sum(layout, group, row, i, count - 1)
     ^ byte(layout, group, Position { row, drive: count - 1 }, i)
 }
@@ -45,6 +47,8 @@ pub spec fn row_sum(layout: Layout, group: [u8], row: Int, i: Int, count: Int) -
 // The XOR of byte `i` of the other sectors in this one's row. Its own is in it twice, and so
 // cancels out.
 pub spec fn rest_of_row(layout: Layout, group: [u8], sector: Position, i: Int) -> u8 {
+  require layout.has(sector)
+
   row_sum(layout, group, sector.row, i, layout.drives) ^ byte(layout, group, sector, i)
 }
 
@@ -72,6 +76,8 @@ pub spec fn is_same_except(layout: Layout, a: [u8], b: [u8], sectors: [Position]
 pub spec fn is_from_own_row(layout: Layout, group: [u8], before: [u8], sector: Position) -> Bool {
   opaque
 
+  require layout.has(sector)
+
   every i in 0..layout.sector_size {
     byte(layout, group, sector, i) == rest_of_row(layout, before, sector, i)
   }
@@ -79,14 +85,18 @@ pub spec fn is_from_own_row(layout: Layout, group: [u8], before: [u8], sector: P
 
 // What byte `i` of a row's first `count` sectors adds to the two global checks.
 pub spec fn row_checks(layout: Layout, group: [u8], row: Int, i: Int, count: Int) -> Pair {
-  if count <= 0 { return pair.zero }
+  require 0 <= row < layout.rows, 0 <= count <= layout.drives
+
+  if count == 0 { return pair.zero }
   value = byte(layout, group, Position { row, drive: count - 1 }, i)
   row_checks(layout, group, row, i, count - 1).plus(weights(layout, row, count - 1).scaled(value))
 }
 
 // What the first `count` rows add to them.
 pub spec fn global_checks(layout: Layout, group: [u8], i: Int, count: Int) -> Pair {
-  if count <= 0 { return pair.zero }
+  require 0 <= count <= layout.rows
+
+  if count == 0 { return pair.zero }
   global_checks(layout, group, i, count - 1)
     .plus(row_checks(layout, group, count - 1, i, layout.drives))
 }

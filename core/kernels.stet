@@ -64,6 +64,8 @@ pub fn Term.new(offset: Size, factors: Pair) -> Term {
 // Whether the lost drive's first `done` bytes are now the XOR of the rest of the row, and nothing
 // else has changed.
 pub spec fn is_restored(layout: Layout, row: [u8], before: [u8], lost: Int, done: Int) -> Bool {
+  require 0 <= lost < layout.drives
+
   start = lost * layout.sector_size
   is_same_outside(row, before, start, start + done) and every at in start..start + done {
     row.get(at) == rest_of_row(layout, before, Position { row: 0, drive: lost }, at - start)

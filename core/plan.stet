@@ -135,6 +135,8 @@ pub spec fn is_recovered(plan: Plan, group: [u8], before: [u8]) -> Bool {
 
 // Whether each row that lost just one sector has had it rebuilt from that row alone.
 pub spec fn has_easy_rows(layout: Layout, group: [u8], before: [u8], lost: [Position]) -> Bool {
+  require every sector in lost { layout.has(sector) }
+
   every sector in lost {
     if is_only_loss(sector, lost) { is_from_own_row(layout, group, before, sector) }
   }

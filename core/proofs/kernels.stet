@@ -35,11 +35,12 @@ proof fn next_term(terms: [Term], done: Int, row: [u8], i: Int) {
 
 // The XOR of byte `i` of the first `count` sectors, leaving out the lost one.
 spec fn parity_so_far(layout: Layout, row: [u8], lost: Size, i: Int, count: Int) -> u8 {
+  require 0 <= count <= layout.drives, lost < layout.drives
   claim result
     == row_sum(layout, row, 0, i, count)
       ^ (if lost < count { byte(layout, row, Position { row: 0, drive: lost }, i) } else { 0 })
 
-  if count <= 0 { return 0 }
+  if count == 0 { return 0 }
   earlier = parity_so_far(layout, row, lost, i, count - 1)
   if count - 1 == lost {
     earlier
