@@ -6,8 +6,8 @@ set -e
 export STET_CACHE="$folder/cache"
 
 while read -r call; do
-  echo "$call" | program_of >"$folder/program"
-  expect_release "$call" done <"$folder/program"
+  echo "$call" >"$folder/call"
+  expect_calls_release "$call" <"$folder/call"
 done <tests/importers/calls.txt
 
 [ "$failures" = 0 ]

@@ -16,7 +16,6 @@ for name in $(sed -nE 's/^pub fn (Code|Plan|Layout)\.([a-z_]+)\(.*/\2/p' sdcode.
   grep -qF ".$name(" tests/importers/calls.txt || { echo "calls.txt doesn't call $name"; exit 1; }
 done
 
-program_of <tests/importers/calls.txt >"$folder/program"
-expect_release "every call" done <"$folder/program"
+expect_calls_release "every call" <tests/importers/calls.txt
 
 [ "$failures" = 0 ]

@@ -47,3 +47,12 @@ program_of() {
   echo '  Console.print("done")'
   echo '}'
 }
+
+# expect_calls_release NAME releases that program as it is, and again with `must not panic`.
+expect_calls_release() {
+  program_of >"$folder/plain"
+  expect_release "$1" done <"$folder/plain"
+
+  { echo 'must not panic'; cat "$folder/plain"; } >"$folder/strict"
+  expect_release "$1, which must not panic" done <"$folder/strict"
+}
