@@ -7,6 +7,10 @@
 pub module
 
 // A panic partway through a repair or an update would leave a group half written.
+//
+// An importer's own `must not panic` asks more: it refuses a guard that only the claims rule out.
+// So a fact that an index or a size needs goes in a `where`, a plain `require` or a short claim
+// with a line to itself. test/importers.sh fails if a guard is left.
 must not panic
 
 import ./core/coefficients
@@ -36,8 +40,8 @@ pub type Unrecoverable = problems.Unrecoverable
 
 // The code for one layout. Make it once, and use it for every group.
 pub type Code { pub readonly layout: Layout, encoder: Plan, updater: Updater }
+  where encoder.layout == layout and updater.layout == layout
   claim coefficients.is_solvable(@layout)
-  claim @encoder.layout == @layout and @updater.layout == @layout
   claim plan.is_encoder(@encoder)
 
 // `drives` includes the one that holds parity. Rounded up to a power of two and multiplied by
@@ -52,7 +56,9 @@ pub fn Code.new(drives: Int, rows: Int, sector_size: Int) -> Code fails BadLayou
   claim before Updater.new(used) { coefficients.verify_layout(used) returned true }
 
   shape = Layout.new(drives, rows, sector_size)
-  if not coefficients.verify_layout(shape) { never }
+
+  // It's proved that no layout is refused here, but an importer would count `never` as a panic.
+  if not coefficients.verify_layout(shape) { fail :too_many_rows(shape.rows - 1) }
 
   Code { layout: shape, encoder: plan.for_checks(shape), updater: Updater.new(shape) }
 }
@@ -121,7 +127,9 @@ pub fn Code.repair(self, edit group: [u8], lost: [Position]) fails BadArgument |
   }
 
   // A row's only lost sector becomes the XOR of the rest of that row, whatever other rows hold.
-  claim if is_valid { plan.has_easy_rows(@layout, group, old group, lost) }
+  claim if is_valid { plan.has_easy_rows(@layout, group, old group, lost) } by {
+    plan.easy_rows_are_rebuilt(@plan_repair(lost), group, old group, lost)
+  }
 
   // If the group was sound before it lost these sectors, all that it doesn't give up on comes back.
   claim every healthy: List<u8> {

@@ -38,7 +38,7 @@ pub fn multiply(a: u8, b: u8) -> u8 {
 }
 
 pub fn divide(a: u8, b: u8) -> u8 {
-  require b != 0
+  proved require b != 0
   claim times(result, b) == a by { tables_divide(a, b) }
 
   look_up_quotient(a, b)

@@ -4,25 +4,33 @@ part proofs/joint_repair
 
 import ./format { byte, is_row_of, is_same_sector }
 import ./kernels { Term }
-import ./layout { Position }
+import ./layout { Layout, Position }
 import ./sectors
 import ./solver { Solver }
 
 pub type JointRepair { pub readonly solver: Solver, survivors: List<List<Term>> }
-  claim @survivors.size == @solver.layout.rows
+  where solver.extras.size > 0
+    and survivors.size == solver.layout.rows
+    and survivors.all(terms => are_in_row(solver.layout, terms))
   claim every row, terms in @survivors {
     fits_row(@solver, row, terms) and are_survivors(@solver, row, terms, @solver.layout.drives)
   }
 
 pub fn JointRepair.new(take solver: Solver) -> JointRepair {
+  require solver.extras.size > 0
   claim result.solver == solver
 
   survivors = List.filled_by(solver.layout.rows, row => list_survivors(solver, row))
   JointRepair { solver, survivors }
 }
 
+fn are_in_row(layout: Layout, terms: [Term]) -> Bool {
+  terms.all(term => term.offset + layout.sector_size <= layout.row_size())
+}
+
 fn list_survivors(solver: Solver, row: Size) -> List<Term> {
   require row < solver.layout.rows
+  claim are_in_row(solver.layout, result)
   claim fits_row(solver, row, result), are_survivors(solver, row, result, solver.layout.drives)
 
   var terms = List<Term>()
@@ -79,6 +87,7 @@ fn JointRepair.sum_row(
   before: ProofOnly<List<u8>>,
 ) {
   require row < @solver.layout.rows, group.size == @solver.layout.group_size()
+  require first.size == @solver.layout.sector_size, second.size == first.size
   proved require has_anchors(@solver, group, before, row)
   proved require has_shares(@solver, first, second, before, row)
   claim has_anchors(@solver, group, before, row + 1)

@@ -199,7 +199,8 @@ pub simd fn sum_row(
   edit first: [u8],
   edit second: [u8],
 ) {
-  require first.size == second.size
+  require first.size == second.size, terms.all(term => term.offset + first.size <= row.size)
+  require if target is some(start) { start + first.size <= row.size }
   proved require are_placed(terms, target, first.size, row.size)
   claim has_parity(row, old row, terms, target, first.size)
   claim every i in 0..first.size {

@@ -88,6 +88,10 @@ pub fn Layout.has(self, position: Position) -> Bool {
   0 <= position.row < @rows and 0 <= position.drive < @drives
 }
 
+internal fn Layout.has_all(self, positions: [Position]) -> Bool {
+  positions.all(position => @has(position))
+}
+
 // Where a sector begins in a group's buffer.
 pub fn Layout.offset(self, position: Position) -> Size {
   require @has(position)
@@ -133,7 +137,11 @@ pub fn Layout.data_positions(self) -> List<Position> {
 fn first_positions(count: Size, width: Size) -> List<Position> {
   require width > 0
   claim every sector: Position { result.has(sector) == is_among_first(sector, count, width) }
-  claim result.size == count, is_rising(result)
+  claim result.size == count
+  claim is_rising(result)
+  claim every sector in result {
+    0 <= sector.row and 0 <= sector.drive < width and sector.row * width < count
+  }
 
   List.filled_by(count, i => Position { row: i / width, drive: i % width })
 }
@@ -145,6 +153,7 @@ spec fn is_among_first(sector: Position, count: Int, width: Int) -> Bool {
 // The parity sectors and the global checks.
 pub fn Layout.check_positions(self) -> List<Position> {
   claim every sector: Position { result.has(sector) == @is_check(sector) }
+  claim @has_all(result)
 
   @positions().filter(position => not @is_data(position))
 }

@@ -21,9 +21,8 @@ pub type Plan {
   // The sectors that `apply` needs. It doesn't matter what the rest of the buffer holds.
   pub readonly reads: List<Position>,
   joint: JointRepair?,
-}
+} where layout.has_all(rebuilt) and if joint is some(repair) { repair.solver.layout == layout }
   claim is_rising(@rebuilt), is_rising(@unrecoverable), is_rising(@reads)
-  claim every sector in @rebuilt { @layout.has(sector) }
   // It reads the survivors of the rows that it needs, and never a lost sector.
   claim every sector: Position {
     @reads.has(sector) == is_input(@layout, @rebuilt, @joint is not none, sector)
@@ -32,8 +31,7 @@ pub type Plan {
   // It uses the global checks only if a row needs them.
   claim (@joint is none) == is_one_per_row(@rebuilt)
   claim if @joint is some(joint) {
-    joint.solver.layout == @layout
-      and every sector: Position { joint.solver.is_lost(sector) == @rebuilt.has(sector) }
+    every sector: Position { joint.solver.is_lost(sector) == @rebuilt.has(sector) }
   }
 
 pub spec fn is_one_per_row(lost: [Position]) -> Bool {
@@ -48,7 +46,8 @@ spec fn is_input(layout: Layout, rebuilt: [Position], is_joint: Bool, sector: Po
 
 // This isn't a method, so that the package's users can't reach it with an unverified layout.
 pub fn for_loss(layout: Layout, take loss: Triage) -> Plan {
-  proved require is_solvable(layout), every sector in loss.rebuilt { layout.has(sector) }
+  require layout.has_all(loss.rebuilt)
+  proved require is_solvable(layout)
   claim result.layout == layout
   claim result.rebuilt == loss.rebuilt and result.unrecoverable == loss.unrecoverable
   claim if result.joint is some(joint) {
@@ -69,7 +68,8 @@ pub fn for_loss(layout: Layout, take loss: Triage) -> Plan {
 
 pub fn for_checks(layout: Layout) -> Plan {
   proved require is_solvable(layout)
-  claim result.layout == layout and is_encoder(result)
+  claim result.layout == layout
+  claim is_encoder(result)
 
   for_loss(layout, triage.of_checks(layout))
 }
@@ -143,8 +143,8 @@ pub spec fn has_easy_rows(layout: Layout, group: [u8], before: [u8], lost: [Posi
 }
 
 fn restore_rows(layout: Layout, edit group: [u8], lost: [Position]) {
-  require group.size == layout.group_size()
-  proved require is_rising(lost), is_one_per_row(lost), every sector in lost { layout.has(sector) }
+  require group.size == layout.group_size(), layout.has_all(lost)
+  proved require is_rising(lost), is_one_per_row(lost)
   claim is_same_except(layout, group, old group, lost)
   claim every sector in lost { is_from_own_row(layout, group, old group, sector) }
 
@@ -164,7 +164,7 @@ fn restore_rows(layout: Layout, edit group: [u8], lost: [Position]) {
 
 // The global checks involve every row, while a row's parity involves only that row.
 fn sectors_to_read(layout: Layout, loss: Triage) -> List<Position> {
-  proved require every sector in loss.rebuilt { layout.has(sector) }
+  require layout.has_all(loss.rebuilt)
   claim every sector: Position {
     result.has(sector) == is_input(layout, loss.rebuilt, not loss.extras.is_empty(), sector)
   }

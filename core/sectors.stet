@@ -76,7 +76,8 @@ pub proof fn row_was_restored(layout: Layout, group: [u8], before: [u8], sector:
 // Fills these sectors with the data, one after another.
 pub fn write_each(layout: Layout, edit group: [u8], targets: [Position], data: [u8]) {
   require group.size == layout.group_size(), data.size == targets.size * layout.sector_size
-  proved require is_rising(targets), every sector in targets { layout.has(sector) }
+  require layout.has_all(targets)
+  proved require is_rising(targets)
   claim holds_in_order(layout, group, targets, data, targets.size)
   claim is_same_except(layout, group, old group, targets)
 
@@ -90,7 +91,7 @@ pub fn write_each(layout: Layout, edit group: [u8], targets: [Position], data: [
 
 pub fn read_each(layout: Layout, group: [u8], sources: [Position]) -> List<u8> {
   require group.size == layout.group_size(), sources.size * layout.sector_size <= group.size
-  proved require every sector in sources { layout.has(sector) }
+  require layout.has_all(sources)
   claim result.size == sources.size * layout.sector_size
   claim holds_in_order(layout, group, sources, result, sources.size)
 

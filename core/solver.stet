@@ -18,19 +18,19 @@ pub type Solver {
   anchors: List<Position?>,  // One for each row.
   pub readonly extras: List<Position>,
 }
+  where anchors.size == layout.rows
+    and extras.all(extra => layout.has(extra) and anchors[extra.row] is not none)
+    and anchors.all(entry => if entry is some(anchor) { layout.has(anchor) })
   claim is_solvable(@layout)
-  claim @anchors.size == @layout.rows
   claim every row, entry in @anchors {
-    if entry is some(anchor) { @layout.has(anchor) and anchor.row == row }
+    if entry is some(anchor) { anchor.row == row }
   }
   claim @extras.size == 1 or (@extras.size == 2 and @extras[0] != @extras[1])
-  claim every extra in @extras {
-    @layout.has(extra) and @anchors[extra.row] is some(anchor) and anchor != extra
-  }
+  claim every extra in @extras { @anchors[extra.row] != extra }
 
 pub fn Solver.new(layout: Layout, loss: Triage) -> Solver {
-  require 1 <= loss.extras.size <= 2
-  proved require is_solvable(layout), every sector in loss.rebuilt { layout.has(sector) }
+  require layout.has_all(loss.rebuilt)
+  proved require is_solvable(layout), not loss.extras.is_empty()
   claim result.layout == layout and result.extras == loss.extras
   claim every sector: Position { result.is_lost(sector) == loss.rebuilt.has(sector) }
 
@@ -48,7 +48,7 @@ pub fn Solver.anchor(self, row: Int) -> Position? {
 }
 
 pub fn Solver.anchor_of_extra(self, extra: Position) -> Position {
-  proved require @extras.has(extra)
+  require @extras.has(extra)
 
   @anchors[extra.row] else never
 }
@@ -76,6 +76,11 @@ pub fn Solver.factors(self, survivor: Position) -> Pair {
 fn Solver.columns(self) -> (Pair, Pair) {
   // This is what the coefficients were verified for.
   claim determinant(result.0, result.1) != 0
+
+  // Only the claims know that there's an extra, and an importer would count the index as a panic.
+  if @extras.is_empty() {
+    return (Pair { first: 1, second: 0 }, Pair { first: 0, second: 1 })
+  }
 
   first = @reduced(@extras[0])
   spec a = @link(0)

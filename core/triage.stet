@@ -13,10 +13,8 @@ pub type Triage {
   pub readonly unrecoverable: List<Position>,
   // The rebuilt sectors that need the global checks: all but the first that each row lost.
   pub readonly extras: List<Position>,
-}
+} where extras.size <= global_checks and extras.all(sector => rebuilt.has(sector))
   claim is_rising(@rebuilt), is_rising(@unrecoverable), is_rising(@extras)
-  claim @extras.size <= 2
-  claim every sector in @extras { @rebuilt.has(sector) }
   claim every sector in @rebuilt { @extras.has(sector) == follows_another(sector, @rebuilt) }
   // Nothing that's rebuilt depends on a sector that stays lost.
   claim @extras.is_empty() or @unrecoverable.is_empty()
@@ -62,6 +60,7 @@ pub fn triage(lost: [Position]) -> Triage {
 
 fn give_up_on_hard_rows(sectors: [Position]) -> Triage {
   proved require is_rising(sectors)
+  claim every sector in result.rebuilt { sectors.has(sector) }
   claim every sector: Position {
     result.rebuilt.has(sector) == (sectors.has(sector) and is_only_loss(sector, sectors))
   }
@@ -79,8 +78,13 @@ fn give_up_on_hard_rows(sectors: [Position]) -> Triage {
 
 // The first sector that each row rebuilds, if there is one.
 pub fn Triage.anchors(self, layout: Layout) -> List<Position?> {
-  proved require every sector in @rebuilt { layout.has(sector) }
+  require layout.has_all(@rebuilt)
   claim result.size == layout.rows
+  claim every entry in result {
+    if entry is some(anchor) { layout.has(anchor) }
+  }
+
+  claim every sector in @rebuilt { result[sector.row] is not none }
   claim every row, entry in result {
     if entry is some(anchor) { @rebuilt.has(anchor) and anchor.row == row }
   }
@@ -104,7 +108,7 @@ pub fn Triage.anchors(self, layout: Layout) -> List<Position?> {
 // Encoding is a repair of the check sectors.
 pub fn of_checks(layout: Layout) -> Triage {
   claim every sector: Position { result.rebuilt.has(sector) == layout.is_check(sector) }
-  claim result.extras.size == 2
+  claim result.extras.size == 2, layout.has_all(result.rebuilt)
 
   checks = layout.check_positions()
   spec (a, b) = global_check_positions(layout)
@@ -171,14 +175,24 @@ fn in_order(lost: [Position]) -> List<Position> {
   claim every sector in result { lost.has(sector) }
   claim is_rising(result)
 
-  var sectors = lost.sorted()
-  sectors.dedup()
+  // A sort would make the compiler forget that these sectors are in the group.
+  var sectors = List<Position>()
+  sectors.reserve(lost.size)
+  for done, sector in lost {
+    invariant every other in sectors { lost.has(other) }
+    invariant every other in lost[..done] { sectors.has(other) }
+    invariant is_rising(sectors)
+
+    at = sectors.partition_point(other => other < sector)
+    if sectors.get(at) != sector { sectors.insert(at, sector) }
+  }
+
   sectors
 }
 
 fn find_extras(sectors: [Position]) -> List<Position> {
   proved require is_rising(sectors)
-
+  claim every sector in result { sectors.has(sector) }
   claim every dead: Int, a: Position, b: Position {
     if result.size > 2 { not is_within(sectors, dead, a, b) }
   }

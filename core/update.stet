@@ -16,8 +16,8 @@ import ./triage
 // A check sector, and what a change to one data sector is multiplied by on its way there.
 type Patch { sector: Position, factor: u8 }
 
-pub type Updater { pub readonly layout: Layout, solver: Solver }
-  claim @solver.layout == @layout and @solver.extras.size == 2
+pub type Updater { pub readonly layout: Layout, solver: Solver } where solver.layout == layout
+  claim @solver.extras.size == 2
   claim every sector: Position { @solver.is_lost(sector) == @layout.is_check(sector) }
 
 pub fn Updater.new(layout: Layout) -> Updater {
@@ -55,7 +55,8 @@ pub fn Updater.apply(self, edit group: [u8], target: Position, contents: [u8]) {
 
 fn patch_all(layout: Layout, edit group: [u8], patches: [Patch], change: [u8]) {
   require group.size == layout.group_size(), change.size == layout.sector_size
-  proved require are_distinct(patches), every patch in patches { layout.has(patch.sector) }
+  require are_in(layout, patches)
+  proved require are_distinct(patches)
   claim has_patches(layout, group, old group, patches, change)
 
   for patch in patches {
@@ -78,10 +79,12 @@ fn Updater.patches(self, target: Position) -> List<Patch> {
   claim are_effects(result, @solver, target, 2)
   claim every patch in result { patch.factor != 0 }
   claim result.size <= 5
+  claim are_in(@layout, result)
 
-  proof @solver.checks_use_every_equation()
-  anchor = @solver.anchor(target.row) else never
-  var patches: List<Patch> = [Patch { sector: anchor, factor: 1 }]
+  var patches = List<Patch>()
+  if @solver.anchor(target.row) is some(anchor) {
+    patches.push(Patch { sector: anchor, factor: 1 })
+  }
 
   // An anchor is the XOR of the rest of its row, so it also changes with each extra there.
   factors = @solver.factors(target)
@@ -98,7 +101,12 @@ fn Updater.patches(self, target: Position) -> List<Patch> {
   patches
 }
 
-fn merge(edit patches: List<Patch>, sector: Position, factor: u8) {
+fn are_in(layout: Layout, patches: [Patch]) -> Bool {
+  patches.all(patch => layout.has(patch.sector))
+}
+
+// This and `drop_zeros` are inline so that the compiler sees the patches stay in the group.
+inline fn merge(edit patches: List<Patch>, sector: Position, factor: u8) {
   proved require are_distinct(patches)
   claim are_distinct(patches), patches.size <= old patches.size + 1
   claim every other: Position {
@@ -121,7 +129,7 @@ fn merge(edit patches: List<Patch>, sector: Position, factor: u8) {
   }
 }
 
-fn drop_zeros(edit patches: List<Patch>) {
+inline fn drop_zeros(edit patches: List<Patch>) {
   proved require are_distinct(patches)
   claim are_distinct(patches), patches.size <= old patches.size
   claim every patch in patches { patch.factor != 0 and (old patches).has(patch) }

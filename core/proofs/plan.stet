@@ -49,6 +49,16 @@ proof fn joint_repair_is_right(plan: Plan, solver: Solver, group: [u8], before: 
   }
 }
 
+pub proof fn easy_rows_are_rebuilt(plan: Plan, group: [u8], before: [u8], lost: [Position]) {
+  require every sector in plan.rebuilt { lost.has(sector) }
+  require every sector in lost {
+    plan.layout.has(sector) and (plan.rebuilt.has(sector) or not is_only_loss(sector, lost))
+  }
+
+  require has_easy_rows(plan.layout, group, before, plan.rebuilt)
+  claim has_easy_rows(plan.layout, group, before, lost)
+}
+
 pub proof fn damage_is_undone(
   plan: Plan,
   group: [u8],
