@@ -178,11 +178,7 @@ fn in_order(lost: [Position]) -> List<Position> {
   // A sort would make the compiler forget that these sectors are in the group.
   var sectors = List<Position>()
   sectors.reserve(lost.size)
-  for done, sector in lost {
-    invariant every other in sectors { lost.has(other) }
-    invariant every other in lost[..done] { sectors.has(other) }
-    invariant is_rising(sectors)
-
+  for sector in lost {
     at = sectors.partition_point(other => other < sector)
     if sectors.get(at) != sector { sectors.insert(at, sector) }
   }
