@@ -1,9 +1,7 @@
 # Notes
 
 ## Open questions
-- **How small is a "small layout"?** The spec gives no size. Coefficients are single bytes, so a
-  group has at most 256 sectors, with the drives counted up to a power of two: 4 drives by 64 rows,
-  8 by 32 or 16 by 16. Larger groups would need 16-bit coefficients, and a new format.
+None.
 
 ## Rules that always hold
 1. If I lose one whole drive and any two other sectors of a group, I get every byte back.
@@ -17,6 +15,8 @@
 8. No call on a `Code` or a `Plan` panics, which could leave my group half written.
 
 ## Other rules
+- A "small layout" has at most 256 sectors, with the drives counted up to a power of two. That limit
+  and the stored format are settled.
 - A layout needs at least 2 drives, and at least one sector left for data.
 - The list of lost sectors may be in any order, and have repeats. The lists that come back are in
   the order of the buffer, without repeats.
