@@ -13,6 +13,8 @@ None.
 6. A layout is never used until its coefficients have been verified.
 7. A call that's refused for a bad argument changes nothing.
 8. No call on a `Code` or a `Plan` panics, which could leave my group half written.
+9. My program can be released with the package as it comes, whichever calls it makes, and even if
+   it says `must not panic`.
 
 ## Other rules
 - A "small layout" has at most 256 sectors, with the drives counted up to a power of two. That limit

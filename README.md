@@ -10,7 +10,10 @@ sectors elsewhere in a group, without giving up a second whole drive to parity.
 Any one sector in every row, and any two more, can be rebuilt. They needn't be on the same drive.
 
 ## Using it
-Add it with `stet add DIR home/sdcode`, where DIR is this folder.
+Add it with `stet add DIR home/sdcode`, where DIR is this folder. Your first proof or release takes
+about half a minute, as it proves part of the package again. Your program may say `must not panic`.
+It then has to show that a position is in the group before it calls `offset` or `end`, as a test of
+`layout.has` does.
 
 ```stet
 import home/sdcode { Code, Position }
@@ -106,6 +109,9 @@ of Stet's standard library. They take a group's sizes, and which of its sectors 
 - Which layouts are accepted, and that the checks are in the sectors that the format says.
 - An update changes at most four checks if there are more than two drives.
 - Which kind of `BadArgument` or `BadLayout` a refusal gives.
+- A separate program that adds the package can be released, with or without `must not panic`.
+  test/importers.sh releases the example above and one that makes every call, among others.
+  slow/each_call.sh releases each call alone, so run it by hand after you change a claim.
 
 The tests also repeat much of what's proved, and compare the unrecoverable list and the check of the
 coefficients with Gaussian elimination.
