@@ -1,22 +1,24 @@
-_ = Code.new(4, 3, 1)
-var group = List.filled(12, u8(0)); Code.new(4, 3, 1).encode(edit group)
-_ = Code.new(4, 3, 1).pack(List.filled(7, u8(0)))
-_ = Code.new(4, 3, 1).unpack(List.filled(12, u8(0)))
-var group = List.filled(12, u8(0)); Code.new(4, 3, 1).repair(edit group, [sector])
-_ = Code.new(4, 3, 1).plan_repair([sector])
-var group = List.filled(12, u8(0)); Code.new(4, 3, 1).plan_repair([sector]).apply(edit group)
-var row = List.filled(4, u8(0)); Code.new(4, 3, 1).repair_row(edit row, 1)
-var group = List.filled(12, u8(0)); Code.new(4, 3, 1).update(edit group, sector, [9])
-_ = Code.new(4, 3, 1).update_positions(sector)
-_ = Layout.new(4, 3, 1).row_size()
-_ = Layout.new(4, 3, 1).group_size()
-_ = Layout.new(4, 3, 1).data_size()
-_ = Layout.new(4, 3, 1).data_sectors()
-_ = Layout.new(4, 3, 1).has(sector)
-layout = Layout.new(4, 3, 1); if layout.has(sector) { _ = layout.offset(sector) }
-layout = Layout.new(4, 3, 1); if layout.has(sector) { _ = layout.end(sector) }
-_ = Layout.new(4, 3, 1).is_data(sector)
-_ = Layout.new(4, 3, 1).positions()
-_ = Layout.new(4, 3, 1).data_positions()
-_ = Layout.new(4, 3, 1).check_positions()
-_ = Layout.new(4, 3, 1).drive_positions(1)
+_ = Code.new(drives, rows, size)
+var group = List.filled(12, u8(0)); Code.new(drives, rows, size).encode(edit group)
+code = Code.new(drives, rows, size); _ = code.pack(List.filled(7, u8(0)))[..code.layout.group_size()]
+code = Code.new(drives, rows, size); _ = code.unpack(List.filled(12, u8(0)))[..code.layout.data_size()]
+var group = List.filled(12, u8(0)); Code.new(drives, rows, size).repair(edit group, [sector])
+code = Code.new(drives, rows, size); for each in code.plan_repair([sector]).reads { _ = code.layout.offset(each) }
+code = Code.new(drives, rows, size); for each in code.plan_repair([sector]).rebuilt { _ = code.layout.offset(each) }
+code = Code.new(drives, rows, size); for each in code.plan_repair([sector]).unrecoverable { _ = code.layout.offset(each) }
+var group = List.filled(12, u8(0)); Code.new(drives, rows, size).plan_repair([sector]).apply(edit group)
+var row = List.filled(4, u8(0)); Code.new(drives, rows, size).repair_row(edit row, 1)
+var group = List.filled(12, u8(0)); Code.new(drives, rows, size).update(edit group, sector, [9])
+code = Code.new(drives, rows, size); for each in code.update_positions(sector) { _ = code.layout.offset(each) }
+_ = Layout.new(drives, rows, size).row_size()
+_ = Layout.new(drives, rows, size).group_size()
+_ = Layout.new(drives, rows, size).data_size()
+_ = Layout.new(drives, rows, size).data_sectors()
+_ = Layout.new(drives, rows, size).has(sector)
+layout = Layout.new(drives, rows, size); if layout.has(sector) { _ = layout.offset(sector) }
+layout = Layout.new(drives, rows, size); if layout.has(sector) { _ = layout.end(sector) }
+_ = Layout.new(drives, rows, size).is_data(sector)
+layout = Layout.new(drives, rows, size); for each in layout.positions() { _ = layout.offset(each) }
+layout = Layout.new(drives, rows, size); for each in layout.data_positions() { _ = layout.offset(each) }
+layout = Layout.new(drives, rows, size); for each in layout.check_positions() { _ = layout.offset(each) }
+layout = Layout.new(drives, rows, size); for each in layout.drive_positions(1) { _ = layout.offset(each) }

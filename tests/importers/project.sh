@@ -29,19 +29,20 @@ expect_release() {
 }
 
 # Prints a program that makes each call on its input, as tests/importers/calls.txt has them, and
-# then prints "done". It prints a failure too, so that the code for its message is built.
+# then prints "done". It prints a failure too, so that the code for its message is built. The
+# layout is a parameter, so that what's proved of the call can't depend on its numbers.
 program_of() {
   echo 'import sdcode { Code, Layout, Position }'
   echo 'const sector = Position { row: 0, drive: 1 }'
   number=0
   while read -r call; do
     number=$((number + 1))
-    echo "fn call_$number() { $call }"
+    echo "fn call_$number(drives: Int, rows: Int, size: Int) { $call }"
   done
 
   echo 'fn main() {'
   for each in $(seq "$number"); do
-    echo "  call_$each() catch problem { Console.print(\"{problem}\") }"
+    echo "  call_$each(4, 3, 1) catch problem { Console.print(\"{problem}\") }"
   done
 
   echo '  Console.print("done")'
