@@ -12,8 +12,8 @@ Any one sector in every row, and any two more, can be rebuilt. They needn't be o
 ## Using it
 Add it with `stet add DIR home/sdcode`, where DIR is this folder. Your first proof or release takes
 about half a minute, as it proves part of the package again. Your program may say `must not panic`.
-It then has to show that a position is in the group before it calls `offset` or `end`, as a test of
-`layout.has` does.
+It then has to show that a position of its own is in the group before it calls `offset` or `end`, as
+a test of `layout.has` does. Those in a plan, and those from `update_positions`, need no test.
 
 ```stet
 import home/sdcode { Code, Position }
@@ -110,7 +110,7 @@ of Stet's standard library. They take a group's sizes, and which of its sectors 
 - An update changes at most four checks if there are more than two drives.
 - Which kind of `BadArgument` or `BadLayout` a refusal gives.
 - A separate program that adds the package can be released, with or without `must not panic`.
-  test/importers.sh releases the example above and one that makes every call, among others.
+  test/importers.sh releases the example above, and one that makes every call and uses its result.
   slow/each_call.sh releases each call alone, so run it by hand after you change a claim.
 
 The tests also repeat much of what's proved, and compare the unrecoverable list and the check of the

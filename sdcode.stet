@@ -82,6 +82,7 @@ pub fn Code.encode(self, edit group: [u8]) fails BadArgument {
 // Makes an encoded group that holds `data`, which has to be exactly `layout.data_size()` bytes.
 pub fn Code.pack(self, data: [u8]) -> List<u8> fails BadArgument {
   claim fails == (data.size != @layout.data_size())
+  claim if succeeds { result.size == @layout.group_size() }
   claim if succeeds {
     is_sound(@layout, result) and format.stores(@layout, result, data)
   }
@@ -96,6 +97,7 @@ pub fn Code.pack(self, data: [u8]) -> List<u8> fails BadArgument {
 // Copies out a group's data sectors as they are, so repair any that are lost first.
 pub fn Code.unpack(self, group: [u8]) -> List<u8> fails BadArgument {
   claim fails == (group.size != @layout.group_size())
+  claim if succeeds { result.size == @layout.data_size() }
   claim if succeeds { format.stores(@layout, group, result) }
 
   check_size(group, @layout.group_size())
@@ -263,6 +265,7 @@ pub fn Code.update(self, edit group: [u8], target: Position, contents: [u8]) fai
 // six, as each global check has its own row.
 pub fn Code.update_positions(self, target: Position) -> List<Position> fails BadArgument {
   claim succeeds == @layout.is_data(target)
+  claim if succeeds { result.all(sector => @layout.has(sector)) }
   claim if succeeds {
     result.has(target) and result.size <= 6 and layout.is_rising(result)
   }

@@ -32,6 +32,23 @@ pub spec fn is_rising(sectors: [Position]) -> Bool {
   }
 }
 
+// The same sectors in that order, with each just once.
+pub fn in_order(given: [Position]) -> List<Position> {
+  claim every sector in given { result.has(sector) }
+  claim every sector in result { given.has(sector) }
+  claim is_rising(result), result.size <= given.size
+
+  // A sort would make the compiler forget that these sectors are in the group.
+  var sectors = List<Position>()
+  sectors.reserve(given.size)
+  for sector in given {
+    at = sectors.partition_point(other => other < sector)
+    if sectors.get(at) != sector { sectors.insert(at, sector) }
+  }
+
+  sectors
+}
+
 pub type BadLayout = bad_drive_count | too_many_rows(Int) | no_room_for_data | bad_sector_size
 
 pub BadLayout is Shown {

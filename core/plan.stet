@@ -21,7 +21,11 @@ pub type Plan {
   // The sectors that `apply` needs. It doesn't matter what the rest of the buffer holds.
   pub readonly reads: List<Position>,
   joint: JointRepair?,
-} where layout.has_all(rebuilt) and if joint is some(repair) { repair.solver.layout == layout }
+}
+  where layout.has_all(rebuilt)
+    and layout.has_all(unrecoverable)
+    and layout.has_all(reads)
+    and if joint is some(repair) { repair.solver.layout == layout }
   claim is_rising(@rebuilt), is_rising(@unrecoverable), is_rising(@reads)
   // It reads the survivors of the rows that it needs, and never a lost sector.
   claim every sector: Position {
@@ -46,7 +50,7 @@ spec fn is_input(layout: Layout, rebuilt: [Position], is_joint: Bool, sector: Po
 
 // This isn't a method, so that the package's users can't reach it with an unverified layout.
 pub fn for_loss(layout: Layout, take loss: Triage) -> Plan {
-  require layout.has_all(loss.rebuilt)
+  require layout.has_all(loss.rebuilt), layout.has_all(loss.unrecoverable)
   proved require is_solvable(layout)
   claim result.layout == layout
   claim result.rebuilt == loss.rebuilt and result.unrecoverable == loss.unrecoverable
@@ -170,6 +174,7 @@ fn sectors_to_read(layout: Layout, loss: Triage) -> List<Position> {
   }
 
   claim is_rising(result)
+  claim layout.has_all(result)
 
   anchors = loss.anchors(layout)
   layout.positions().filter(sector => {

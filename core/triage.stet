@@ -5,7 +5,7 @@
 // more, then leaving out any one still leaves two that use up both checks, so no sector of a row
 // that lost several is determined by what survives.
 
-import ./layout { Layout, Position, global_checks, is_rising }
+import ./layout { Layout, Position, global_checks, in_order, is_rising }
 
 // Each list is in the order of a group's buffer, with no repeats.
 pub type Triage {
@@ -61,6 +61,7 @@ pub fn triage(lost: [Position]) -> Triage {
 fn give_up_on_hard_rows(sectors: [Position]) -> Triage {
   proved require is_rising(sectors)
   claim every sector in result.rebuilt { sectors.has(sector) }
+  claim every sector in result.unrecoverable { sectors.has(sector) }
   claim every sector: Position {
     result.rebuilt.has(sector) == (sectors.has(sector) and is_only_loss(sector, sectors))
   }
@@ -109,6 +110,7 @@ pub fn Triage.anchors(self, layout: Layout) -> List<Position?> {
 pub fn of_checks(layout: Layout) -> Triage {
   claim every sector: Position { result.rebuilt.has(sector) == layout.is_check(sector) }
   claim result.extras.size == 2, layout.has_all(result.rebuilt)
+  claim layout.has_all(result.unrecoverable)
 
   checks = layout.check_positions()
   spec (a, b) = global_check_positions(layout)
@@ -168,22 +170,6 @@ pub spec fn has_two_extras_without(ignored: Position, lost: [Position]) -> Bool 
   any a: Position, b: Position {
     a != b and is_extra_without(ignored, a, lost) and is_extra_without(ignored, b, lost)
   }
-}
-
-fn in_order(lost: [Position]) -> List<Position> {
-  claim every sector in lost { result.has(sector) }
-  claim every sector in result { lost.has(sector) }
-  claim is_rising(result)
-
-  // A sort would make the compiler forget that these sectors are in the group.
-  var sectors = List<Position>()
-  sectors.reserve(lost.size)
-  for sector in lost {
-    at = sectors.partition_point(other => other < sector)
-    if sectors.get(at) != sector { sectors.insert(at, sector) }
-  }
-
-  sectors
 }
 
 fn find_extras(sectors: [Position]) -> List<Position> {

@@ -8,7 +8,7 @@ import ./coefficients { is_solvable }
 import ./field
 import ./format { byte, holds, is_reencoded, is_same_except, is_same_sector }
 import ./kernels
-import ./layout { Layout, Position, is_rising }
+import ./layout { Layout, Position, in_order, is_rising }
 import ./sectors
 import ./solver { Solver }
 import ./triage
@@ -70,8 +70,11 @@ pub fn Updater.touched(self, target: Position) -> List<Position> {
   claim every sector: Position { result.has(sector) == @is_touched(target, sector) }
   claim result.has(target), every sector in result { sector == target or @layout.is_check(sector) }
   claim is_rising(result), result.size <= 6
+  claim @layout.has_all(result)
 
-  (@patches(target).map(patch => patch.sector) + [target]).sorted()
+  var positions = @patches(target).map(patch => patch.sector)
+  positions.push(target)
+  in_order(positions)
 }
 
 fn Updater.patches(self, target: Position) -> List<Patch> {
