@@ -75,6 +75,10 @@ sector size and number of groups:
 ## What's proved, and what's tested
 **Proved,** for every layout, sector size and contents. A group is *sound* if it satisfies the
 equations above, which core/format.stet states for the claims.
+- `Code.new` accepts exactly the layouts within the limits above that have two drives or more and
+  room for data. A refusal names a limit that really is broken.
+- The sectors fill the buffer row by row, and all of them hold data but the checks that the format
+  names.
 - `encode` and `pack` give a sound group. `encode` leaves the data alone, and `unpack` undoes `pack`.
 - If a sound group loses one drive and any two other sectors, `repair` succeeds and every byte comes
   back, whatever the lost sectors were left holding.
@@ -94,21 +98,20 @@ equations above, which core/format.stet states for the claims.
   accepts, and it accepts the coefficients of every layout.
 - No call panics, except `Layout.offset` and `Layout.end` for a position outside the group.
 
-proved.stet has the spec's three promises as short programs of real calls. The other claims are at
-the top of each function, starting from sdcode.stet, and most of their lemmas are in core/proofs/.
+proved.stet has the spec's three promises as short programs of real calls, and the claims about
+layouts. The others are at the top of each function, starting from sdcode.stet, and most of their
+lemmas are in core/proofs/.
 
 **Where the proofs stop.** They're about the source, vector loops included, and not about the machine
 code that's built from it. They don't cover speed or running out of memory, and they assume the claims
-of Stet's standard library. They take a group's sizes, and which of its sectors hold data, from
-`Layout`, as the code does. Nothing checks that the group you pass in is sound.
+of Stet's standard library. Nothing checks that the group you pass in is sound.
 
 **Only tested:**
 - The built vector code writes the format above, as a separate plain version works it out, both with
   AVX-512 (if the machine has it) and without. So do the ordinary tests' calls, which shows that
   core/format.stet has the right equations.
-- Which layouts are accepted, and that the checks are in the sectors that the format says.
 - An update changes at most four checks if there are more than two drives.
-- Which kind of `BadArgument` or `BadLayout` a refusal gives.
+- Which kind of `BadArgument` a refusal gives.
 - A separate program that adds the package can be released, with or without `must not panic`.
   test/importers.sh releases the example above, and one that makes every call and uses its result.
   slow/each_call.sh releases each call alone, so run it by hand after you change a claim.

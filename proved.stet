@@ -7,7 +7,7 @@ must not panic
 import ./core/format
 import ./core/sectors
 import ./core/triage
-import ./sdcode { Code, Position }
+import ./sdcode { Code, Layout, Position }
 
 // Whatever the lost sectors are left holding, the whole group comes back.
 pub fn survives_a_drive_and_two_sectors(
@@ -95,4 +95,63 @@ fn overwrite(code: Code, edit group: [u8], lost: [Position], junk: [u8]) {
 
     sectors.write(layout, edit group, sector, junk[layout.offset(sector)..layout.end(sector)])
   }
+}
+
+// The rest is README.md's account of a layout, which the other claims take from `Layout`.
+
+pub fn accepts_every_small_layout(drives: Int, rows: Int, sector_size: Int) -> Code
+    fails sdcode.BadLayout {
+  spec has_drives = 2 <= drives <= 256
+  spec has_data = rows * (drives - 1) > 2
+  spec has_bytes = 1 <= sector_size <= 1 << 40
+
+  claim succeeds == (has_drives and is_small(drives, rows) and has_data and has_bytes)
+  claim if succeeds {
+    result.layout.drives == drives
+      and result.layout.rows == rows
+      and result.layout.sector_size == sector_size
+  }
+
+  // A refusal names something that really is wrong.
+  claim if fails :bad_drive_count { not has_drives }
+  claim if fails :too_many_rows(limit) {
+    rows > limit and is_small(drives, limit) and not is_small(drives, limit + 1)
+  }
+
+  claim if fails :no_room_for_data { not has_data }
+  claim if fails :bad_sector_size { not has_bytes }
+  claim terminates
+
+  Code.new(drives, rows, sector_size)
+}
+
+// The drives, rounded up to a power of two, times the rows can be at most 256.
+spec fn is_small(drives: Int, rows: Int) -> Bool {
+  any width in [2, 4, 8, 16, 32, 64, 128, 256] { drives <= width and rows * width <= 256 }
+}
+
+pub proof fn sectors_fill_the_buffer(layout: Layout, sector: Position) {
+  spec size = layout.sector_size
+  spec earlier = sector.row * layout.drives + sector.drive
+
+  claim layout.has(sector) == (0 <= sector.row < layout.rows and 0 <= sector.drive < layout.drives)
+  claim layout.row_size() == layout.drives * size
+  claim layout.group_size() == layout.rows * layout.drives * size
+  claim if layout.has(sector) {
+    layout.offset(sector) == earlier * size and layout.end(sector) == (earlier + 1) * size
+  }
+}
+
+// The last drive holds parity, and the last two sectors on the others hold the global checks.
+pub proof fn only_the_checks_take_space(layout: Layout, sector: Position) {
+  spec (last_row, parity) = (layout.rows - 1, layout.drives - 1)
+  spec is_global = if layout.drives == 2 {
+    sector.row >= last_row - 1
+  } else {
+    sector.row == last_row and sector.drive >= parity - 2
+  }
+
+  claim layout.is_data(sector) == (layout.has(sector) and sector.drive != parity and not is_global)
+  claim layout.data_sectors() == layout.rows * layout.drives - layout.rows - 2
+  claim layout.data_size() == layout.data_sectors() * layout.sector_size
 }
