@@ -94,6 +94,7 @@ equations above, which core/format.stet states for the claims.
   sectors in `update_positions`, at most six, and encoding afresh would change no others. Each of
   them comes out right if it and the target were right before, whatever the rest of the buffer holds.
 - `encode`, `repair`, `apply`, `repair_row` and `update` change nothing when they refuse an argument.
+  Every `BadArgument` names a real fault in an argument, with the right sizes or position.
 - `Code.new` verifies the coefficients before it uses them. The solver can solve whatever that check
   accepts, and it accepts the coefficients of every layout.
 - No call panics, except `Layout.offset` and `Layout.end` for a position outside the group.
@@ -111,7 +112,7 @@ of Stet's standard library. Nothing checks that the group you pass in is sound.
   AVX-512 (if the machine has it) and without. So do the ordinary tests' calls, which shows that
   core/format.stet has the right equations.
 - An update changes at most four checks if there are more than two drives.
-- Which kind of `BadArgument` a refusal gives.
+- The wording of each refusal.
 - A separate program that adds the package can be released, with or without `must not panic`.
   test/importers.sh releases the example above, and one that makes every call and uses its result.
   slow/each_call.sh releases each call alone, so run it by hand after you change a claim.

@@ -20,7 +20,9 @@ import ./core/format {
 import ./core/kernels
 import ./core/layout
 import ./core/plan
-import ./core/problems { check_data_sector, check_sector, check_size }
+import ./core/problems {
+  check_data_sector, check_sector, check_size, is_about_lost, is_about_size, is_about_target,
+}
 import ./core/sectors
 import ./core/solver
 import ./core/triage
@@ -66,6 +68,7 @@ pub fn Code.new(drives: Int, rows: Int, sector_size: Int) -> Code fails BadLayou
 // Fills in a group's parity and global checks from its data sectors.
 pub fn Code.encode(self, edit group: [u8]) fails BadArgument {
   claim fails == (group.size != @layout.group_size())
+  claim if fails BadArgument(problem) { is_about_size(problem, group.size, @layout.group_size()) }
   claim if fails { group == old group }
 
   // The group satisfies the equations of the stored format.
@@ -82,6 +85,7 @@ pub fn Code.encode(self, edit group: [u8]) fails BadArgument {
 // Makes an encoded group that holds `data`, which has to be exactly `layout.data_size()` bytes.
 pub fn Code.pack(self, data: [u8]) -> List<u8> fails BadArgument {
   claim fails == (data.size != @layout.data_size())
+  claim if fails BadArgument(problem) { is_about_size(problem, data.size, @layout.data_size()) }
   claim if succeeds { result.size == @layout.group_size() }
   claim if succeeds {
     is_sound(@layout, result) and format.stores(@layout, result, data)
@@ -97,6 +101,7 @@ pub fn Code.pack(self, data: [u8]) -> List<u8> fails BadArgument {
 // Copies out a group's data sectors as they are, so repair any that are lost first.
 pub fn Code.unpack(self, group: [u8]) -> List<u8> fails BadArgument {
   claim fails == (group.size != @layout.group_size())
+  claim if fails BadArgument(problem) { is_about_size(problem, group.size, @layout.group_size()) }
   claim if succeeds { result.size == @layout.data_size() }
   claim if succeeds { format.stores(@layout, group, result) }
 
@@ -112,6 +117,10 @@ pub fn Code.repair(self, edit group: [u8], lost: [Position]) fails BadArgument |
 
   claim (fails BadArgument(_)) == not is_valid
   claim if fails BadArgument(_) { group == old group }
+  claim if fails BadArgument(problem) {
+    is_about_size(problem, group.size, @layout.group_size())
+      or is_about_lost(problem, @layout, lost)
+  }
 
   // It gives up on just what the plan does.
   claim if is_valid { succeeds == @plan_repair(lost).unrecoverable.is_empty() }
@@ -155,6 +164,7 @@ pub fn Code.repair(self, edit group: [u8], lost: [Position]) fails BadArgument |
 // can be applied to every group that has lost the same sectors, as they do when a drive dies.
 pub fn Code.plan_repair(self, lost: [Position]) -> Plan fails BadArgument {
   claim fails == lost.any(sector => not @layout.has(sector))
+  claim if fails BadArgument(problem) { is_about_lost(problem, @layout, lost) }
   claim if succeeds { result.layout == @layout }
 
   // Every lost sector is either rebuilt or reported, and no other sector is.
@@ -202,6 +212,10 @@ pub fn Code.plan_repair(self, lost: [Position]) -> Plan fails BadArgument {
 pub fn Code.repair_row(self, edit row: [u8], lost_drive: Int) fails BadArgument {
   claim fails == (row.size != @layout.row_size() or lost_drive < 0 or lost_drive >= @layout.drives)
   claim if fails { row == old row }
+  claim if fails BadArgument(problem) {
+    is_about_size(problem, row.size, @layout.row_size())
+      or (problem == :no_such_drive(lost_drive) and not (0 <= lost_drive < @layout.drives))
+  }
 
   // The lost sector becomes the XOR of the others, which don't change.
   claim if succeeds {
@@ -222,6 +236,11 @@ pub fn Code.update(self, edit group: [u8], target: Position, contents: [u8]) fai
       and contents.size == @layout.sector_size
       and @layout.is_data(target))
   claim if fails { group == old group }
+  claim if fails BadArgument(problem) {
+    is_about_size(problem, group.size, @layout.group_size())
+      or is_about_size(problem, contents.size, @layout.sector_size)
+      or is_about_target(problem, @layout, target)
+  }
 
   // It stores the contents, and changes only the sectors that `update_positions` lists.
   claim if succeeds { holds(@layout, group, target, contents) }
@@ -265,6 +284,7 @@ pub fn Code.update(self, edit group: [u8], target: Position, contents: [u8]) fai
 // six, as each global check has its own row.
 pub fn Code.update_positions(self, target: Position) -> List<Position> fails BadArgument {
   claim succeeds == @layout.is_data(target)
+  claim if fails BadArgument(problem) { is_about_target(problem, @layout, target) }
   claim if succeeds { result.all(sector => @layout.has(sector)) }
   claim if succeeds {
     result.has(target) and result.size <= 6 and layout.is_rising(result)

@@ -86,3 +86,19 @@ test "a row's repair is refused for a wrong size or drive, and changes nothing" 
   expect code.repair_row(edit row[..3], 0) fails :wrong_size(_)
   expect row == [1, 2, 3, 4]
 }
+
+test "each refusal says what's wrong" {
+  expect "{BadLayout.bad_drive_count}" == "a group needs from 2 to 256 drives"
+  expect "{BadLayout.too_many_rows(32)}" == "a group on this many drives can have at most 32 rows"
+  expect "{BadLayout.no_room_for_data}"
+    == "the parity and the global checks would leave no sector for data"
+  expect "{BadLayout.bad_sector_size}" == "a sector needs from 1 to 1099511627776 bytes"
+
+  size = WrongSize { expected: 12, actual: 11 }
+  position = Position { row: 2, drive: 3 }
+  expect "{BadArgument.wrong_size(size)}" == "expected 12 bytes, but was given 11"
+  expect "{BadArgument.no_such_drive(4)}" == "the group has no drive 4"
+  expect "{BadArgument.no_such_sector(position)}" == "the group has no row 2 of drive 3"
+  expect "{BadArgument.not_data(position)}"
+    == "row 2 of drive 3 is a check sector, and can't hold data"
+}

@@ -6,7 +6,7 @@ import ./coefficients { is_solvable }
 import ./format { is_from_own_row, is_same_except, is_same_in, is_sound, rest_of_row }
 import ./joint_repair { JointRepair }
 import ./layout { Layout, Position, is_rising }
-import ./problems { BadArgument, Unrecoverable, check_size }
+import ./problems { BadArgument, Unrecoverable, check_size, is_about_size }
 import ./sectors
 import ./solver { Solver }
 import ./triage { Triage, is_only_loss }
@@ -88,6 +88,7 @@ pub spec fn is_encoder(plan: Plan) -> Bool {
 pub fn Plan.apply(self, edit group: [u8]) fails BadArgument | Unrecoverable {
   claim (fails BadArgument(_)) == (group.size != @layout.group_size())
   claim if fails BadArgument(_) { group == old group }
+  claim if fails BadArgument(problem) { is_about_size(problem, group.size, @layout.group_size()) }
 
   // A loss is never silent.
   claim succeeds == (group.size == @layout.group_size() and @unrecoverable.is_empty())
@@ -109,6 +110,10 @@ pub fn Plan.apply(self, edit group: [u8]) fails BadArgument | Unrecoverable {
 // Fills in the plan's `rebuilt` sectors.
 pub fn rebuild(plan: Plan, edit group: [u8]) fails BadArgument {
   claim fails == (group.size != plan.layout.group_size())
+  claim if fails BadArgument(problem) {
+    is_about_size(problem, group.size, plan.layout.group_size())
+  }
+
   claim if fails { group == old group }
   claim is_same_except(plan.layout, group, old group, plan.rebuilt)
   claim if succeeds { has_easy_rows(plan.layout, group, old group, plan.rebuilt) }

@@ -22,6 +22,24 @@ pub BadArgument is Shown {
   }
 }
 
+// Each of these says that the problem is a real fault of that argument, with the right numbers.
+
+pub spec fn is_about_size(problem: BadArgument, actual: Int, expected: Int) -> Bool {
+  problem is :wrong_size(size)
+    and size.actual == actual
+    and size.expected == expected
+    and actual != expected
+}
+
+pub spec fn is_about_lost(problem: BadArgument, layout: Layout, lost: [Position]) -> Bool {
+  problem is :no_such_sector(sector) and lost.has(sector) and not layout.has(sector)
+}
+
+pub spec fn is_about_target(problem: BadArgument, layout: Layout, target: Position) -> Bool {
+  (problem == :no_such_sector(target) and not layout.has(target))
+    or (problem == :not_data(target) and layout.is_check(target))
+}
+
 // The sectors that are still lost, and have been left as they were. The rest have been rebuilt.
 pub data Unrecoverable { sectors: List<Position> }
 
