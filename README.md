@@ -91,8 +91,9 @@ equations above, which core/format.stet states for the claims.
   and those never include a lost sector. Unless it rebuilds two sectors of one row, they're all in
   the rows that it repairs.
 - `update` leaves a sound group with the same bytes as encoding it afresh. It changes only the
-  sectors in `update_positions`, at most six, and encoding afresh would change no others. Each of
-  them comes out right if it and the target were right before, whatever the rest of the buffer holds.
+  sectors in `update_positions`, at most five (six on two drives), and encoding afresh would change
+  no others. Each of them comes out right if it and the target were right before, whatever the rest
+  of the buffer holds.
 - `encode`, `repair`, `apply`, `repair_row` and `update` change nothing when they refuse an argument.
   Every `BadArgument` names a real fault in an argument, with the right sizes or position.
 - `Code.new` verifies the coefficients before it uses them. The solver can solve whatever that check
@@ -111,7 +112,6 @@ of Stet's standard library. Nothing checks that the group you pass in is sound.
 - The built vector code writes the format above, as a separate plain version works it out, both with
   AVX-512 (if the machine has it) and without. So do the ordinary tests' calls, which shows that
   core/format.stet has the right equations.
-- An update changes at most four checks if there are more than two drives.
 - The wording of each refusal.
 - A separate program that adds the package can be released, with or without `must not panic`.
   test/importers.sh releases the example above, and one that makes every call and uses its result.

@@ -286,8 +286,9 @@ pub fn Code.update_positions(self, target: Position) -> List<Position> fails Bad
   claim succeeds == @layout.is_data(target)
   claim if fails BadArgument(problem) { is_about_target(problem, @layout, target) }
   claim if succeeds { result.all(sector => @layout.has(sector)) }
+  claim if succeeds { result.has(target) and layout.is_rising(result) }
   claim if succeeds {
-    result.has(target) and result.size <= 6 and layout.is_rising(result)
+    result.size <= if @layout.drives > 2 { 5 } else { 6 }
   }
 
   claim if succeeds {

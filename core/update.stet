@@ -69,7 +69,7 @@ pub fn Updater.touched(self, target: Position) -> List<Position> {
   require @layout.is_data(target)
   claim every sector: Position { result.has(sector) == @is_touched(target, sector) }
   claim result.has(target), every sector in result { sector == target or @layout.is_check(sector) }
-  claim is_rising(result), result.size <= 6
+  claim is_rising(result), result.size <= if @layout.drives > 2 { 5 } else { 6 }
   claim @layout.has_all(result)
 
   var positions = @patches(target).map(patch => patch.sector)
@@ -81,7 +81,7 @@ fn Updater.patches(self, target: Position) -> List<Patch> {
   require @layout.is_data(target)
   claim are_effects(result, @solver, target, 2)
   claim every patch in result { patch.factor != 0 }
-  claim result.size <= 5
+  claim result.size <= if @layout.drives > 2 { 4 } else { 5 }
   claim are_in(@layout, result)
 
   var patches = List<Patch>()
@@ -94,6 +94,11 @@ fn Updater.patches(self, target: Position) -> List<Patch> {
   proof unfold @solver.factors_of(target)
   for i, extra in @solver.extras {
     invariant are_effects(patches, @solver, target, i), patches.size <= 1 + 2 * i
+
+    // On more than two drives both extras are in the last row, so they share an anchor.
+    invariant if @layout.drives > 2 and i > 0 {
+      patches.size <= 2 + i and is_listed(patches, @solver.anchor_of_extra(@solver.extras[0]))
+    }
 
     factor = if i == 0 { factors.first } else { factors.second }
     merge(edit patches, extra, factor)
@@ -112,6 +117,7 @@ fn are_in(layout: Layout, patches: [Patch]) -> Bool {
 inline fn merge(edit patches: List<Patch>, sector: Position, factor: u8) {
   proved require are_distinct(patches)
   claim are_distinct(patches), patches.size <= old patches.size + 1
+  claim if is_listed(old patches, sector) { patches.size == old patches.size }
   claim every other: Position {
     is_listed(patches, other) == (other == sector or is_listed(old patches, other))
   }
