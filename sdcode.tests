@@ -90,6 +90,7 @@ test "a row's repair is refused for a wrong size or drive, and changes nothing" 
 test "each refusal says what's wrong" {
   expect "{BadLayout.bad_drive_count}" == "a group needs from 2 to 256 drives"
   expect "{BadLayout.too_many_rows(32)}" == "a group on this many drives can have at most 32 rows"
+  expect "{BadLayout.too_many_rows(1)}" == "a group on this many drives can have at most 1 row"
   expect "{BadLayout.no_room_for_data}"
     == "the parity and the global checks would leave no sector for data"
   expect "{BadLayout.bad_sector_size}" == "a sector needs from 1 to 1099511627776 bytes"
