@@ -55,7 +55,8 @@ pub BadLayout is Shown {
   fn text(self) -> Text {
     match self {
       :bad_drive_count => "a group needs from 2 to {max_sectors} drives"
-      :too_many_rows(limit) => "a group on this many drives can have at most {limit} rows"
+      :too_many_rows(limit) =>
+        "a group on this many drives can have at most {limit.with_noun("row", "rows")}"
       :no_room_for_data => "the parity and the global checks would leave no sector for data"
       :bad_sector_size => "a sector needs from 1 to {max_sector_size} bytes"
     }
