@@ -54,6 +54,9 @@ A group is one buffer of yours, with its sectors in order, row by row. You do th
   have 64 rows, 5 to 8 can have 32, and 9 to 16 can have 16. Sectors can be any size up to 1 TiB.
 - It has to be told what's lost. A sector that reads back wrong gives a wrong repair, so keep
   checksums if your drives might do that.
+- An update patches the checks by how the target changes, so repair a lost target first. A check
+  that you couldn't read stays lost, so repair it before you store it. Otherwise the drives hold a
+  wrong check that reads well, and a later repair gives wrong bytes.
 - An update's sectors have to reach the drives together. As with RAID 5, use a journal, or encode
   the group again after a power cut.
 

@@ -281,7 +281,8 @@ pub fn Code.update(self, edit group: [u8], target: Position, contents: [u8]) fai
 
 // The sectors to load before updating `target`, and to store afterward. There are at most five: the
 // target, its row's parity, the global checks and their row's parity. On two drives there can be
-// six, as each global check has its own row.
+// six, as each global check has its own row. A check that couldn't be loaded is still lost after
+// the update, so don't store it until it's been repaired.
 pub fn Code.update_positions(self, target: Position) -> List<Position> fails BadArgument {
   claim succeeds == @layout.is_data(target)
   claim if fails BadArgument(problem) { is_about_target(problem, @layout, target) }

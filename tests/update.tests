@@ -69,6 +69,20 @@ test "updates that are made while a drive is dead survive its rebuild" {
   expect degraded == healthy
 }
 
+test "a check that's lost during an update stays lost, until it's repaired" {
+  code = Code.new(4, 3, 20)
+  (target, check) = (at(1, 0), each(at(1, 3), at(2, 1), at(2, 2), at(2, 3)))
+  var rng = random.new(5), group = encoded(code, 5)
+  contents = rng.bytes(20)
+  expected = encoded_with(code, group, target, contents)
+
+  overwrite(code, edit group, [check], edit rng)
+  code.update(edit group, target, contents)
+  expect sector(code, group, check) != sector(code, expected, check)
+  code.repair(edit group, [check])
+  expect group == expected
+}
+
 test "an update with a bad argument changes nothing" {
   code = Code.new(4, 3, 1)
   var group = encoded(code, 3)
