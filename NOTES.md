@@ -1,13 +1,7 @@
 # Notes
 
 ## Open questions
-1. Should `update` be told which sectors are lost? It trusts the buffer, so updating a lost sector,
-   or storing a check that was lost during an update, spoils a later repair with no error. It could
-   take the list, refuse a lost target, and leave lost checks out of `update_positions`.
-2. Should the package look for sectors that read back wrong? The spec only speaks of unreadable
-   ones, so it doesn't, and a wrong survivor or a torn update gives a wrong repair with no error. It
-   could offer a call that tests a group, and a repair could test any global check that it has to
-   spare, though it would then have to read the whole group.
+None.
 
 ## Rules that always hold
 1. If I lose one whole drive and any two other sectors of a group, I get every byte back.
@@ -21,6 +15,12 @@
 8. No call on a `Code` or a `Plan` panics, which could leave my group half written.
 9. My program can be released with the package as it comes, whichever calls it makes, and even if
    it says `must not panic`. It needn't test the size of a buffer that a call gives it.
+10. Say that just one survivor is wrong, whatever is lost, or that nothing is lost and the wrong
+    sectors are any two, or all on one drive. Then a scrub or a heal never blames or changes a good
+    survivor, and the verdict is never clean unless the wrong sector is listed as unchecked.
+11. If no row has lost more than one sector, and one survivor is wrong, a heal names it and gives me
+    every byte back.
+12. A scrub changes nothing, and neither does a heal of a damaged group.
 
 ## Other rules
 - A "small layout" has at most 256 sectors, with the drives counted up to a power of two. That limit
@@ -34,6 +34,10 @@
   row's only lost sector from that row alone.
 - Only a data sector can be updated. Other sectors, including checks, may be lost during an update,
   and are still lost after it.
+- A heal of a damaged group doesn't even rebuild a row's only lost sector. A repair still does.
+- A heal that fails doesn't say which survivors are unchecked. A scrub of the group does.
+- If both the list of lost sectors and the buffer's size are bad, a repair, a scrub and a heal all
+  name the lost sector.
 - `pack` takes exactly one group's worth of data, and doesn't pad it.
 - `Layout.offset` and `Layout.end` panic for a position outside the group, as an index would. The
   calls on a `Code` fail with `BadArgument` instead.
