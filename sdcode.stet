@@ -23,14 +23,19 @@ import ./core/plan
 import ./core/problems {
   check_data_sector, check_sector, check_size, is_about_lost, is_about_size, is_about_target,
 }
+import ./core/scrub
 import ./core/sectors
 import ./core/solver
+import ./core/survey { Surveyor }
 import ./core/triage
 import ./core/update { Updater }
+import ./core/verdicts
 
 pub type Layout = layout.Layout
 pub type Position = layout.Position
 pub type Plan = plan.Plan
+pub type Scrub = verdicts.Scrub
+pub type Verdict = verdicts.Verdict
 pub type DriveCount = layout.DriveCount
 pub type RowCount = layout.RowCount
 pub type SectorSize = layout.SectorSize
@@ -41,8 +46,8 @@ pub type WrongSize = problems.WrongSize
 pub type Unrecoverable = problems.Unrecoverable
 
 // The code for one layout. Make it once, and use it for every group.
-pub type Code { pub readonly layout: Layout, encoder: Plan, updater: Updater }
-  where encoder.layout == layout and updater.layout == layout
+pub type Code { pub readonly layout: Layout, encoder: Plan, updater: Updater, surveyor: Surveyor }
+  where encoder.layout == layout and updater.layout == layout and surveyor.layout == layout
   claim coefficients.is_solvable(@layout)
   claim plan.is_encoder(@encoder)
 
@@ -62,7 +67,12 @@ pub fn Code.new(drives: Int, rows: Int, sector_size: Int) -> Code fails BadLayou
   // It's proved that no layout is refused here, but an importer would count `never` as a panic.
   if not coefficients.verify_layout(shape) { fail :too_many_rows(shape.rows - 1) }
 
-  Code { layout: shape, encoder: plan.for_checks(shape), updater: Updater.new(shape) }
+  Code {
+    layout: shape,
+    encoder: plan.for_checks(shape),
+    updater: Updater.new(shape),
+    surveyor: Surveyor.new(shape),
+  }
 }
 
 // Fills in a group's parity and global checks from its data sectors.
@@ -225,6 +235,14 @@ pub fn Code.repair_row(self, edit row: [u8], lost_drive: Int) fails BadArgument 
   check_size(row, @layout.row_size())
   if not (0 <= lost_drive < @layout.drives) { fail :no_such_drive(lost_drive) }
   kernels.restore_parity(@layout, edit row, lost_drive)
+}
+
+// Says whether the survivors are those of a sound group, and if not, which of them are wrong. It
+// takes `lost` as `repair` does. README.md says when a verdict can be trusted.
+pub fn Code.scrub(self, group: [u8], lost: [Position]) -> Scrub fails BadArgument {
+  for sector in lost { check_sector(@layout, sector) }
+  check_size(group, @layout.group_size())
+  scrub.scrub(@surveyor, group, lost)
 }
 
 // Replaces a data sector, and patches the checks that depend on it. Only the sectors that

@@ -16,6 +16,10 @@ import ./pair { Pair }
 const max_prefetched_row = 256 * 1024
 const prefetch_within_sector = 1024
 
+inline fn prefetch_distance(row_size: Size) -> Size {
+  if row_size <= max_prefetched_row { row_size } else { prefetch_within_sector }
+}
+
 // A factor's products with each low and each high half of a byte. Tables of 16 bytes are looked up
 // by a vector shuffle.
 pub type Multiplier { low: [u8; 16], high: [u8; 16] }
@@ -237,7 +241,7 @@ inline fn sum_blocks<n>(
   claim has_sums(first, second, before, terms, result)
   claim result <= first.size < result + n
 
-  ahead = if row.size <= max_prefetched_row { row.size } else { prefetch_within_sector }
+  ahead = prefetch_distance(row.size)
   var at = start
   while at + n <= first.size {
     invariant has_parity(row, before.row, terms, target, at)
@@ -313,6 +317,78 @@ inline fn add_products<n>(edit first: [u8; n], edit second: [u8; n], term: Term,
   for k in 0..n {
     second[k] ^= term.second.low[low[k]] ^ term.second.high[high[k]]
   }
+}
+
+// The bytes of a row's sectors from `start` on. A sector's factors are its weights less `base`.
+pub data Strip { layout: Layout, group: [u8], row: Size, start: Size, weights: [Pair], base: Pair }
+  where group.size == layout.group_size() and row < layout.rows and weights.size == layout.drives
+
+// Adds each sector's multiples to the two sums, for as many bytes as they have. Returns whether
+// those bytes of the row add up to zero.
+pub simd fn check_strip(strip: Strip, edit first: [u8], edit second: [u8]) -> Bool {
+  require first.size == second.size, strip.start + first.size <= strip.layout.sector_size
+
+  simd512.enable()
+
+  var has_parity = true
+  var done = check_blocks<64>(strip, edit first, edit second, edit has_parity, 0)
+  done = check_blocks<16>(strip, edit first, edit second, edit has_parity, done)
+  _ = check_blocks<1>(strip, edit first, edit second, edit has_parity, done)
+  has_parity
+}
+
+inline fn check_blocks<n>(
+  strip: Strip,
+  edit first: [u8],
+  edit second: [u8],
+  edit has_parity: Bool,
+  done: Size,
+) -> Size {
+  require first.size == second.size, strip.start + first.size <= strip.layout.sector_size
+
+  layout = strip.layout
+  ahead = prefetch_distance(layout.row_size())
+  var at = done
+  while at + n <= first.size {
+    var parity = [u8(0); n]
+    var first_sum = load_block<n>(first, at)
+    var second_sum = load_block<n>(second, at)
+    for drive, own in strip.weights {
+      offset = layout.offset(Position { row: strip.row, drive }) + strip.start + at
+      block = strip.group[offset..offset + n]
+      strip.group.prefetch(offset + ahead)
+      add_block(edit parity, block)
+
+      // One sector of each row has factors of 0, which saves half the products on two drives.
+      if own != strip.base {
+        add_products(
+          edit first_sum,
+          edit second_sum,
+          Term.new(offset, own.minus(strip.base)),
+          block,
+        )
+      }
+    }
+
+    store_block(edit first, at, first_sum)
+    store_block(edit second, at, second_sum)
+    if not is_zero_block(parity) { has_parity = false }
+    at += n
+  }
+
+  at
+}
+
+inline fn is_zero_block<n>(block: [u8; n]) -> Bool {
+  var bits: u8 = 0
+  for k in 0..n { bits |= block[k] }
+  bits == 0
+}
+
+pub simd fn is_zero(bytes: [u8]) -> Bool {
+  var bits: u8 = 0
+  for value in bytes { bits |= value }
+  bits == 0
 }
 
 pub simd fn add(edit target: [u8], source: [u8]) {

@@ -43,10 +43,10 @@ fn coefficient(drives: Int, rows: Int, equation: Int, sector: Int) -> u8 {
   }
 }
 
-// Whether every byte of the group satisfies every equation.
-pub fn is_sound(drives: Int, rows: Int, group: [u8]) -> Bool {
+// What each byte of the sectors adds up to in each equation.
+pub fn sums(drives: Int, rows: Int, group: [u8]) -> List<List<u8>> {
   sector_size = group.size / (drives * rows)
-  for equation in 0..rows + 2 {
+  List.filled_by(rows + 2, equation => {
     var sum = List.filled(sector_size, u8(0))
     for sector in 0..drives * rows {
       factor = coefficient(drives, rows, equation, sector)
@@ -54,10 +54,34 @@ pub fn is_sound(drives: Int, rows: Int, group: [u8]) -> Bool {
       for i in 0..sector_size { sum[i] ^= multiply(factor, group[sector * sector_size + i]) }
     }
 
-    if sum.any(byte => byte != 0) { return false }
-  }
+    sum
+  })
+}
 
-  true
+// Whether every byte of the group satisfies every equation.
+pub fn is_sound(drives: Int, rows: Int, group: [u8]) -> Bool {
+  sums(drives, rows, group).all(sum => sum.all(byte => byte == 0))
+}
+
+// Whether a group with these sums could be made sound by changing only these sectors.
+pub fn can_be_sound(drives: Int, rows: Int, totals: [List<u8>], free: [Int]) -> Bool {
+  var matrix = List.filled_by(rows + 2, equation => {
+    free.map(sector => coefficient(drives, rows, equation, sector)) + totals[equation]
+  })
+
+  rank = eliminate(edit matrix, free.size)
+  matrix[rank..].all(line => line.all(x => x == 0))
+}
+
+// The survivors that could be wrong, alone, and leave a group clean. The other survivors don't
+// determine them.
+pub fn unchecked(drives: Int, rows: Int, lost: [Int]) -> List<Int> {
+  survivors(drives, rows, lost)
+    .filter(sector => undetermined(drives, rows, lost + [sector]).has(sector))
+}
+
+fn survivors(drives: Int, rows: Int, lost: [Int]) -> List<Int> {
+  List.filled_by(drives * rows, sector => sector).filter(sector => not lost.has(sector))
 }
 
 // The lost sectors that the equations leave open, found by Gaussian elimination.
@@ -71,21 +95,7 @@ pub fn undetermined(drives: Int, rows: Int, lost: [Int]) -> List<Int> {
 
 // The same for any equations. Each is a line of the matrix, with a column for each lost sector.
 pub fn undetermined_by(take matrix: List<List<u8>>, lost: [Int]) -> List<Int> {
-  var rank = 0
-  for column in 0..lost.size {
-    found = matrix[rank..].find_where(line => line[column] != 0) else continue
-    matrix.swap(rank, rank + found)
-    scale = inverse(matrix[rank][column])
-    pivot = matrix[rank].map(x => multiply(x, scale))
-    for edit line in matrix {
-      factor = line[column]
-      if factor == 0 { continue }
-      for i in 0..lost.size { line[i] ^= multiply(factor, pivot[i]) }
-    }
-
-    matrix[rank] = pivot
-    rank += 1
-  }
+  _ = eliminate(edit matrix, lost.size)
 
   // A sector is determined if some equation now mentions it and no other.
   var open = List<Int>()
@@ -96,6 +106,27 @@ pub fn undetermined_by(take matrix: List<List<u8>>, lost: [Int]) -> List<Int> {
   }
 
   open
+}
+
+// Clears as much of the first columns as it can, and returns their rank.
+fn eliminate(edit matrix: List<List<u8>>, columns: Int) -> Int {
+  var rank = 0
+  for column in 0..columns {
+    found = matrix[rank..].find_where(line => line[column] != 0) else continue
+    matrix.swap(rank, rank + found)
+    scale = inverse(matrix[rank][column])
+    pivot = matrix[rank].map(x => multiply(x, scale))
+    for edit line in matrix {
+      factor = line[column]
+      if factor == 0 { continue }
+      for i in 0..line.size { line[i] ^= multiply(factor, pivot[i]) }
+    }
+
+    matrix[rank] = pivot
+    rank += 1
+  }
+
+  rank
 }
 
 // The numbers of a mask's set bits, for tests that try every set of sectors.

@@ -1,0 +1,60 @@
+// Tests a group against the equations that its erased sectors don't use up.
+
+import ./coefficients
+import ./erasures { Erasures }
+import ./field
+import ./kernels { Strip }
+import ./layout { Layout }
+import ./pair { Pair }
+
+pub type Surveyor { pub readonly layout: Layout, weights: List<List<Pair>> }
+  where weights.size == layout.rows and weights.all(pairs => pairs.size == layout.drives)
+
+pub fn Surveyor.new(layout: Layout) -> Surveyor {
+  claim result.layout == layout
+
+  Surveyor { layout, weights: coefficients.table_of(layout) }
+}
+
+pub data Survey {
+  // The rows that have no erased sector, and don't add up to zero.
+  bad_rows: List<Int>,
+  // Whether some contents of the erased sectors would satisfy both global checks.
+  has_global_checks: Bool,
+}
+
+pub fn Survey.is_clean(self) -> Bool { @bad_rows.is_empty() and @has_global_checks }
+
+// Looks at the bytes from `start` to `end` of every sector.
+pub fn Surveyor.survey(self, group: [u8], erasures: Erasures, start: Size, end: Size) -> Survey {
+  require group.size == @layout.group_size(), erasures.layout == @layout
+  require start <= end <= @layout.sector_size
+
+  var first = List.filled(end - start, u8(0))
+  var second = List.filled(end - start, u8(0))
+  var bad_rows = List<Int>()
+  for row, weights in @weights {
+    if erasures.is_unchecked_row(row) { continue }
+    strip = Strip { layout: @layout, group, row, start, weights, base: erasures.base(row) }
+    has_parity = kernels.check_strip(strip, edit first, edit second)
+    if not has_parity and erasures.anchors[row] is none { bad_rows.push(row) }
+  }
+
+  Survey { bad_rows, has_global_checks: can_cancel(erasures, first, edit second) }
+}
+
+// Whether the extras could make up for these sums of the global checks. It spoils `second`.
+fn can_cancel(erasures: Erasures, first: [u8], edit second: [u8]) -> Bool {
+  require first.size == second.size
+
+  match erasures.extras {
+    [] => kernels.is_zero(first) and kernels.is_zero(second)
+    [extra] => {
+      // Whatever the extra holds, it adds to the two sums in the same ratio.
+      own = erasures.reduced(extra)
+      kernels.add_multiple(edit second, first, field.divide(own.second, own.first))
+      kernels.is_zero(second)
+    }
+    else => true
+  }
+}
