@@ -240,6 +240,11 @@ pub fn Code.repair_row(self, edit row: [u8], lost_drive: Int) fails BadArgument 
 // Says whether the survivors are those of a sound group, and if not, which of them are wrong. It
 // takes `lost` as `repair` does. README.md says when a verdict can be trusted.
 pub fn Code.scrub(self, group: [u8], lost: [Position]) -> Scrub fails BadArgument {
+  claim if succeeds { result.unchecked.all(sector => @layout.has(sector)) }
+  claim if succeeds and result.verdict is :located(wrong) {
+    wrong.all(sector => @layout.has(sector))
+  }
+
   for sector in lost { check_sector(@layout, sector) }
   check_size(group, @layout.group_size())
   scrub.scrub(@surveyor, group, lost)

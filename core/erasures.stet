@@ -28,6 +28,15 @@ pub fn Erasures.new(layout: Layout, sectors: [Position]) -> Erasures {
   erasures
 }
 
+pub fn Erasures.along_with(self, sectors: [Position]) -> Erasures {
+  require @layout.has_all(sectors)
+  claim result.layout == @layout
+
+  var erasures = copy self
+  for sector in sectors { erasures.add(sector) }
+  erasures
+}
+
 fn Erasures.add(edit self, sector: Position) {
   require @layout.has(sector)
 

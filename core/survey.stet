@@ -29,6 +29,7 @@ pub fn Survey.is_clean(self) -> Bool { @bad_rows.is_empty() and @has_global_chec
 pub fn Surveyor.survey(self, group: [u8], erasures: Erasures, start: Size, end: Size) -> Survey {
   require group.size == @layout.group_size(), erasures.layout == @layout
   require start <= end <= @layout.sector_size
+  claim result.bad_rows.all(row => 0 <= row < @layout.rows)
 
   var first = List.filled(end - start, u8(0))
   var second = List.filled(end - start, u8(0))
@@ -41,6 +42,29 @@ pub fn Surveyor.survey(self, group: [u8], erasures: Erasures, start: Size, end: 
   }
 
   Survey { bad_rows, has_global_checks: can_cancel(erasures, first, edit second) }
+}
+
+// Whether the group is clean in the bytes from `start` to `end` of its sectors.
+pub fn Surveyor.fits(self, group: [u8], erasures: Erasures, start: Size, end: Size) -> Bool {
+  require group.size == @layout.group_size(), erasures.layout == @layout
+  require start <= end <= @layout.sector_size
+
+  @survey(group, erasures, start, end).is_clean()
+}
+
+// A byte of the sectors in which the group isn't clean, if there is one.
+pub fn Surveyor.find_misfit(self, group: [u8], erasures: Erasures) -> Size? {
+  require group.size == @layout.group_size(), erasures.layout == @layout
+  claim if result is some(i) { i < @layout.sector_size }
+
+  var start: Size = 0, end: Size = @layout.sector_size
+  if @fits(group, erasures, start, end) { return none }
+  while end - start > 1 {
+    middle = (start + end) / 2
+    if @fits(group, erasures, start, middle) { start = middle } else { end = middle }
+  }
+
+  start
 }
 
 // Whether the extras could make up for these sums of the global checks. It spoils `second`.

@@ -73,6 +73,34 @@ pub fn can_be_sound(drives: Int, rows: Int, totals: [List<u8>], free: [Int]) -> 
   matrix[rank..].all(line => line.all(x => x == 0))
 }
 
+// Every explanation of a group that isn't clean. It tries every subset of a drive, so keep the
+// rows few.
+pub fn explanations(drives: Int, rows: Int, totals: [List<u8>], lost: [Int]) -> List<List<Int>> {
+  all = survivors(drives, rows, lost)
+  var sets: List<List<Int>> = all.map(sector => [sector])
+  if lost.is_empty() {
+    for a in all {
+      for b in all {
+        if a / drives < b / drives { sets.push([a, b]) }
+      }
+    }
+
+    for drive in 0..drives {
+      for mask in 1..1 << rows {
+        sets.push_unique(set_bits(mask).map(row => row * drives + drive))
+      }
+    }
+  }
+
+  // A sector can be given different contents if it has to be, or if the equations leave it open.
+  sets.filter(set => {
+    can_be_sound(drives, rows, totals, lost + set) and set.all(sector => {
+      not can_be_sound(drives, rows, totals, lost + set.filter(other => other != sector))
+        or undetermined(drives, rows, lost + set).has(sector)
+    })
+  })
+}
+
 // The survivors that could be wrong, alone, and leave a group clean. The other survivors don't
 // determine them.
 pub fn unchecked(drives: Int, rows: Int, lost: [Int]) -> List<Int> {

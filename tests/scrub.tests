@@ -1,18 +1,22 @@
 import random
-import sdcode { Code, Layout, Position, Scrub }
+import sdcode { Code, Layout, Position, Scrub, Verdict }
 import ./plain
 import ./groups { at, code_like, encoded, overwrite }
 
-// Damages a sound group, and compares the scrub with Gaussian elimination.
-fn expect_plain_scrub(code: Code, healthy: [u8], lost: [Int], wrong: [Int], edit rng: random.Rng) {
+// Compares a scrub with what Gaussian elimination gives.
+fn expect_plain_scrub(code: Code, group: [u8], lost: [Int]) {
   (drives, rows, all) = (code.layout.drives, code.layout.rows, code.layout.positions())
-  var group = copy healthy
-  overwrite(code, edit group, (lost + wrong).map(i => all[i]), edit rng)
-
-  found = code.scrub(group, lost.map(i => all[i]))
   totals = plain.sums(drives, rows, group)
-  expect (found.verdict == :clean) == plain.can_be_sound(drives, rows, totals, lost)
-  expect found.unchecked == plain.unchecked(drives, rows, lost).map(i => all[i])
+  verdict: Verdict = if plain.can_be_sound(drives, rows, totals, lost) {
+    :clean
+  } else if plain.explanations(drives, rows, totals, lost) is [wrong] {
+    :located(wrong.map(i => all[i]))
+  } else {
+    :damaged
+  }
+
+  unchecked = plain.unchecked(drives, rows, lost).map(i => all[i])
+  expect code.scrub(group, lost.map(i => all[i])) == Scrub { verdict, unchecked }
 }
 
 test "every loss in a small group, with up to two wrong sectors, is scrubbed as the ticket says" {
@@ -20,13 +24,69 @@ test "every loss in a small group, with up to two wrong sectors, is scrubbed as 
   (drives, rows) = each((2, 4), (3, 3), (4, 2), (5, 1))
   code = Code.new(drives, rows, 2)
   healthy = encoded(code, 1)
-  all = List.filled_by(drives * rows, i => i)
+  (all, positions) = (List.filled_by(drives * rows, i => i), code.layout.positions())
   var rng = random.new(1)
   for mask in 0..1 << all.size {
     for count in 0..=2 {
-      expect_plain_scrub(code, healthy, plain.set_bits(mask), rng.sample(all, count), edit rng)
+      (lost, wrong) = (plain.set_bits(mask), rng.sample(all, count))
+      var group = copy healthy
+      overwrite(code, edit group, (lost + wrong).map(i => positions[i]), edit rng)
+      expect_plain_scrub(code, group, lost)
     }
   }
+}
+
+// Errors of 1 to 3 often cancel out, or pass for less damage, as random bytes seldom do.
+test "so is damage that looks like other damage" (seed: u32) {
+  var rng = random.new(seed)
+  for (drives, rows) in [(2, 4), (3, 4), (4, 4), (5, 2)] {
+    code = Code.new(drives, rows, 1 + rng.below(3))
+    all = List.filled_by(drives * rows, i => i)
+    drive = rng.below(drives)
+    on_drive = all.filter(i => i % drives == drive)
+    for wrong in [
+      rng.sample(all, 2),
+      rng.sample(all, 3),
+      on_drive + rng.sample(all, rng.below(2)),
+    ] {
+      var group = encoded(code, seed)
+      size = code.layout.sector_size
+      for i in wrong {
+        for edit byte in group[i * size..(i + 1) * size] { byte ^= u8(rng.below(4)) }
+      }
+
+      expect_plain_scrub(code, group, [])
+      expect_plain_scrub(code, group, rng.sample(all, 1 + rng.below(4)))
+    }
+  }
+}
+
+test "one explanation has to cover every byte" {
+  code = Code.new(4, 3, 100)
+  lost = each(List<Position>(), code.layout.drive_positions(1))
+  var group = encoded(code, 4)
+  group[code.layout.offset(at(1, 0)) + 3] ^= 1
+  expect code.scrub(group, lost).verdict == :located([at(1, 0)])
+  group[code.layout.offset(at(1, 2)) + 97] ^= 1
+  expect code.scrub(group, lost).verdict == :damaged
+}
+
+test "a drive that any drive would explain in one byte is located by another" {
+  code = Code.new(4, 4, 2)
+  var group = List.filled(code.layout.group_size(), u8(0))
+  stale = code.layout.drive_positions(each(0..4))
+  for sector in stale { group[code.layout.offset(sector)] = 1 }
+  expect code.scrub(group, []).verdict == :damaged
+  group[code.layout.offset(stale[3]) + 1] = 1
+  expect code.scrub(group, []).verdict == :located(stale)
+}
+
+test "with one check to spare, the only survivor of the rows that lost any is located" {
+  code = Code.new(3, 3, 1)
+  var group = encoded(code, 5)
+  group[code.layout.offset(at(0, 2))] ^= 1
+  expect code.scrub(group, [at(0, 0), at(0, 1)]).verdict == :located([at(0, 2)])
+  expect code.scrub(group, [at(0, 0), at(0, 1), at(1, 0)]).verdict == :damaged
 }
 
 test "a sound group is clean, whatever is lost" (shape: Layout, size: u8, seed: u32) {
@@ -38,14 +98,14 @@ test "a sound group is clean, whatever is lost" (shape: Layout, size: u8, seed: 
   expect code.scrub(group, lost).verdict == :clean
 }
 
-test "a flipped bit is noticed in every byte of every block size" {
+test "a flipped bit is located in every byte of every block size" {
   code = Code.new(3, 2, 64 + 16 + 3)
-  lost = each(List<Position>(), [at(0, 0), at(1, 1)], [at(0, 1), at(0, 2), at(1, 1)])
+  lost = each(List<Position>(), [at(0, 0), at(1, 1)], [at(0, 1), at(0, 2)])
   var group = encoded(code, 2)
   for sector in code.layout.positions().filter(sector => not lost.has(sector)) {
     for i in code.layout.offset(sector)..code.layout.end(sector) {
       group[i] ^= u8(1 << (i % 8))
-      expect code.scrub(group, lost).verdict != :clean
+      expect code.scrub(group, lost).verdict == :located([sector])
       group[i] ^= u8(1 << (i % 8))
     }
   }
