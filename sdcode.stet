@@ -44,6 +44,7 @@ pub type BadLayout = layout.BadLayout
 pub type BadArgument = problems.BadArgument
 pub type WrongSize = problems.WrongSize
 pub type Unrecoverable = problems.Unrecoverable
+pub type Damaged = problems.Damaged
 
 // The code for one layout. Make it once, and use it for every group.
 pub type Code { pub readonly layout: Layout, encoder: Plan, updater: Updater, surveyor: Surveyor }
@@ -248,6 +249,26 @@ pub fn Code.scrub(self, group: [u8], lost: [Position]) -> Scrub fails BadArgumen
   for sector in lost { check_sector(@layout, sector) }
   check_size(group, @layout.group_size())
   scrub.scrub(@surveyor, group, lost)
+}
+
+// Scrubs the group, and rebuilds the wrong sectors along with the lost ones. A clean group is just
+// repaired, and a damaged one is left as it is. Store the lost sectors afterward, and any that the
+// result locates.
+pub fn Code.heal(self, edit group: [u8], lost: [Position]) -> Scrub
+    fails BadArgument | Damaged | Unrecoverable {
+  claim if succeeds { result.unchecked.all(sector => @layout.has(sector)) }
+  claim if succeeds and result.verdict is :located(wrong) {
+    wrong.all(sector => @layout.has(sector))
+  }
+
+  found = @scrub(group, lost)
+  match found.verdict {
+    :clean => @repair(edit group, lost)
+    :located(wrong) => @repair(edit group, lost + wrong)
+    :damaged => fail Damaged {}
+  }
+
+  found
 }
 
 // Replaces a data sector, and patches the checks that depend on it. Only the sectors that

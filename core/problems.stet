@@ -49,6 +49,15 @@ pub Unrecoverable is Shown {
   }
 }
 
+// A heal found that some survivors are wrong, and couldn't tell which. It has changed nothing.
+pub data Damaged {}
+
+pub Damaged is Shown {
+  fn text(self) -> Text {
+    "the group is damaged, and its wrong sectors can't be located"
+  }
+}
+
 pub fn check_size(bytes: [u8], expected: Size) fails BadArgument {
   if bytes.size != expected { fail :wrong_size(WrongSize { expected, actual: bytes.size }) }
 }

@@ -9,6 +9,8 @@ code = Code.new(drives, rows, size); for each in code.plan_repair([sector]).unre
 var group = List.filled(12, u8(0)); Code.new(drives, rows, size).plan_repair([sector]).apply(edit group)
 code = Code.new(drives, rows, size); for each in code.scrub(List.filled(12, u8(0)), [sector]).unchecked { _ = code.layout.offset(each) }
 code = Code.new(drives, rows, size); if code.scrub(List.filled(12, u8(0)), [sector]).verdict is :located(wrong) { for each in wrong { _ = code.layout.offset(each) } }
+code = Code.new(drives, rows, size); var group = List.filled(12, u8(0)); for each in code.heal(edit group, [sector]).unchecked { _ = code.layout.offset(each) }
+code = Code.new(drives, rows, size); var group = List.filled(12, u8(0)); if code.heal(edit group, [sector]).verdict is :located(wrong) { for each in wrong { _ = code.layout.offset(each) } }
 var row = List.filled(4, u8(0)); Code.new(drives, rows, size).repair_row(edit row, 1)
 var group = List.filled(12, u8(0)); Code.new(drives, rows, size).update(edit group, sector, [9])
 code = Code.new(drives, rows, size); for each in code.update_positions(sector) { _ = code.layout.offset(each) }
