@@ -34,6 +34,14 @@ fn main() -> u8 {
     code.repair(edit group, dead + bad)
   })
 
+  time_scrub("scrub", code, edit groups, [])
+  time_scrub("scrub with a dead drive", code, edit groups, dead)
+
+  last = Position { row: rows - 1, drive: drives - 1 }
+  time_heal("heal a sector and a dead drive", code, edit groups, dead, [last])
+  time_heal("heal a drive", code, edit groups, [], layout.drive_positions(drives - 1))
+  if rows > 1 { time_heal("heal two sectors", code, edit groups, [], bad) }
+
   0
 }
 
@@ -53,6 +61,28 @@ fn time_repair(name: Str, code: Code, edit groups: [List<u8>], lost: [Position])
   plan = code.plan_repair(lost)
   time(name, edit groups, code.layout.group_size(), (edit group) => plan.apply(edit group))
   if groups != healthy { panic("a repair gave the wrong bytes") }
+}
+
+fn time_scrub(name: Str, code: Code, edit groups: [List<u8>], lost: [Position]) {
+  time(name, edit groups, code.layout.group_size(), (edit group) => {
+    if code.scrub(group, lost).verdict != :clean { panic("a sound group wasn't clean") }
+  })
+}
+
+fn time_heal(name: Str, code: Code, edit groups: [List<u8>], lost: [Position], wrong: [Position]) {
+  healthy = copy groups
+  time(name, edit groups, code.layout.group_size(), (edit group) => {
+    // If a whole drive were wrong by the same amounts, any drive might explain it.
+    for sector in wrong {
+      group[code.layout.end(sector) - 1] ^= if sector == wrong[0] { 1 } else { 2 }
+    }
+
+    if code.heal(edit group, lost).verdict != :located(wrong) {
+      panic("a heal blamed the wrong sectors")
+    }
+  })
+
+  if groups != healthy { panic("a heal gave the wrong bytes") }
 }
 
 fn time<E>(name: Str, edit groups: [List<u8>], bytes_per_call: Size, work: fn(edit [u8]) fails E)

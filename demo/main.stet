@@ -19,6 +19,29 @@ fn main() {
 
   worse = dead + bad + [Position { row: 2, drive: 2 }]
   break_and_repair("A third bad sector is one too many:", code, group, worse)
+
+  corrupt_and_heal("Drive 1 dies, and a sector reads back wrong:", code, group, dead, bad[..1])
+  corrupt_and_heal("A second wrong sector is one too many:", code, group, dead, bad)
+}
+
+fn corrupt_and_heal(title: Str, code: Code, healthy: [u8], lost: [Position], wrong: [Position]) {
+  var group = copy healthy
+  for sector in lost + wrong {
+    group[code.layout.offset(sector)..code.layout.end(sector)].fill('?')
+  }
+
+  show(title, code, group, lost)
+
+  match code.scrub(group, lost).verdict {
+    :clean => Console.print("A scrub finds nothing wrong.")
+    :damaged =>
+      Console.print("A scrub says that the group is damaged, so a heal would change nothing.")
+    :located(sectors) => {
+      _ = code.heal(edit group, lost)
+      names = sectors.map(sector => sector.text()).join(", ")
+      show("A scrub blames {names}, and a heal rebuilds it:", code, group, [])
+    }
+  }
 }
 
 fn break_and_repair(title: Str, code: Code, healthy: [u8], lost: [Position]) {

@@ -1,6 +1,7 @@
 #!/bin/sh
 # The tests run vector code a lane at a time. This runs the real instructions, on the largest
-# layouts and on large and odd sectors. The benchmark panics if a repair gives a wrong byte.
+# layouts and on large and odd sectors. The benchmark panics if a repair or a heal gives a wrong
+# byte, or a scrub a wrong verdict.
 set -e
 
 folder=$(mktemp -d)

@@ -94,9 +94,10 @@ pub fn explanations(drives: Int, rows: Int, totals: [List<u8>], lost: [Int]) -> 
 
   // A sector can be given different contents if it has to be, or if the equations leave it open.
   sets.filter(set => {
-    can_be_sound(drives, rows, totals, lost + set) and set.all(sector => {
-      not can_be_sound(drives, rows, totals, lost + set.filter(other => other != sector))
-        or undetermined(drives, rows, lost + set).has(sector)
+    free = lost + set
+    can_be_sound(drives, rows, totals, free) and set.all(sector => {
+      not can_be_sound(drives, rows, totals, free.filter(other => other != sector))
+        or undetermined(drives, rows, free).has(sector)
     })
   })
 }

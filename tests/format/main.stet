@@ -54,6 +54,19 @@ fn check_layout(drives: Int, rows: Int, size: Size) {
     }
   }
 
+  // A scrub has to notice a bit at either end of a sector, and anywhere between.
+  for lost in [List<Position>(), code.layout.drive_positions(dead)] {
+    if code.scrub(group, lost).verdict != :clean { panic("{name}: a sound group wasn't clean") }
+    for i in [0, rng.below(size), size - 1] {
+      wrong = rng.sample(others, 1)
+      var healed = copy group
+      healed[code.layout.offset(wrong[0]) + i] ^= u8(1 << rng.below(8))
+      if code.heal(edit healed, lost).verdict != :located(wrong) or healed != group {
+        panic("{name}: byte {i} of {wrong[0]} wasn't healed")
+      }
+    }
+  }
+
   var row = copy group[..drives * size]
   for edit byte in row[dead * size..(dead + 1) * size] { byte = ~byte }
   code.repair_row(edit row, dead)
