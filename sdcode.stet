@@ -62,6 +62,7 @@ pub fn Code.new(drives: Int, rows: Int, sector_size: Int) -> Code fails BadLayou
   // A layout is never used until its coefficients have been verified.
   claim before plan.for_loss(used, _) { coefficients.verify_layout(used) returned true }
   claim before Updater.new(used) { coefficients.verify_layout(used) returned true }
+  claim before Surveyor.new(used) { coefficients.verify_layout(used) returned true }
 
   shape = Layout.new(drives, rows, sector_size)
 
@@ -241,6 +242,13 @@ pub fn Code.repair_row(self, edit row: [u8], lost_drive: Int) fails BadArgument 
 // Says whether the survivors are those of a sound group, and if not, which of them are wrong. It
 // takes `lost` as `repair` does. README.md says when a verdict can be trusted.
 pub fn Code.scrub(self, group: [u8], lost: [Position]) -> Scrub fails BadArgument {
+  claim succeeds
+    == (group.size == @layout.group_size() and every sector in lost { @layout.has(sector) })
+  claim if fails BadArgument(problem) {
+    is_about_size(problem, group.size, @layout.group_size())
+      or is_about_lost(problem, @layout, lost)
+  }
+
   claim if succeeds { result.unchecked.all(sector => @layout.has(sector)) }
   claim if succeeds and result.verdict is :located(wrong) {
     wrong.all(sector => @layout.has(sector))

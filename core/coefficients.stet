@@ -27,6 +27,7 @@ pub fn of(layout: Layout, position: Position) -> Pair {
 // Every sector's coefficients, row by row.
 pub fn table_of(layout: Layout) -> List<List<Pair>> {
   claim is_table_of(layout, result)
+  claim result.size == layout.rows, result.all(pairs => pairs.size == layout.drives)
 
   List.filled_by(layout.rows, row => {
     List.filled_by(layout.drives, drive => of(layout, Position { row, drive }))

@@ -5,7 +5,9 @@
 // others is an extra, and uses up a global check. Only what's left over can show a wrong sector.
 // Unlike triage, this takes no sorting, which would cost more than scrubbing a small group does.
 
-import ./coefficients
+part proofs/erasures
+
+import ./coefficients { Link, is_solvable }
 import ./layout { Layout, Position, global_checks }
 import ./pair { Pair }
 
@@ -17,10 +19,17 @@ pub type Erasures {
   where anchors.size == layout.rows
     and anchors.all(entry => if entry is some(anchor) { layout.has(anchor) })
     and layout.has_all(extras)
+  claim is_solvable(@layout)
+  claim every row, entry in @anchors {
+    if entry is some(anchor) { anchor.row == row }
+  }
+  claim every extra in @extras { @anchors[extra.row] is some(anchor) and anchor != extra }
+  claim @extras.size < 2 or @extras[0] != @extras[1]
 
 // `sectors` may be in any order, and have repeats.
 pub fn Erasures.new(layout: Layout, sectors: [Position]) -> Erasures {
   require layout.has_all(sectors)
+  proved require is_solvable(layout)
   claim result.layout == layout
 
   var erasures = Erasures { layout, anchors: List.filled(layout.rows, none), extras: [] }

@@ -1,6 +1,6 @@
 // Tests a group against the equations that its erased sectors don't use up.
 
-import ./coefficients
+import ./coefficients { is_solvable }
 import ./erasures { Erasures }
 import ./field
 import ./kernels { Strip }
@@ -9,8 +9,10 @@ import ./pair { Pair }
 
 pub type Surveyor { pub readonly layout: Layout, weights: List<List<Pair>> }
   where weights.size == layout.rows and weights.all(pairs => pairs.size == layout.drives)
+  claim is_solvable(@layout)
 
 pub fn Surveyor.new(layout: Layout) -> Surveyor {
+  proved require is_solvable(layout)
   claim result.layout == layout
 
   Surveyor { layout, weights: coefficients.table_of(layout) }
@@ -75,6 +77,7 @@ fn can_cancel(erasures: Erasures, first: [u8], edit second: [u8]) -> Bool {
     [] => kernels.is_zero(first) and kernels.is_zero(second)
     [extra] => {
       // Whatever the extra holds, it adds to the two sums in the same ratio.
+      proof erasures.extra_counts(extra)
       own = erasures.reduced(extra)
       kernels.add_multiple(edit second, first, field.divide(own.second, own.first))
       kernels.is_zero(second)
