@@ -13,7 +13,8 @@ Any one sector in every row, and any two more, can be rebuilt. They needn't be o
 Add it with `stet add DIR home/sdcode`, where DIR is this folder. Your first proof or release takes
 about half a minute, as it proves part of the package again. Your program may say `must not panic`.
 It then has to show that a position of its own is in the group before it calls `offset` or `end`, as
-a test of `layout.has` does. Those in a plan, and those from `update_positions`, need no test.
+a test of `layout.has` does. Those in a plan or a scrub, and those from `update_positions`, need no
+test.
 
 ```stet
 import home/sdcode { Code, Position }
@@ -48,19 +49,80 @@ A group is one buffer of yours, with its sectors in order, row by row. You do th
 | `repair(edit group, lost)` | Rebuilds all that it can, and fails with the exact list of whatever is left. |
 | `plan_repair(lost)` | Lists the `reads`, `rebuilt` and `unrecoverable` sectors before you read any. Its `apply` can be reused for every group on a dead drive. |
 | `repair_row(edit row, drive)` | Rebuilds a row's one lost sector, given only that row. |
+| `scrub(group, lost)` | Says whether the survivors are sound, and if it can tell, which are wrong. It changes nothing. |
+| `heal(edit group, lost)` | Scrubs, and rebuilds the wrong sectors along with the lost ones. |
 | `update(edit group, target, contents)` | Changes one sector and at most four checks, or five on two drives. |
 
 - The drives, rounded up to a power of two, times the rows can be at most 256. So 3 or 4 drives can
   have 64 rows, 5 to 8 can have 32, and 9 to 16 can have 16. Sectors can be any size up to 1 TiB.
-- It has to be told what's lost. A sector that reads back wrong gives a wrong repair, so keep
-  checksums if your drives might do that.
+- It has to be told what's lost. Repairs, plans and updates trust every other sector, so one that
+  reads back wrong gives a wrong repair. Use `heal` if your drives might do that.
 - An update patches the checks by how the target changes, so repair a lost target first. A check
   that you couldn't read stays lost, so repair it before you store it. Otherwise the drives hold a
   wrong check that reads well, and a later repair gives wrong bytes.
 - An update's sectors have to reach the drives together. As with RAID 5, use a journal, or encode
   the group again after a power cut.
 
-`stet build demo/main.stet -o tmp/demo && tmp/demo` draws a small group as it's broken and repaired.
+`stet build demo/main.stet -o tmp/demo && tmp/demo` draws a small group as it's broken, repaired,
+scrubbed and healed.
+
+## Scrubbing and healing
+```stet
+import home/sdcode { Code, Position }
+
+fn main() {
+  code = Code.new(drives: 6, rows: 16, sector_size: 4096)
+  var group = code.pack(List.filled(code.layout.data_size(), u8(7)))
+
+  // Drive 1 is dead, and another drive returns a flipped bit with no error.
+  lost = code.layout.drive_positions(1)
+  group[code.layout.offset(Position { row: 3, drive: 4 })] ^= 1
+
+  found = code.scrub(group, lost)
+  match found.verdict {
+    :clean => Console.print("clean, with {found.unchecked.size} sectors unchecked")
+    :located(wrong) => Console.print("wrong: {wrong}")
+    :damaged => Console.print("damaged")
+  }
+
+  // A heal does its own scrub, and returns it. Store the lost sectors, and those that it located.
+  _ = code.heal(edit group, lost) catch sdcode.Damaged(problem) {
+    return Console.print("{problem}")  // Nothing has changed.
+  }
+
+  Console.print("clean: {code.scrub(group, []).verdict == :clean}")
+}
+```
+
+An *explanation* is a set of survivors that would make the group clean if each were given different
+contents. One sector counts, whatever is lost. When nothing is lost, so do two sectors in different
+rows, and any number on one drive. One explanation has to cover every byte of the sectors.
+
+| Verdict | What it means | What `heal` does |
+|-|-|-|
+| `:clean` | Some sound group has exactly these survivors. | Just what `repair` does, so it may fail with `Unrecoverable`. |
+| `:located(wrong)` | The group isn't clean, and has exactly one explanation. | Rebuilds the wrong and the lost sectors, which leaves a sound group. |
+| `:damaged` | It isn't clean, and has no explanation, or several. | Changes nothing, not even a lost sector, and fails with `Damaged`. |
+
+With every verdict, `unchecked` lists the survivors that could be wrong, alone, and leave the group
+clean. It's empty until the rows have lost two sectors beyond one each, and then it has every
+survivor of each row that lost any. So with a drive and two other sectors lost, a scrub checks nothing.
+
+**You can trust a verdict** if at most one survivor is wrong, or if nothing is lost and the wrong
+sectors are any two, or all on one drive. Then no good sector is blamed or changed, and the verdict
+isn't clean unless the wrong sector is listed as unchecked. One wrong sector is always healed if no
+row has lost more than one, as when a drive is dead. Other such damage may only be reported, as two
+wrong sectors in one row are.
+
+**You can't trust it** if more is wrong, since some damage looks exactly like less damage. A verdict
+of damaged always means that something is wrong, but the other two can mislead:
+- With anything lost, two wrong sectors can pass for one wrong sector elsewhere, as a torn update
+  beside a dead drive can. A heal then overwrites a good sector, and leaves a sound group with the
+  wrong data. Three wrong sectors can do the same with nothing lost.
+- Wrong sectors can also cancel out, and leave the group clean. That takes as few as four with
+  nothing lost, three with a drive dead, and two with a drive and a sector lost.
+- Sound doesn't mean up to date. A heal may undo a torn update or finish it, and a group that missed
+  a whole update is clean. Keep checksums or a journal if you need to tell.
 
 ## The format
 Bytes are members of GF(256), modulo x^8 + x^4 + x^3 + x^2 + 1. The last drive holds parity, and the
@@ -70,7 +132,10 @@ adds up to zero, and so do the whole group's `j × sector` and `j × k × sector
 
 ## Speed
 On one core of a Xeon with AVX-512, 1 GiB of groups of 8 drives by 16 rows by 4 KiB is encoded or
-repaired at about 10 GB/s, and an update takes under 4 µs. To time a layout, give its drives, rows,
+repaired at about 10 GB/s, and an update takes under 4 µs. Scrubbing a clean group takes about 1.2
+times as long as encoding it, and up to about twice as long on few drives or tiny sectors. Healing
+takes 4 to 8 times as long, but if two rows are wrong it tries every pair of drives, which takes 10 ms
+on 128 of them. To time a layout, give its drives, rows,
 sector size and number of groups:
 
     stet build bench/main.stet -o tmp/bench && tmp/bench 8 16 4096 2048

@@ -4,8 +4,16 @@
 set -e
 . tests/importers/project.sh
 
-sed -n '/^```stet$/,/^```$/{/^```/!p;}' README.md >"$folder/example"
-expect_release "README.md's example" "intact: true" <"$folder/example"
+# expect_example NUMBER OUTPUT releases one of README.md's examples.
+expect_example() {
+  awk -v wanted="$1" '/^```/ { inside = /stet/ && ++seen == wanted; next } inside' README.md \
+    >"$folder/example"
+  expect_release "README.md's example $1" "$2" <"$folder/example"
+}
+
+expect_example 1 "intact: true"
+expect_example 2 "wrong: [row 3 of drive 4]
+clean: true"
 
 for program in tests/importers/*.stet; do
   expect_release "$program" "$(sed -n 's|^// Prints: ||p' "$program")" <"$program"

@@ -90,6 +90,17 @@ test "a torn update is undone or finished, if only one sector is out of step" {
   expect_damaged(small(), updated[..4] + sound[4..], [])
 }
 
+// README.md warns of this.
+test "beside a dead drive, two wrong sectors can pass for one wrong sector elsewhere" {
+  code = Code.new(4, 3, 1)
+  (target, good) = (at(0, 0), at(2, 3))
+  var mistaken = read_back([], [(target, 9)])
+  code.repair(edit mistaken, drive_1 + [at(0, 3), good])
+
+  group = read_back(drive_1, [(target, 9), (at(0, 3), mistaken[3])])
+  expect_heal(code, group, drive_1, located([good]), mistaken)
+}
+
 test "one flipped bit beside a dead drive is healed in a large group, and a second isn't" {
   code = Code.new(8, 16, 4096)
   (healthy, lost) = (encoded(code, 1), code.layout.drive_positions(1))
