@@ -34,7 +34,7 @@ pub fn table_of(layout: Layout) -> List<List<Pair>> {
   })
 }
 
-spec fn is_table_of(layout: Layout, table: [List<Pair>]) -> Bool {
+pub spec fn is_table_of(layout: Layout, table: [List<Pair>]) -> Bool {
   table.size == layout.rows and every row, pairs in table {
     pairs.size == layout.drives and every drive, own in pairs { own == weights(layout, row, drive) }
   }

@@ -92,7 +92,24 @@ pub spec fn row_checks(layout: Layout, group: [u8], row: Int, i: Int, count: Int
   row_checks(layout, group, row, i, count - 1).plus(weights(layout, row, count - 1).scaled(value))
 }
 
-// What the first `count` rows add to them.
+// The same, if `base` is first taken from each sector's weights.
+pub spec fn reduced_checks(
+  layout: Layout,
+  group: [u8],
+  row: Int,
+  base: Pair,
+  i: Int,
+  count: Int,
+) -> Pair {
+  require 0 <= row < layout.rows, 0 <= count <= layout.drives
+
+  if count == 0 { return pair.zero }
+  value = byte(layout, group, Position { row, drive: count - 1 }, i)
+  reduced_checks(layout, group, row, base, i, count - 1)
+    .plus(weights(layout, row, count - 1).minus(base).scaled(value))
+}
+
+// What the first `count` rows add to the global checks.
 pub spec fn global_checks(layout: Layout, group: [u8], i: Int, count: Int) -> Pair {
   require 0 <= count <= layout.rows
 

@@ -323,10 +323,54 @@ inline fn add_products<n>(edit first: [u8; n], edit second: [u8; n], term: Term,
 pub data Strip { layout: Layout, group: [u8], row: Size, start: Size, weights: [Pair], base: Pair }
   where group.size == layout.group_size() and row < layout.rows and weights.size == layout.drives
 
+pub spec fn Strip.has_weights(self) -> Bool {
+  every drive, own in @weights { own == format.weights(@layout, @row, drive) }
+}
+
+// The XOR of the strip's byte `k` in its first `count` sectors.
+pub spec fn Strip.parity(self, k: Int, count: Int) -> u8 {
+  require 0 <= count <= @layout.drives
+
+  row_sum(@layout, @group, @row, @start + k, count)
+}
+
+// The two sums of those bytes, times their factors.
+pub spec fn Strip.sums(self, k: Int, count: Int) -> Pair {
+  require 0 <= count <= @layout.drives
+
+  format.reduced_checks(@layout, @group, @row, @base, @start + k, count)
+}
+
+pub spec fn Strip.has_parity(self, done: Int) -> Bool {
+  every k in 0..done { @parity(k, @layout.drives) == 0 }
+}
+
+// Whether the strip has been added to the sums' bytes from `from` to `to`, and to no others.
+pub spec fn Strip.is_added(
+  self,
+  first: [u8],
+  second: [u8],
+  old_first: [u8],
+  old_second: [u8],
+  from: Int,
+  to: Int,
+) -> Bool {
+  0 <= from
+    and to <= first.size
+    and first.size == second.size
+    and is_same_outside(first, old_first, from, to)
+    and is_same_outside(second, old_second, from, to)
+    and (every k in from..to { first[k] == old_first[k] ^ @sums(k, @layout.drives).first })
+    and every k in from..to { second[k] == old_second[k] ^ @sums(k, @layout.drives).second }
+}
+
 // Adds each sector's multiples to the two sums, for as many bytes as they have. Returns whether
 // those bytes of the row add up to zero.
 pub simd fn check_strip(strip: Strip, edit first: [u8], edit second: [u8]) -> Bool {
   require first.size == second.size, strip.start + first.size <= strip.layout.sector_size
+  proved require strip.has_weights()
+  claim result == strip.has_parity(first.size)
+  claim strip.is_added(first, second, old first, old second, 0, first.size)
 
   simd512.enable()
 
@@ -345,49 +389,112 @@ inline fn check_blocks<n>(
   done: Size,
 ) -> Size {
   require first.size == second.size, strip.start + first.size <= strip.layout.sector_size
+  proved require strip.has_weights(), done <= first.size, has_parity == strip.has_parity(done)
+  claim done <= result <= first.size < result + n
+  claim has_parity == strip.has_parity(result)
+  claim strip.is_added(first, second, old first, old second, done, result)
 
-  layout = strip.layout
-  ahead = prefetch_distance(layout.row_size())
   var at = done
   while at + n <= first.size {
-    var parity = [u8(0); n]
+    invariant done <= at <= first.size, has_parity == strip.has_parity(at)
+    invariant strip.is_added(first, second, old first, old second, done, at)
+
     var first_sum = load_block<n>(first, at)
     var second_sum = load_block<n>(second, at)
-    for drive, own in strip.weights {
-      offset = layout.offset(Position { row: strip.row, drive }) + strip.start + at
-      block = strip.group[offset..offset + n]
-      strip.group.prefetch(offset + ahead)
-      add_block(edit parity, block)
-
-      // One sector of each row has factors of 0, which saves half the products on two drives.
-      if own != strip.base {
-        add_products(
-          edit first_sum,
-          edit second_sum,
-          Term.new(offset, own.minus(strip.base)),
-          block,
-        )
-      }
-    }
-
+    if not check_block(strip, at, edit first_sum, edit second_sum) { has_parity = false }
     store_block(edit first, at, first_sum)
     store_block(edit second, at, second_sum)
-    if not is_zero_block(parity) { has_parity = false }
     at += n
   }
 
   at
 }
 
+inline fn check_block<n>(
+  strip: Strip,
+  at: Size,
+  edit first: [u8; n],
+  edit second: [u8; n],
+) -> Bool {
+  proved require strip.has_weights(), strip.start + at + n <= strip.layout.sector_size
+  claim result == every k in at..at + n { strip.parity(k, strip.layout.drives) == 0 }
+  claim every k in 0..n {
+    first[k] == (old first)[k] ^ strip.sums(at + k, strip.layout.drives).first
+  }
+
+  claim every k in 0..n {
+    second[k] == (old second)[k] ^ strip.sums(at + k, strip.layout.drives).second
+  }
+
+  ahead = prefetch_distance(strip.layout.row_size())
+  var parity = [u8(0); n]
+  for drive, own in strip.weights {
+    invariant every k in 0..n { parity[k] == strip.parity(at + k, drive) }
+    invariant every k in 0..n { first[k] == (old first)[k] ^ strip.sums(at + k, drive).first }
+    invariant every k in 0..n {
+      second[k] == (old second)[k] ^ strip.sums(at + k, drive).second
+    }
+
+    offset = strip.layout.offset(Position { row: strip.row, drive }) + strip.start + at
+    block = strip.group[offset..offset + n]
+    strip.group.prefetch(offset + ahead)
+    add_block(edit parity, block)
+    add_multiples(edit first, edit second, own.minus(strip.base), block)
+    prove every k in 0..n {
+      sums = strip.sums(at + k, drive + 1)
+      parity[k] == strip.parity(at + k, drive + 1)
+        and first[k] == (old first)[k] ^ sums.first
+        and second[k] == (old second)[k] ^ sums.second
+    } by {
+      strip.next_sector(drive, at + k, block[k])
+    }
+  }
+
+  prove every k in at..at + n { strip.parity(k, strip.layout.drives) == parity[k - at] }
+  is_zero_block(parity)
+}
+
+// One sector of each row has factors of 0. Skipping it saves half the products on two drives.
+inline fn add_multiples<n>(edit first: [u8; n], edit second: [u8; n], factors: Pair, block: [u8]) {
+  proved require block.size == n
+  claim every k in 0..n { first[k] == (old first)[k] ^ times(factors.first, block[k]) } by {
+    field.zero_and_one(block[k])
+  }
+
+  claim every k in 0..n {
+    second[k] == (old second)[k] ^ times(factors.second, block[k])
+  } by {
+    field.zero_and_one(block[k])
+  }
+
+  if factors != pair.zero {
+    add_products(edit first, edit second, Term.new(0, factors), block)
+  }
+}
+
 inline fn is_zero_block<n>(block: [u8; n]) -> Bool {
+  claim result == every k in 0..n { block[k] == 0 }
+
   var bits: u8 = 0
-  for k in 0..n { bits |= block[k] }
+  for k in 0..n {
+    invariant (bits == 0) == every j in 0..k { block[j] == 0 }
+
+    bits |= block[k]
+  }
+
   bits == 0
 }
 
 pub simd fn is_zero(bytes: [u8]) -> Bool {
+  claim result == every value in bytes { value == 0 }
+
   var bits: u8 = 0
-  for value in bytes { bits |= value }
+  for done, value in bytes {
+    invariant (bits == 0) == every j in 0..done { bytes[j] == 0 }
+
+    bits |= value
+  }
+
   bits == 0
 }
 

@@ -9,7 +9,7 @@ import ./pair { Pair }
 
 pub type Surveyor { pub readonly layout: Layout, weights: List<List<Pair>> }
   where weights.size == layout.rows and weights.all(pairs => pairs.size == layout.drives)
-  claim is_solvable(@layout)
+  claim is_solvable(@layout), coefficients.is_table_of(@layout, @weights)
 
 pub fn Surveyor.new(layout: Layout) -> Surveyor {
   proved require is_solvable(layout)

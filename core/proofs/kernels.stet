@@ -48,3 +48,15 @@ spec fn parity_so_far(layout: Layout, row: [u8], lost: Size, i: Int, count: Int)
     earlier ^ byte(layout, row, Position { row: 0, drive: count - 1 }, i)
   }
 }
+
+proof fn Strip.next_sector(self, drive: Int, k: Int, value: u8) {
+  spec sector = Position { row: @row, drive }
+
+  require @has_weights(), 0 <= drive < @layout.drives, 0 <= k, @start + k < @layout.sector_size
+  require @group.get(@layout.offset(sector) + @start + k) == value
+
+  claim @parity(k, drive + 1) == @parity(k, drive) ^ value
+  claim @sums(k, drive + 1) == @sums(k, drive).plus(@weights[drive].minus(@base).scaled(value))
+
+  prove byte(@layout, @group, sector, @start + k) == value
+}
