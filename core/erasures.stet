@@ -8,6 +8,8 @@
 part proofs/erasures
 
 import ./coefficients { Link, is_solvable }
+import ./field { times }
+import ./format { row_sum }
 import ./layout { Layout, Position, global_checks }
 import ./pair { Pair }
 
@@ -31,6 +33,7 @@ pub fn Erasures.new(layout: Layout, sectors: [Position]) -> Erasures {
   require layout.has_all(sectors)
   proved require is_solvable(layout)
   claim result.layout == layout
+  claim result.is_set_of(sectors)
 
   var erasures = Erasures { layout, anchors: List.filled(layout.rows, none), extras: [] }
   for sector in sectors { erasures.add(sector) }
@@ -40,6 +43,8 @@ pub fn Erasures.new(layout: Layout, sectors: [Position]) -> Erasures {
 pub fn Erasures.along_with(self, sectors: [Position]) -> Erasures {
   require @layout.has_all(sectors)
   claim result.layout == @layout
+  claim every sector: Position { result.has(sector) == (@has(sector) or sectors.has(sector)) }
+  claim @extras.size <= result.extras.size <= @extras.size + sectors.size
 
   var erasures = copy self
   for sector in sectors { erasures.add(sector) }
@@ -48,6 +53,9 @@ pub fn Erasures.along_with(self, sectors: [Position]) -> Erasures {
 
 fn Erasures.add(edit self, sector: Position) {
   require @layout.has(sector)
+  claim @layout == old @layout
+  claim every other: Position { @has(other) == (other == sector or (old self).has(other)) }
+  claim old @extras.size <= @extras.size <= old @extras.size + 1
 
   if @anchors[sector.row] is none {
     @anchors[sector.row] = sector
@@ -89,4 +97,39 @@ pub fn Erasures.unchecked(self) -> List<Position> {
   // This is the usual case, and listing the positions would slow the scrub of a small group.
   if @extras.size < global_checks { return [] }
   @layout.positions().filter(sector => @is_unchecked_row(sector.row) and not @has(sector))
+}
+
+// The rest of this file says what's left to test, for byte `i` of each sector.
+
+pub spec fn Erasures.is_set_of(self, sectors: [Position]) -> Bool {
+  every sector: Position { @has(sector) == sectors.has(sector) }
+}
+
+// What the first `count` rows add to the global checks, with the anchors left out.
+pub spec fn Erasures.residue(self, group: [u8], i: Int, count: Int) -> Pair {
+  require 0 <= count <= @layout.rows
+
+  if count == 0 { return pair.zero }
+  row = count - 1
+  @residue(group, i, row)
+    .plus(format.reduced_checks(@layout, group, row, @base(row), i, @layout.drives))
+}
+
+// Whether some contents of the extras would add this much to the global checks.
+pub spec fn Erasures.can_cancel(self, sums: Pair) -> Bool {
+  match @extras {
+    [] => sums == pair.zero
+    [extra] => @reduced(extra).slope() is some(slope) and sums.second == times(slope, sums.first)
+    else => true
+  }
+}
+
+pub spec fn Erasures.fits_at(self, group: [u8], i: Int) -> Bool {
+  @can_cancel(@residue(group, i, @layout.rows)) and every row in 0..@layout.rows {
+    @anchors[row] is not none or row_sum(@layout, group, row, i, @layout.drives) == 0
+  }
+}
+
+pub spec fn Erasures.fits(self, group: [u8], start: Int, end: Int) -> Bool {
+  every i in start..end { @fits_at(group, i) }
 }

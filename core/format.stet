@@ -122,6 +122,13 @@ pub spec fn has_row_parity(layout: Layout, group: [u8], i: Int) -> Bool {
   every row in 0..layout.rows { row_sum(layout, group, row, i, layout.drives) == 0 }
 }
 
+// Whether a row adds up to zero in the bytes from `start` to `end` of its sectors.
+pub spec fn row_adds_up(layout: Layout, group: [u8], row: Int, start: Int, end: Int) -> Bool {
+  require 0 <= row < layout.rows
+
+  every i in start..end { row_sum(layout, group, row, i, layout.drives) == 0 }
+}
+
 // Whether byte `i` of the sectors adds up to zero in each row, and in both global checks.
 pub spec fn is_sound_at(layout: Layout, group: [u8], i: Int) -> Bool {
   has_row_parity(layout, group, i) and global_checks(layout, group, i, layout.rows) == pair.zero

@@ -1,8 +1,11 @@
 // Tests a group against the equations that its erased sectors don't use up.
 
+part proofs/survey
+
 import ./coefficients { is_solvable }
 import ./erasures { Erasures }
 import ./field
+import ./format { row_adds_up }
 import ./kernels { Strip }
 import ./layout { Layout }
 import ./pair { Pair }
@@ -27,29 +30,61 @@ pub data Survey {
 
 pub fn Survey.is_clean(self) -> Bool { @bad_rows.is_empty() and @has_global_checks }
 
+// Whether these are the bad rows among the first `count`, in order.
+pub spec fn are_bad_rows(
+  rows: [Int],
+  erasures: Erasures,
+  group: [u8],
+  start: Int,
+  end: Int,
+  count: Int,
+) -> Bool {
+  require count <= erasures.layout.rows
+
+  (every j in 0..rows.size {
+    every i in 0..j { rows[i] < rows[j] }
+  })
+    and every row: Int {
+      rows.has(row)
+        == (0 <= row < count
+          and erasures.anchors[row] is none
+          and not row_adds_up(erasures.layout, group, row, start, end))
+    }
+}
+
 // Looks at the bytes from `start` to `end` of every sector.
 pub fn Surveyor.survey(self, group: [u8], erasures: Erasures, start: Size, end: Size) -> Survey {
   require group.size == @layout.group_size(), erasures.layout == @layout
   require start <= end <= @layout.sector_size
   claim result.bad_rows.all(row => 0 <= row < @layout.rows)
+  claim are_bad_rows(result.bad_rows, erasures, group, start, end, @layout.rows)
+  claim result.is_clean() == erasures.fits(group, start, end)
 
   var first = List.filled(end - start, u8(0))
   var second = List.filled(end - start, u8(0))
   var bad_rows = List<Int>()
   for row, weights in @weights {
+    invariant are_bad_rows(bad_rows, erasures, group, start, end, row)
+    invariant erasures.extras.size >= 2 or has_residues(first, second, erasures, group, start, row)
+
     if erasures.is_unchecked_row(row) { continue }
     strip = Strip { layout: @layout, group, row, start, weights, base: erasures.base(row) }
     has_parity = kernels.check_strip(strip, edit first, edit second)
+    proof strip_has_parity(strip, end)
     if not has_parity and erasures.anchors[row] is none { bad_rows.push(row) }
   }
 
-  Survey { bad_rows, has_global_checks: can_cancel(erasures, first, edit second) }
+  spec sums = second
+  survey = Survey { bad_rows, has_global_checks: can_cancel(erasures, first, edit second) }
+  proof survey_is_exact(survey, first, sums, erasures, group, start, end)
+  survey
 }
 
 // Whether the group is clean in the bytes from `start` to `end` of its sectors.
 pub fn Surveyor.fits(self, group: [u8], erasures: Erasures, start: Size, end: Size) -> Bool {
   require group.size == @layout.group_size(), erasures.layout == @layout
   require start <= end <= @layout.sector_size
+  claim result == erasures.fits(group, start, end)
 
   @survey(group, erasures, start, end).is_clean()
 }
@@ -58,10 +93,13 @@ pub fn Surveyor.fits(self, group: [u8], erasures: Erasures, start: Size, end: Si
 pub fn Surveyor.find_misfit(self, group: [u8], erasures: Erasures) -> Size? {
   require group.size == @layout.group_size(), erasures.layout == @layout
   claim if result is some(i) { i < @layout.sector_size }
+  claim (result is none) == erasures.fits(group, 0, @layout.sector_size)
 
   var start: Size = 0, end: Size = @layout.sector_size
   if @fits(group, erasures, start, end) { return none }
   while end - start > 1 {
+    decreases end - start
+
     middle = (start + end) / 2
     if @fits(group, erasures, start, middle) { start = middle } else { end = middle }
   }
@@ -72,6 +110,7 @@ pub fn Surveyor.find_misfit(self, group: [u8], erasures: Erasures) -> Size? {
 // Whether the extras could make up for these sums of the global checks. It spoils `second`.
 fn can_cancel(erasures: Erasures, first: [u8], edit second: [u8]) -> Bool {
   require first.size == second.size
+  claim result == can_cancel_each(erasures, first, old second)
 
   match erasures.extras {
     [] => kernels.is_zero(first) and kernels.is_zero(second)
