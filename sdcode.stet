@@ -254,6 +254,11 @@ pub fn Code.scrub(self, group: [u8], lost: [Position]) -> Scrub fails BadArgumen
     wrong.all(sector => @layout.has(sector))
   }
 
+  // It's clean exactly if some sound group has these survivors.
+  claim if succeeds {
+    (result.verdict == :clean) == format.is_clean(@layout, group, lost)
+  }
+
   for sector in lost { check_sector(@layout, sector) }
   check_size(group, @layout.group_size())
   scrub.scrub(@surveyor, group, lost)

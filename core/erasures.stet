@@ -5,11 +5,11 @@
 // others is an extra, and uses up a global check. Only what's left over can show a wrong sector.
 // Unlike triage, this takes no sorting, which would cost more than scrubbing a small group does.
 
-part proofs/erasures
+part proofs/erasures, proofs/cleanness
 
 import ./coefficients { Link, is_solvable }
 import ./field { times }
-import ./format { row_sum }
+import ./format { added, byte, change_in, is_clean, is_same_except, is_sound, row_sum }
 import ./layout { Layout, Position, global_checks }
 import ./pair { Pair }
 

@@ -147,6 +147,13 @@ pub spec fn is_damaged(layout: Layout, group: [u8], healthy: [u8], lost: [Positi
   is_sound(layout, healthy) and is_same_except(layout, group, healthy, lost)
 }
 
+// Whether some sound group has exactly these survivors.
+pub spec fn is_clean(layout: Layout, group: [u8], lost: [Position]) -> Bool {
+  opaque
+
+  any healthy: List<u8> { is_damaged(layout, group, healthy, lost) }
+}
+
 pub spec fn holds(layout: Layout, group: [u8], sector: Position, contents: [u8]) -> Bool {
   contents.size == layout.sector_size
     and every i in 0..layout.sector_size { byte(layout, group, sector, i) == contents[i] }

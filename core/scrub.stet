@@ -2,6 +2,7 @@
 // fits if the group would be clean had those sectors been lost too.
 
 import ./erasures { Erasures }
+import ./format { is_clean }
 import ./layout { Layout, Position }
 import ./survey { Surveyor }
 import ./verdicts { Scrub, Verdict }
@@ -10,11 +11,13 @@ pub fn scrub(surveyor: Surveyor, group: [u8], lost: [Position]) -> Scrub {
   require group.size == surveyor.layout.group_size(), surveyor.layout.has_all(lost)
   claim surveyor.layout.has_all(result.unchecked)
   claim if result.verdict is :located(wrong) { surveyor.layout.has_all(wrong) }
+  claim (result.verdict == :clean) == is_clean(surveyor.layout, group, lost)
 
   layout = surveyor.layout
   erasures = Erasures.new(layout, lost)
   unchecked = erasures.unchecked()
   survey = surveyor.survey(group, erasures, 0, layout.sector_size)
+  proof erasures.fitting_is_being_clean(group, lost)
   if survey.is_clean() { return Scrub { verdict: :clean, unchecked } }
 
   suspects = if lost.is_empty() {

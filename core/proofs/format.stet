@@ -85,7 +85,7 @@ pub spec fn change_in(layout: Layout, a: [u8], b: [u8], sector: Position, i: Int
   byte(layout, a, sector, i) ^ byte(layout, b, sector, i)
 }
 
-proof fn sum_of_changed_row(
+pub proof fn sum_of_changed_row(
   layout: Layout,
   a: [u8],
   b: [u8],
@@ -160,4 +160,84 @@ pub proof fn locates(layout: Layout, sector: Position, i: Int) {
   require layout.has(sector), 0 <= i < layout.sector_size
   claim layout.offset(sector) + i < layout.group_size()
     and locate(layout, layout.offset(sector) + i) == (sector, i)
+}
+
+// The group with `change` added to one sector.
+pub spec fn added(layout: Layout, group: [u8], changed: Position, change: [u8]) -> [u8] {
+  opaque
+
+  require group.size == layout.group_size(), layout.has(changed), change.size == layout.sector_size
+  claim result.size == group.size
+  claim every at in 0..group.size {
+    result[at] == group[at] ^ (change.get(at - layout.offset(changed)) else 0)
+  }
+
+  range_list(0, group.size)
+    .map(at => (group.get(at) else 0) ^ (change.get(at - layout.offset(changed)) else 0))
+}
+
+pub proof fn adds_to_one_sector(layout: Layout, group: [u8], changed: Position, change: [u8]) {
+  spec after = added(layout, group, changed, change)
+
+  require group.size == layout.group_size(), layout.has(changed), change.size == layout.sector_size
+
+  claim is_same_except(layout, after, group, [changed])
+  claim every i in 0..layout.sector_size {
+    change_in(layout, after, group, changed, i) == change[i]
+  }
+
+  prove is_same_outside(after, group, layout.offset(changed), layout.end(changed))
+  one_sector_changed(layout, after, group, changed)
+  sector_is_a_range(layout, after, changed)
+  sector_is_a_range(layout, group, changed)
+}
+
+// So a base makes no difference to a row that adds up to zero.
+pub proof fn base_scales_row_sum(
+  layout: Layout,
+  group: [u8],
+  row: Int,
+  base: Pair,
+  i: Int,
+  count: Int,
+) {
+  require 0 <= row < layout.rows, 0 <= count <= layout.drives
+  claim reduced_checks(layout, group, row, base, i, count)
+    == row_checks(layout, group, row, i, count)
+      .plus(base.scaled(row_sum(layout, group, row, i, count)))
+
+  pair.scaled_by_zero_and_one(base)
+  if count == 0 { return }
+
+  base_scales_row_sum(layout, group, row, base, i, count - 1)
+  own = weights(layout, row, count - 1)
+  value = byte(layout, group, Position { row, drive: count - 1 }, i)
+  sum = row_sum(layout, group, row, i, count - 1)
+  pair.sum_scaled(own, base, value)
+  pair.scaled_by_sum(base, sum, value)
+  pair.regroups(
+    row_checks(layout, group, row, i, count - 1),
+    base.scaled(sum),
+    own.scaled(value),
+    base.scaled(value),
+  )
+}
+
+pub proof fn sound_is_clean(layout: Layout, group: [u8], lost: [Position]) {
+  require is_sound(layout, group)
+  claim is_clean(layout, group, lost)
+
+  prove group.size == layout.group_size()
+  prove is_damaged(layout, group, group, lost)
+}
+
+pub proof fn lost_bytes_are_ignored(layout: Layout, a: [u8], b: [u8], lost: [Position]) {
+  require is_same_except(layout, a, b, lost), is_clean(layout, b, lost)
+  claim is_clean(layout, a, lost)
+
+  prove every healthy: List<u8> {
+    if is_damaged(layout, b, healthy, lost) { is_clean(layout, a, lost) }
+  } by {
+    prove is_damaged(layout, a, healthy, lost)
+  }
 }
