@@ -259,6 +259,11 @@ pub fn Code.scrub(self, group: [u8], lost: [Position]) -> Scrub fails BadArgumen
     (result.verdict == :clean) == format.is_clean(@layout, group, lost)
   }
 
+  // It lists exactly the survivors that could be wrong, alone, and leave the group clean.
+  claim if succeeds {
+    verdicts.lists_the_unchecked(@layout, result.unchecked, lost)
+  }
+
   for sector in lost { check_sector(@layout, sector) }
   check_size(group, @layout.group_size())
   scrub.scrub(@surveyor, group, lost)

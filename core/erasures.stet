@@ -5,13 +5,14 @@
 // others is an extra, and uses up a global check. Only what's left over can show a wrong sector.
 // Unlike triage, this takes no sorting, which would cost more than scrubbing a small group does.
 
-part proofs/erasures, proofs/cleanness
+part proofs/erasures, proofs/cleanness, proofs/unchecked
 
 import ./coefficients { Link, is_solvable }
 import ./field { times }
 import ./format { added, byte, change_in, is_clean, is_same_except, is_sound, row_sum }
-import ./layout { Layout, Position, global_checks }
+import ./layout { Layout, Position, global_checks, is_rising }
 import ./pair { Pair }
+import ./verdicts { is_wrong_in }
 
 pub type Erasures {
   pub readonly layout: Layout,
@@ -93,13 +94,19 @@ pub fn Erasures.is_unchecked_row(self, row: Int) -> Bool {
 // The survivors that no equation is left to check.
 pub fn Erasures.unchecked(self) -> List<Position> {
   claim @layout.has_all(result)
+  claim is_rising(result)
+  claim every sector: Position { result.has(sector) == @leaves_unchecked(sector) }
 
   // This is the usual case, and listing the positions would slow the scrub of a small group.
   if @extras.size < global_checks { return [] }
   @layout.positions().filter(sector => @is_unchecked_row(sector.row) and not @has(sector))
 }
 
-// The rest of this file says what's left to test, for byte `i` of each sector.
+// The rest of this file is for claims. It says what's left to test, for byte `i` of each sector.
+
+pub spec fn Erasures.leaves_unchecked(self, sector: Position) -> Bool {
+  @layout.has(sector) and @is_unchecked_row(sector.row) and not @has(sector)
+}
 
 pub spec fn Erasures.is_set_of(self, sectors: [Position]) -> Bool {
   every sector: Position { @has(sector) == sectors.has(sector) }

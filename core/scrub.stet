@@ -12,10 +12,12 @@ pub fn scrub(surveyor: Surveyor, group: [u8], lost: [Position]) -> Scrub {
   claim surveyor.layout.has_all(result.unchecked)
   claim if result.verdict is :located(wrong) { surveyor.layout.has_all(wrong) }
   claim (result.verdict == :clean) == is_clean(surveyor.layout, group, lost)
+  claim verdicts.lists_the_unchecked(surveyor.layout, result.unchecked, lost)
 
   layout = surveyor.layout
   erasures = Erasures.new(layout, lost)
   unchecked = erasures.unchecked()
+  proof erasures.unchecked_is_exact(unchecked, lost)
   survey = surveyor.survey(group, erasures, 0, layout.sector_size)
   proof erasures.fitting_is_being_clean(group, lost)
   if survey.is_clean() { return Scrub { verdict: :clean, unchecked } }

@@ -1,6 +1,7 @@
-// What a scrub finds.
+// What a scrub finds, and what that means, as README.md gives it.
 
-import ./layout { Position }
+import ./format { is_clean, is_damaged, is_same_sector, is_sound }
+import ./layout { Layout, Position, is_rising }
 
 pub type Verdict =
   // Some sound group has exactly these survivors.
@@ -15,4 +16,52 @@ pub data Scrub {
   verdict: Verdict,
   // The survivors that could be wrong, alone, and leave the group clean.
   unchecked: List<Position>,
+}
+
+// Whether `group` is the sound group `healthy`, but for the lost sectors, and each of these
+// survivors being wrong.
+pub spec fn is_wrong_in(
+  layout: Layout,
+  group: [u8],
+  healthy: [u8],
+  lost: [Position],
+  wrong: [Position],
+) -> Bool {
+  is_damaged(layout, group, healthy, lost + wrong) and every sector in wrong {
+    layout.has(sector)
+      and not lost.has(sector)
+      and not is_same_sector(layout, group, healthy, sector)
+  }
+}
+
+// Whether a group is never clean if this survivor alone is wrong.
+pub spec fn is_checked(layout: Layout, sector: Position, lost: [Position]) -> Bool {
+  opaque
+
+  every group: List<u8>, healthy: List<u8> {
+    if is_wrong_in(layout, group, healthy, lost, [sector]) { not is_clean(layout, group, lost) }
+  }
+}
+
+// Whether it could be wrong, alone, in any sound group, and leave that group clean.
+pub spec fn is_unchecked(layout: Layout, sector: Position, lost: [Position]) -> Bool {
+  opaque
+
+  every healthy: List<u8> {
+    if is_sound(layout, healthy) {
+      any group: List<u8> {
+        is_wrong_in(layout, group, healthy, lost, [sector]) and is_clean(layout, group, lost)
+      }
+    }
+  }
+}
+
+pub spec fn lists_the_unchecked(layout: Layout, listed: [Position], lost: [Position]) -> Bool {
+  is_rising(listed) and every sector: Position {
+    if listed.has(sector) {
+      layout.has(sector) and not lost.has(sector) and is_unchecked(layout, sector, lost)
+    } else {
+      is_checked(layout, sector, lost)
+    }
+  }
 }

@@ -2,6 +2,23 @@
 
 part of erasures
 
+// A proof's own `add`, which is known to return, as the list of extras is short.
+pub spec fn Erasures.plus(self, sector: Position) -> Erasures {
+  opaque
+
+  require @layout.has(sector), @extras.size < 2
+  claim result.layout == @layout
+  claim every other: Position { result.has(other) == (other == sector or @has(other)) }
+  claim result.extras.size <= @extras.size + (if @anchors[sector.row] is none { 0 } else { 1 })
+
+  if @has(sector) { return self }
+  if @anchors[sector.row] is none {
+    return Erasures { ..self, anchors: @anchors.with_item_at(sector.row, sector) }
+  }
+
+  Erasures { ..self, extras: @extras + [sector] }
+}
+
 spec fn Erasures.link(self, extra: Position) -> Link {
   require @extras.has(extra)
   claim result.is_in(@layout), result.difference(@layout) == @reduced(extra)
