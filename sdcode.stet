@@ -254,9 +254,9 @@ pub fn Code.scrub(self, group: [u8], lost: [Position]) -> Scrub fails BadArgumen
     wrong.all(sector => @layout.has(sector))
   }
 
-  // It's clean exactly if some sound group has these survivors.
+  // It's clean if some sound group has these survivors, and else located if it has one explanation.
   claim if succeeds {
-    (result.verdict == :clean) == format.is_clean(@layout, group, lost)
+    verdicts.is_right_verdict(@layout, group, lost, result.verdict)
   }
 
   // It lists exactly the survivors that could be wrong, alone, and leave the group clean.

@@ -1,17 +1,19 @@
 // Looks for sectors that read back wrong, by trying each set that could explain the group. A set
 // fits if the group would be clean had those sectors been lost too.
 
+part proofs/scrub
+
 import ./erasures { Erasures }
-import ./format { is_clean }
-import ./layout { Layout, Position }
-import ./survey { Surveyor }
-import ./verdicts { Scrub, Verdict }
+import ./format { is_clean, is_damaged, is_same_sector, is_sound, row_adds_up }
+import ./layout { Layout, Position, is_rising }
+import ./survey { Surveyor, are_bad_rows }
+import ./verdicts { Scrub, is_explanation, is_only_explanation, is_wrong_in }
 
 pub fn scrub(surveyor: Surveyor, group: [u8], lost: [Position]) -> Scrub {
   require group.size == surveyor.layout.group_size(), surveyor.layout.has_all(lost)
   claim surveyor.layout.has_all(result.unchecked)
   claim if result.verdict is :located(wrong) { surveyor.layout.has_all(wrong) }
-  claim (result.verdict == :clean) == is_clean(surveyor.layout, group, lost)
+  claim verdicts.is_right_verdict(surveyor.layout, group, lost, result.verdict)
   claim verdicts.lists_the_unchecked(surveyor.layout, result.unchecked, lost)
 
   layout = surveyor.layout
@@ -28,7 +30,13 @@ pub fn scrub(surveyor: Surveyor, group: [u8], lost: [Position]) -> Scrub {
     each_survivor(erasures)
   }
 
-  wrong = only_fit(surveyor, group, erasures, suspects)
+  proof if lost.is_empty() {
+    bad_rows_give_explanations(erasures, group, lost, survey.bad_rows, suspects)
+  } else {
+    survivors_give_explanations(erasures, group, lost, suspects)
+  }
+
+  wrong = only_fit(surveyor, group, lost, suspects)
     else return Scrub { verdict: :damaged, unchecked }
   Scrub { verdict: :located(wrong), unchecked }
 }
@@ -38,10 +46,14 @@ type Suspect { layout: Layout, sectors: List<Position> } where layout.has_all(se
 
 fn each_survivor(erasures: Erasures) -> List<Suspect> {
   claim result.all(suspect => suspect.layout == erasures.layout)
+  claim lists_survivors(result, erasures, erasures.layout.positions())
 
   layout = erasures.layout
   var suspects = List<Suspect>()
-  for sector in layout.positions() {
+  all = layout.positions()
+  for done, sector in all {
+    invariant lists_survivors(suspects, erasures, all[..done])
+
     if not erasures.has(sector) { suspects.push(Suspect { layout, sectors: [sector] }) }
   }
 
@@ -53,9 +65,10 @@ fn each_survivor(erasures: Erasures) -> List<Suspect> {
 fn one_in_each_row(layout: Layout, rows: [Int]) -> List<Suspect> {
   require rows.all(row => 0 <= row < layout.rows)
   claim result.all(suspect => suspect.layout == layout)
+  claim lists_one_in_each(result, layout, rows)
 
   drives = layout.drives
-  match rows {
+  suspects = match rows {
     [upper, lower] => List.filled_by(drives * drives, i => {
       (a, b) =
         (Position { row: upper, drive: i / drives }, Position { row: lower, drive: i % drives })
@@ -65,33 +78,58 @@ fn one_in_each_row(layout: Layout, rows: [Int]) -> List<Suspect> {
       Suspect { layout, sectors: rows.map(row => Position { row, drive }) }
     })
   }
+
+  prove every wrong: List<Position> {
+    if is_one_in_each(layout, rows, wrong) { is_listed(suspects, wrong) }
+  } by {
+    prove suspects[index_of(layout, wrong)].sectors == wrong
+  }
+
+  suspects
 }
 
 // The one set that fits. This is none if no set does, or several do.
 fn only_fit(
   surveyor: Surveyor,
   group: [u8],
-  lost: Erasures,
+  lost: [Position],
   suspects: [Suspect],
 ) -> List<Position>? {
-  require group.size == surveyor.layout.group_size(), lost.layout == surveyor.layout
-  require suspects.all(suspect => suspect.layout == lost.layout)
-  claim if result is some(wrong) { lost.layout.has_all(wrong) }
+  require group.size == surveyor.layout.group_size(), surveyor.layout.has_all(lost)
+  require suspects.all(suspect => suspect.layout == surveyor.layout)
+  proved require has_explanations(suspects, surveyor.layout, group, lost)
+  claim if result is some(wrong) { surveyor.layout.has_all(wrong) }
+  claim if result is some(wrong) {
+    is_only_explanation(surveyor.layout, group, lost, wrong)
+  } else {
+    every wrong: List<Position> { not is_only_explanation(surveyor.layout, group, lost, wrong) }
+  }
+
+  layout = surveyor.layout
+  only_lost = Erasures.new(layout, lost)
 
   // There can be thousands of sets. A byte that rules one out rules out most of the others, so
   // trying those bytes first leaves only a few passes over the whole group.
   var telling_bytes = List<Size>()
   var found: List<Position>? = none
-  for suspect in suspects {
-    erasures = lost.along_with(suspect.sectors)
+  for done, suspect in suspects {
+    invariant if found is some(wrong) { is_explanation(layout, group, lost, wrong) }
+    invariant every other in suspects[..done] {
+      if is_explanation(layout, group, lost, other.sectors) { found == other.sectors }
+    }
+
+    erasures = only_lost.along_with(suspect.sectors)
+    proof erasures.fitting_is_being_clean(group, lost + suspect.sectors)
+    prove is_explanation(layout, group, lost, suspect.sectors)
+      == erasures.fits(group, 0, layout.sector_size)
     if telling_bytes.any(i => not surveyor.fits(group, erasures, i, i + 1)) { continue }
     if surveyor.find_misfit(group, erasures) is some(i) {
       telling_bytes.push(i)
-    } else if found is none {
-      found = suspect.sectors
-    } else {
-      return none
+      continue
     }
+
+    if found is some(other) and other != suspect.sectors { return none }
+    found = suspect.sectors
   }
 
   found

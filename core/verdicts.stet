@@ -34,6 +34,59 @@ pub spec fn is_wrong_in(
   }
 }
 
+// One sector counts, whatever is lost. When nothing is, so do two in different rows, and any number
+// on one drive.
+pub spec fn counts(wrong: [Position], lost: [Position]) -> Bool {
+  wrong.size == 1
+    or (lost.is_empty() and wrong.size == 2 and wrong[0].row != wrong[1].row)
+    or (lost.is_empty() and is_on_one_drive(wrong))
+}
+
+pub spec fn is_on_one_drive(sectors: [Position]) -> Bool {
+  every sector in sectors { sector.drive == sectors[0].drive }
+}
+
+// Whether these survivors would make the group clean if each were given different contents. A set
+// is written in the order of the buffer, so that equal sets are equal lists.
+pub spec fn is_explanation(
+  layout: Layout,
+  group: [u8],
+  lost: [Position],
+  wrong: [Position],
+) -> Bool {
+  opaque
+
+  is_rising(wrong)
+    and counts(wrong, lost)
+    and any healthy: List<u8> { is_wrong_in(layout, group, healthy, lost, wrong) }
+}
+
+pub spec fn is_only_explanation(
+  layout: Layout,
+  group: [u8],
+  lost: [Position],
+  wrong: [Position],
+) -> Bool {
+  is_explanation(layout, group, lost, wrong) and every other: List<Position> {
+    if is_explanation(layout, group, lost, other) { other == wrong }
+  }
+}
+
+pub spec fn is_right_verdict(
+  layout: Layout,
+  group: [u8],
+  lost: [Position],
+  verdict: Verdict,
+) -> Bool {
+  match verdict {
+    :clean => is_clean(layout, group, lost)
+    :located(wrong) =>
+      not is_clean(layout, group, lost) and is_only_explanation(layout, group, lost, wrong)
+    :damaged => not is_clean(layout, group, lost)
+      and every wrong: List<Position> { not is_only_explanation(layout, group, lost, wrong) }
+  }
+}
+
 // Whether a group is never clean if this survivor alone is wrong.
 pub spec fn is_checked(layout: Layout, sector: Position, lost: [Position]) -> Bool {
   opaque
