@@ -259,6 +259,11 @@ pub fn Code.scrub(self, group: [u8], lost: [Position]) -> Scrub fails BadArgumen
     verdicts.is_right_verdict(@layout, group, lost, result.verdict)
   }
 
+  // What it locates can be rebuilt, along with what's lost.
+  claim if succeeds and result.verdict is :located(wrong) {
+    format.is_clean(@layout, group, lost + wrong) and format.is_recoverable(@layout, lost + wrong)
+  }
+
   // It lists exactly the survivors that could be wrong, alone, and leave the group clean.
   claim if succeeds {
     verdicts.lists_the_unchecked(@layout, result.unchecked, lost)
@@ -274,15 +279,70 @@ pub fn Code.scrub(self, group: [u8], lost: [Position]) -> Scrub fails BadArgumen
 // result locates.
 pub fn Code.heal(self, edit group: [u8], lost: [Position]) -> Scrub
     fails BadArgument | Damaged | Unrecoverable {
+  spec is_valid = (old group).size == @layout.group_size()
+    and every sector in lost { @layout.has(sector) }
+
+  claim (fails BadArgument(_)) == not is_valid
+  claim if fails BadArgument(_) { group == old group }
+  claim if fails BadArgument(problem) {
+    is_about_size(problem, group.size, @layout.group_size())
+      or is_about_lost(problem, @layout, lost)
+  }
+
   claim if succeeds { result.unchecked.all(sector => @layout.has(sector)) }
   claim if succeeds and result.verdict is :located(wrong) {
     wrong.all(sector => @layout.has(sector))
   }
 
+  // It says what the scrub found, and leaves a damaged group as it is.
+  claim if succeeds { result == @scrub(old group, lost) }
+  claim if is_valid {
+    (fails Damaged(_)) == (@scrub(old group, lost).verdict == :damaged)
+  }
+
+  claim if fails Damaged(_) { group == old group }
+
+  // For a clean group, it gives up on what a repair does, and the rest comes back.
+  claim if is_valid and @scrub(old group, lost).verdict == :clean {
+    succeeds == @plan_repair(lost).unrecoverable.is_empty()
+  }
+
+  claim if fails Unrecoverable(problem) {
+    problem.sectors == @plan_repair(lost).unrecoverable
+      and is_same_in(@layout, group, old group, problem.sectors)
+  }
+
+  claim every healthy: List<u8> {
+    if is_valid and is_damaged(@layout, old group, healthy, lost) {
+      is_same_except(@layout, group, healthy, @plan_repair(lost).unrecoverable)
+    }
+  }
+
+  // If it succeeds, the group is sound, and only the lost and the located sectors have changed.
+  claim if is_valid and @scrub(old group, lost).verdict is :located(_) { succeeds }
+  claim if succeeds { is_sound(@layout, group) }
+  claim if succeeds and result.verdict is :located(wrong) {
+    is_same_except(@layout, group, old group, lost + wrong)
+  } else {
+    is_same_except(@layout, group, old group, lost)
+  }
+
   found = @scrub(group, lost)
   match found.verdict {
     :clean => @repair(edit group, lost)
-    :located(wrong) => @repair(edit group, lost + wrong)
+    :located(wrong) => {
+      erased = lost + wrong
+      prove every sector in erased { not format.is_undetermined(@layout, sector, erased) } by {
+        format.recoverable_is_determined(@layout, group, erased, sector)
+      }
+
+      proof if @plan_repair(erased).unrecoverable.first() is some(sector) {
+        prove erased.has(sector)
+      }
+
+      prove @plan_repair(erased).unrecoverable.is_empty()
+      @repair(edit group, erased)
+    }
     :damaged => fail Damaged {}
   }
 

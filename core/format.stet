@@ -208,6 +208,15 @@ pub spec fn stores(layout: Layout, group: [u8], data: [u8]) -> Bool {
     and holds_in_order(layout, group, layout.data_positions(), data, layout.data_sectors())
 }
 
+// Whether no two sound groups have the same survivors.
+pub spec fn is_recoverable(layout: Layout, lost: [Position]) -> Bool {
+  opaque
+
+  every a: List<u8>, b: List<u8> {
+    if is_sound(layout, a) and is_damaged(layout, a, b, lost) { is_same_except(layout, a, b, []) }
+  }
+}
+
 // Whether nobody could work this sector out. Whichever sound group lost these sectors, another has
 // the same survivors, and something else in this one.
 pub spec fn is_undetermined(layout: Layout, sector: Position, lost: [Position]) -> Bool {

@@ -1,7 +1,7 @@
 // Looks for sectors that read back wrong, by trying each set that could explain the group. A set
 // fits if the group would be clean had those sectors been lost too.
 
-part proofs/scrub
+part proofs/scrub, proofs/healing
 
 import ./erasures { Erasures }
 import ./format { is_clean, is_damaged, is_same_sector, is_sound, row_adds_up }
@@ -15,6 +15,10 @@ pub fn scrub(surveyor: Surveyor, group: [u8], lost: [Position]) -> Scrub {
   claim if result.verdict is :located(wrong) { surveyor.layout.has_all(wrong) }
   claim verdicts.is_right_verdict(surveyor.layout, group, lost, result.verdict)
   claim verdicts.lists_the_unchecked(surveyor.layout, result.unchecked, lost)
+  claim if result.verdict is :located(wrong) {
+    is_clean(surveyor.layout, group, lost + wrong)
+      and format.is_recoverable(surveyor.layout, lost + wrong)
+  }
 
   layout = surveyor.layout
   erasures = Erasures.new(layout, lost)
@@ -38,6 +42,7 @@ pub fn scrub(surveyor: Surveyor, group: [u8], lost: [Position]) -> Scrub {
 
   wrong = only_fit(surveyor, group, lost, suspects)
     else return Scrub { verdict: :damaged, unchecked }
+  proof located_is_recoverable(erasures, group, lost, wrong)
   Scrub { verdict: :located(wrong), unchecked }
 }
 

@@ -6,10 +6,13 @@ part of erasures
 pub spec fn Erasures.plus(self, sector: Position) -> Erasures {
   opaque
 
-  require @layout.has(sector), @extras.size < 2
+  require @layout.has(sector), @extras.size < 2 or @anchors[sector.row] is none
   claim result.layout == @layout
   claim every other: Position { result.has(other) == (other == sector or @has(other)) }
-  claim result.extras.size <= @extras.size + (if @anchors[sector.row] is none { 0 } else { 1 })
+  claim result.anchors[sector.row] is not none
+  claim @extras.size
+    <= result.extras.size
+    <= @extras.size + (if @anchors[sector.row] is none { 0 } else { 1 })
 
   if @has(sector) { return self }
   if @anchors[sector.row] is none {

@@ -241,3 +241,21 @@ pub proof fn lost_bytes_are_ignored(layout: Layout, a: [u8], b: [u8], lost: [Pos
     prove is_damaged(layout, a, healthy, lost)
   }
 }
+
+pub proof fn recoverable_is_determined(
+  layout: Layout,
+  group: [u8],
+  lost: [Position],
+  sector: Position,
+) {
+  require is_clean(layout, group, lost), is_recoverable(layout, lost), layout.has(sector)
+  claim not is_undetermined(layout, sector, lost)
+
+  unfold is_clean(layout, group, lost)
+  prove every healthy: List<u8>, other: List<u8> {
+    if is_sound(layout, healthy) { not is_lookalike(layout, other, healthy, sector, lost) }
+  } by {
+    unfold is_lookalike(layout, other, healthy, sector, lost)
+    unfold is_recoverable(layout, lost)
+  }
+}

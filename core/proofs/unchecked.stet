@@ -50,6 +50,21 @@ proof fn Erasures.flip_goes_unnoticed(self, healthy: [u8], sector: Position, los
 
   format.adds_to_one_sector(@layout, healthy, sector, ones)
   prove change_in(@layout, group, healthy, sector, 0) == 1
+  @change_goes_unnoticed(group, healthy, sector, lost)
+}
+
+pub proof fn Erasures.change_goes_unnoticed(
+  self,
+  group: [u8],
+  healthy: [u8],
+  sector: Position,
+  lost: [Position],
+) {
+  require @is_set_of(lost), @layout.has(sector), @is_unchecked_row(sector.row)
+  require group.size == @layout.group_size(),
+    format.is_damaged(@layout, group, healthy, lost + [sector])
+  claim is_clean(@layout, group, lost)
+
   prove every i in 0..@layout.sector_size, row in 0..@layout.rows {
     if @anchors[row] is none { row_sum(@layout, group, row, i, @layout.drives) == 0 }
   } by {
