@@ -5,8 +5,10 @@
 must not panic
 
 import ./core/format
+import ./core/plan
 import ./core/sectors
 import ./core/triage
+import ./core/verdicts
 import ./sdcode { Code, Layout, Position }
 
 // Whatever the lost sectors are left holding, the whole group comes back.
@@ -80,6 +82,36 @@ pub fn unpacking_undoes_packing(code: Code, data: [u8]) -> Bool {
   unpacked = code.unpack(group)
   proof format.stores_one_thing(code.layout, group, unpacked, data)
   unpacked == data
+}
+
+// The junk is also in one survivor, which doesn't say that it's wrong.
+pub fn heals_a_drive_and_a_wrong_sector(
+  code: Code,
+  data: [u8],
+  dead: Int,
+  wrong: Position,
+  junk: [u8],
+) -> Bool {
+  require data.size == code.layout.data_size(), junk.size == code.layout.group_size()
+  require 0 <= dead < code.layout.drives, code.layout.has(wrong), wrong.drive != dead
+  claim succeeds and result
+  claim terminates
+
+  healthy = code.pack(data)
+  lost = code.layout.drive_positions(dead)
+  var group = copy healthy
+  overwrite(code, edit group, lost + [wrong], junk)
+  prove plan.is_one_per_row(lost), triage.is_within(lost, dead, wrong, wrong)
+  proof if format.is_same_sector(code.layout, group, healthy, wrong) {
+    prove format.is_damaged(code.layout, group, healthy, lost),
+      format.is_clean(code.layout, group, lost)
+    prove code.plan_repair(lost).unrecoverable.is_empty()
+  } else {
+    prove verdicts.is_wrong_in(code.layout, group, healthy, lost, [wrong])
+  }
+
+  _ = code.heal(edit group, lost)
+  group == healthy
 }
 
 fn overwrite(code: Code, edit group: [u8], lost: [Position], junk: [u8]) {

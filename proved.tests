@@ -12,6 +12,13 @@ test "real arguments meet what each promise requires" (shape: Layout, size: u8, 
   target = shape.data_positions()[rng.below(shape.data_sectors())]
 
   expect survives_a_drive_and_two_sectors(code, data, rng.below(shape.drives), bad[0], bad[1], junk)
+  expect heals_a_drive_and_a_wrong_sector(
+    code,
+    data,
+    (bad[0].drive + 1) % shape.drives,
+    bad[0],
+    junk,
+  )
   expect a_row_repairs_itself(code, data, bad[0], junk)
   expect updating_matches_encoding(code, data, target, rng.bytes(code.layout.sector_size))
   expect unpacking_undoes_packing(code, data)

@@ -29,7 +29,7 @@ import ./core/solver
 import ./core/survey { Surveyor }
 import ./core/triage
 import ./core/update { Updater }
-import ./core/verdicts
+import ./core/verdicts { is_wrong_in }
 
 pub type Layout = layout.Layout
 pub type Position = layout.Position
@@ -269,6 +269,9 @@ pub fn Code.scrub(self, group: [u8], lost: [Position]) -> Scrub fails BadArgumen
     verdicts.lists_the_unchecked(@layout, result.unchecked, lost)
   }
 
+  // With little enough damage, it blames no good sector and hides no wrong one.
+  claim if succeeds { scrub.is_trustworthy(@layout, group, lost, result) }
+
   for sector in lost { check_sector(@layout, sector) }
   check_size(group, @layout.group_size())
   scrub.scrub(@surveyor, group, lost)
@@ -325,6 +328,22 @@ pub fn Code.heal(self, edit group: [u8], lost: [Position]) -> Scrub
     is_same_except(@layout, group, old group, lost + wrong)
   } else {
     is_same_except(@layout, group, old group, lost)
+  }
+
+  // With little enough damage, it never changes a good survivor.
+  claim every healthy: List<u8>, wrong: List<Position> {
+    if is_wrong_in(@layout, old group, healthy, lost, wrong) and verdicts.is_mild(wrong, lost) {
+      is_same_except(@layout, group, old group, lost + wrong)
+    }
+  }
+
+  // If no row lost two sectors, it names a lone wrong one, and every byte comes back.
+  claim every healthy: List<u8>, sector: Position {
+    if is_valid
+        and plan.is_one_per_row(lost)
+        and is_wrong_in(@layout, old group, healthy, lost, [sector]) {
+      succeeds and result.verdict is :located(wrong) and wrong == [sector] and group == healthy
+    }
   }
 
   found = @scrub(group, lost)

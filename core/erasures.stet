@@ -12,6 +12,7 @@ import ./field { times }
 import ./format { added, byte, change_in, is_clean, is_same_except, is_sound, row_sum }
 import ./layout { Layout, Position, global_checks, is_rising }
 import ./pair { Pair }
+import ./plan
 import ./verdicts { is_wrong_in }
 
 pub type Erasures {

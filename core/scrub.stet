@@ -1,13 +1,28 @@
 // Looks for sectors that read back wrong, by trying each set that could explain the group. A set
 // fits if the group would be clean had those sectors been lost too.
 
-part proofs/scrub, proofs/healing
+part proofs/scrub, proofs/healing, proofs/blame
 
 import ./erasures { Erasures }
 import ./format { is_clean, is_damaged, is_same_sector, is_sound, row_adds_up }
 import ./layout { Layout, Position, is_rising }
-import ./survey { Surveyor, are_bad_rows }
-import ./verdicts { Scrub, is_explanation, is_only_explanation, is_wrong_in }
+import ./survey { Surveyor, are_bad_rows, are_rising }
+import ./plan { is_one_per_row }
+import ./verdicts { Scrub, Verdict, is_explanation, is_only_explanation, is_wrong_in }
+
+// Whether a scrub is fair about mild damage, and finds a lone wrong sector if no row lost two.
+pub spec fn is_trustworthy(layout: Layout, group: [u8], lost: [Position], found: Scrub) -> Bool {
+  (every healthy: List<u8>, wrong: List<Position> {
+    if is_wrong_in(layout, group, healthy, lost, wrong) and verdicts.is_mild(wrong, lost) {
+      verdicts.is_fair(found, wrong)
+    }
+  })
+    and every healthy: List<u8>, sector: Position {
+      if is_wrong_in(layout, group, healthy, lost, [sector]) and is_one_per_row(lost) {
+        found.verdict is :located(blamed) and blamed == [sector]
+      }
+    }
+}
 
 pub fn scrub(surveyor: Surveyor, group: [u8], lost: [Position]) -> Scrub {
   require group.size == surveyor.layout.group_size(), surveyor.layout.has_all(lost)
@@ -20,16 +35,32 @@ pub fn scrub(surveyor: Surveyor, group: [u8], lost: [Position]) -> Scrub {
       and format.is_recoverable(surveyor.layout, lost + wrong)
   }
 
-  layout = surveyor.layout
-  erasures = Erasures.new(layout, lost)
-  unchecked = erasures.unchecked()
-  proof erasures.unchecked_is_exact(unchecked, lost)
-  survey = surveyor.survey(group, erasures, 0, layout.sector_size)
+  claim is_trustworthy(surveyor.layout, group, lost, result)
+
+  erasures = Erasures.new(surveyor.layout, lost)
+  found = Scrub { verdict: judge(surveyor, group, lost, erasures), unchecked: erasures.unchecked() }
+  proof {
+    erasures.unchecked_is_exact(found.unchecked, lost)
+    if found.verdict is :located(wrong) { located_is_recoverable(erasures, group, lost, wrong) }
+    right_is_trustworthy(erasures, group, lost, found)
+  }
+
+  found
+}
+
+fn judge(surveyor: Surveyor, group: [u8], lost: [Position], erasures: Erasures) -> Verdict {
+  require group.size == surveyor.layout.group_size(), surveyor.layout.has_all(lost)
+  require erasures.layout == surveyor.layout
+  proved require erasures.is_set_of(lost)
+  claim if result is :located(wrong) { surveyor.layout.has_all(wrong) }
+  claim verdicts.is_right_verdict(surveyor.layout, group, lost, result)
+
+  survey = surveyor.survey(group, erasures, 0, surveyor.layout.sector_size)
   proof erasures.fitting_is_being_clean(group, lost)
-  if survey.is_clean() { return Scrub { verdict: :clean, unchecked } }
+  if survey.is_clean() { return :clean }
 
   suspects = if lost.is_empty() {
-    one_in_each_row(layout, survey.bad_rows)
+    one_in_each_row(surveyor.layout, survey.bad_rows)
   } else {
     each_survivor(erasures)
   }
@@ -40,10 +71,7 @@ pub fn scrub(surveyor: Surveyor, group: [u8], lost: [Position]) -> Scrub {
     survivors_give_explanations(erasures, group, lost, suspects)
   }
 
-  wrong = only_fit(surveyor, group, lost, suspects)
-    else return Scrub { verdict: :damaged, unchecked }
-  proof located_is_recoverable(erasures, group, lost, wrong)
-  Scrub { verdict: :located(wrong), unchecked }
+  if only_fit(surveyor, group, lost, suspects) is some(wrong) { :located(wrong) } else { :damaged }
 }
 
 // A set that could be the wrong sectors. A plain list would leave a guard on its positions.
@@ -72,25 +100,29 @@ fn one_in_each_row(layout: Layout, rows: [Int]) -> List<Suspect> {
   claim result.all(suspect => suspect.layout == layout)
   claim lists_one_in_each(result, layout, rows)
 
-  drives = layout.drives
-  suspects = match rows {
-    [upper, lower] => List.filled_by(drives * drives, i => {
-      (a, b) =
-        (Position { row: upper, drive: i / drives }, Position { row: lower, drive: i % drives })
-      Suspect { layout, sectors: [a, b] }
-    })
-    else => List.filled_by(drives, drive => {
-      Suspect { layout, sectors: rows.map(row => Position { row, drive }) }
-    })
-  }
+  if rows.size == 2 { each_pair(layout, rows) } else { each_drive(layout, rows) }
+}
 
-  prove every wrong: List<Position> {
-    if is_one_in_each(layout, rows, wrong) { is_listed(suspects, wrong) }
-  } by {
-    prove suspects[index_of(layout, wrong)].sectors == wrong
-  }
+fn each_pair(layout: Layout, rows: [Int]) -> List<Suspect> {
+  require rows.all(row => 0 <= row < layout.rows), rows.size == 2
+  claim result.all(suspect => suspect.layout == layout)
+  claim lists_one_in_each(result, layout, rows) by { pairs_are_listed(result, layout, rows) }
 
-  suspects
+  List.filled_by(layout.drives * layout.drives, i => {
+    upper = Position { row: rows[0], drive: i / layout.drives }
+    lower = Position { row: rows[1], drive: i % layout.drives }
+    Suspect { layout, sectors: [upper, lower] }
+  })
+}
+
+fn each_drive(layout: Layout, rows: [Int]) -> List<Suspect> {
+  require rows.all(row => 0 <= row < layout.rows), rows.size != 2
+  claim result.all(suspect => suspect.layout == layout)
+  claim lists_one_in_each(result, layout, rows) by { drives_are_listed(result, layout, rows) }
+
+  List.filled_by(layout.drives, drive => {
+    Suspect { layout, sectors: rows.map(row => Position { row, drive }) }
+  })
 }
 
 // The one set that fits. This is none if no set does, or several do.

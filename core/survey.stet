@@ -30,6 +30,12 @@ pub data Survey {
 
 pub fn Survey.is_clean(self) -> Bool { @bad_rows.is_empty() and @has_global_checks }
 
+pub spec fn are_rising(rows: [Int]) -> Bool {
+  every j in 0..rows.size {
+    every i in 0..j { rows[i] < rows[j] }
+  }
+}
+
 // Whether these are the bad rows among the first `count`, in order.
 pub spec fn are_bad_rows(
   rows: [Int],
@@ -41,15 +47,12 @@ pub spec fn are_bad_rows(
 ) -> Bool {
   require count <= erasures.layout.rows
 
-  (every j in 0..rows.size {
-    every i in 0..j { rows[i] < rows[j] }
-  })
-    and every row: Int {
-      rows.has(row)
-        == (0 <= row < count
-          and erasures.anchors[row] is none
-          and not row_adds_up(erasures.layout, group, row, start, end))
-    }
+  are_rising(rows) and every row: Int {
+    rows.has(row)
+      == (0 <= row < count
+        and erasures.anchors[row] is none
+        and not row_adds_up(erasures.layout, group, row, start, end))
+  }
 }
 
 // Looks at the bytes from `start` to `end` of every sector.

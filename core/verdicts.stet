@@ -118,3 +118,18 @@ pub spec fn lists_the_unchecked(layout: Layout, listed: [Position], lost: [Posit
     }
   }
 }
+
+// The damage for which a verdict can be trusted.
+pub spec fn is_mild(wrong: [Position], lost: [Position]) -> Bool {
+  is_rising(wrong)
+    and (wrong.size <= 1 or (lost.is_empty() and (wrong.size == 2 or is_on_one_drive(wrong))))
+}
+
+// Whether a scrub neither blames a good survivor, nor passes over a wrong one without a warning.
+pub spec fn is_fair(found: Scrub, wrong: [Position]) -> Bool {
+  match found.verdict {
+    :clean => every sector in wrong { found.unchecked.has(sector) }
+    :located(blamed) => blamed == wrong
+    :damaged => not wrong.is_empty()
+  }
+}

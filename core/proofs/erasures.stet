@@ -22,6 +22,15 @@ pub spec fn Erasures.plus(self, sector: Position) -> Erasures {
   Erasures { ..self, extras: @extras + [sector] }
 }
 
+pub proof fn Erasures.one_per_row_has_no_extras(self, lost: [Position]) {
+  require @is_set_of(lost), plan.is_one_per_row(lost)
+  claim @extras.is_empty()
+
+  if @extras.first() is some(extra) and @anchors[extra.row] is some(anchor) {
+    prove @has(extra), @has(anchor)
+  }
+}
+
 spec fn Erasures.link(self, extra: Position) -> Link {
   require @extras.has(extra)
   claim result.is_in(@layout), result.difference(@layout) == @reduced(extra)

@@ -91,8 +91,8 @@ proof fn one_that_fits_explains(layout: Layout, group: [u8], lost: [Position], w
 
 // Whether these are a sector from each of the rows, in a way that counts.
 spec fn is_one_in_each(layout: Layout, rows: [Int], wrong: [Position]) -> Bool {
-  wrong.size == rows.size
-    and (every j, sector in wrong { layout.has(sector) and sector.row == rows[j] })
+  has_rows(wrong, rows)
+    and (every sector in wrong { layout.has(sector) })
     and (wrong.size == 2 or verdicts.is_on_one_drive(wrong))
 }
 
@@ -103,12 +103,50 @@ spec fn lists_one_in_each(suspects: [Suspect], layout: Layout, rows: [Int]) -> B
     }
 }
 
-// Where `one_in_each_row` puts this set.
-spec fn index_of(layout: Layout, wrong: [Position]) -> Int {
-  if wrong.size == 2 {
-    wrong[0].drive * layout.drives + wrong[1].drive
-  } else {
-    wrong.first()?.drive else 0
+proof fn pairs_are_listed(suspects: [Suspect], layout: Layout, rows: [Int]) {
+  spec drives = layout.drives
+
+  require rows.size == 2,
+    every row in rows { 0 <= row < layout.rows },
+    suspects.size == drives * drives
+  require every i, suspect in suspects {
+    suspect.sectors == [
+      Position { row: rows[0], drive: i / drives },
+      Position { row: rows[1], drive: i % drives },
+    ]
+  }
+
+  claim lists_one_in_each(suspects, layout, rows)
+
+  prove every i in 0..suspects.size { is_one_in_each(layout, rows, suspects[i].sectors) } by {
+    prove 0 <= i / drives < drives
+  }
+
+  prove every wrong: List<Position> {
+    if is_one_in_each(layout, rows, wrong) { is_listed(suspects, wrong) }
+  } by {
+    i = wrong[0].drive * drives + wrong[1].drive
+    prove 0 <= i < suspects.size, i / drives == wrong[0].drive, i % drives == wrong[1].drive
+    prove suspects[i].sectors == wrong
+  }
+}
+
+proof fn drives_are_listed(suspects: [Suspect], layout: Layout, rows: [Int]) {
+  require rows.size != 2,
+    every row in rows { 0 <= row < layout.rows },
+    suspects.size == layout.drives
+  require every drive, suspect in suspects {
+    suspect.sectors.size == rows.size
+      and every j, sector in suspect.sectors { sector.row == rows[j] and sector.drive == drive }
+  }
+
+  claim lists_one_in_each(suspects, layout, rows)
+
+  prove every drive in 0..suspects.size { is_one_in_each(layout, rows, suspects[drive].sectors) }
+  prove every wrong: List<Position> {
+    if is_one_in_each(layout, rows, wrong) { is_listed(suspects, wrong) }
+  } by {
+    prove suspects[wrong.first()?.drive else 0].sectors == wrong
   }
 }
 
@@ -143,13 +181,10 @@ proof fn row_shows_change(
 
 // Whether these are the rows that don't add up to zero, in order.
 spec fn are_all_bad_rows(rows: [Int], layout: Layout, group: [u8]) -> Bool {
-  (every j in 0..rows.size {
-    every i in 0..j { rows[i] < rows[j] }
-  })
-    and every row: Int {
-      rows.has(row)
-        == (0 <= row < layout.rows and not row_adds_up(layout, group, row, 0, layout.sector_size))
-    }
+  are_rising(rows) and (every row in rows { 0 <= row < layout.rows }) and every row: Int {
+    rows.has(row)
+      == (0 <= row < layout.rows and not row_adds_up(layout, group, row, 0, layout.sector_size))
+  }
 }
 
 proof fn bad_rows_give_explanations(
@@ -163,6 +198,7 @@ proof fn bad_rows_give_explanations(
 
   require lost.is_empty(), erasures.is_set_of(lost), lists_one_in_each(suspects, layout, rows)
   require are_bad_rows(rows, erasures, group, 0, layout.sector_size, layout.rows)
+  require every row in rows { 0 <= row < layout.rows }
 
   claim has_explanations(suspects, layout, group, lost)
 
@@ -235,17 +271,57 @@ proof fn explanation_has_bad_rows(
 
   explanation_fits(layout, group, lost, wrong)
   prove has_rising_rows(wrong)
-  own = wrong.map(sector => sector.row)
   unfold is_explanation(layout, group, lost, wrong)
   prove every healthy: List<u8> {
-    if is_wrong_in(layout, group, healthy, lost, wrong) { own == rows }
+    if is_wrong_in(layout, group, healthy, lost, wrong) { has_rows(wrong, rows) }
   } by {
-    prove every row: Int { own.has(row) == rows.has(row) } by {
+    prove every row in rows { has_row(wrong, row) } by {
       wrong_rows_are_bad(layout, group, healthy, lost, wrong, row)
     }
 
-    same_members_sorted(own, rows, (a, b) => a < b)
+    prove every sector in wrong { rows.has(sector.row) } by {
+      wrong_rows_are_bad(layout, group, healthy, lost, wrong, sector.row)
+      unfold has_row(wrong, sector.row)
+    }
+
+    same_rows_line_up(wrong, rows)
   }
+
+  prove has_rows(wrong, rows)
+}
+
+spec fn has_row(sectors: [Position], row: Int) -> Bool {
+  opaque
+
+  any sector in sectors { sector.row == row }
+}
+
+spec fn has_rows(sectors: [Position], rows: [Int]) -> Bool {
+  sectors.size == rows.size and every j, sector in sectors { sector.row == rows[j] }
+}
+
+proof fn same_rows_line_up(sectors: [Position], rows: [Int]) {
+  require has_rising_rows(sectors), are_rising(rows)
+  require every row in rows { has_row(sectors, row) },
+    every sector in sectors { rows.has(sector.row) }
+  claim has_rows(sectors, rows)
+
+  own = sectors.map(sector => sector.row)
+  prove every j in 0..own.size { rows.has(own[j]) }
+  prove every j in 0..rows.size { own.has(rows[j]) } by {
+    prove has_row(sectors, rows[j])
+    unfold has_row(sectors, rows[j])
+  }
+
+  rising_rows_are_equal(own, rows)
+}
+
+proof fn rising_rows_are_equal(a: [Int], b: [Int]) {
+  require are_rising(a), are_rising(b)
+  require every row in a { b.has(row) }, every row in b { a.has(row) }
+  claim a == b
+
+  same_members_sorted(a, b, (x, y) => x < y)
 }
 
 proof fn wrong_rows_are_bad(
@@ -257,9 +333,10 @@ proof fn wrong_rows_are_bad(
   row: Int,
 ) {
   require lost.is_empty(), is_wrong_in(layout, group, healthy, lost, wrong), has_rising_rows(wrong)
-  claim (any sector in wrong { sector.row == row })
+  claim has_row(wrong, row)
     == (0 <= row < layout.rows and not row_adds_up(layout, group, row, 0, layout.sector_size))
 
+  unfold has_row(wrong, row)
   if 0 <= row < layout.rows {
     sector = wrong.first_where(other => other.row == row) else Position { row, drive: 0 }
     row_shows_change(layout, group, healthy, wrong, sector)

@@ -82,17 +82,32 @@ proof fn Erasures.is_always_noticed(self, sector: Position, lost: [Position]) {
   prove every group: List<u8>, healthy: List<u8> {
     if is_wrong_in(@layout, group, healthy, lost, [sector]) { not is_clean(@layout, group, lost) }
   } by {
-    unfold is_clean(@layout, group, lost)
-    prove every other: List<u8> { not format.is_damaged(@layout, group, other, lost) } by {
-      if format.is_damaged(@layout, group, other, lost) {
-        @others_determine(healthy, other, sector, lost)
-      }
+    @cannot_hide(group, healthy, lost, sector)
+  }
+}
+
+pub proof fn Erasures.cannot_hide(
+  self,
+  group: [u8],
+  healthy: [u8],
+  lost: [Position],
+  sector: Position,
+) {
+  require @is_set_of(lost),
+    not @leaves_unchecked(sector),
+    is_wrong_in(@layout, group, healthy, lost, [sector])
+  claim not is_clean(@layout, group, lost)
+
+  unfold is_clean(@layout, group, lost)
+  prove every other: List<u8> { not format.is_damaged(@layout, group, other, lost) } by {
+    if format.is_damaged(@layout, group, other, lost) {
+      @others_determine(healthy, other, sector, lost)
     }
   }
 }
 
 // Two sound groups can't differ in just the erased sectors and one that's checked.
-pub proof fn Erasures.others_determine(self, a: [u8], b: [u8], sector: Position, lost: [Position]) {
+proof fn Erasures.others_determine(self, a: [u8], b: [u8], sector: Position, lost: [Position]) {
   require @is_set_of(lost),
     @layout.has(sector),
     not lost.has(sector),
