@@ -142,7 +142,8 @@ sector size and number of groups:
 
 ## What's proved, and what's tested
 **Proved,** for every layout, sector size and contents. A group is *sound* if it satisfies the
-equations above, which core/format.stet states for the claims.
+equations above, which core/format.stet states for the claims. core/verdicts.stet does the same for
+the rules of a scrub.
 - `Code.new` accepts exactly the layouts within the limits above that have two drives or more and
   room for data. A refusal names a limit that really is broken.
 - The sectors fill the buffer row by row, and all of them hold data but the checks that the format
@@ -162,28 +163,39 @@ equations above, which core/format.stet states for the claims.
   sectors in `update_positions`, at most five (six on two drives), and encoding afresh would change
   no others. Each of them comes out right if it and the target were right before, whatever the rest
   of the buffer holds.
-- `encode`, `repair`, `apply`, `repair_row` and `update` change nothing when they refuse an argument.
-  Every `BadArgument` names a real fault in an argument, with the right sizes or position.
+- A scrub's verdict is the one in the table above, and its `unchecked` list is exact. It can't change
+  the group, which it only borrows.
+- A heal returns that scrub. It changes nothing in a damaged group, and treats a clean one as a repair
+  does. It always succeeds on a located one, and changes only the wrong and the lost sectors. Whenever
+  it succeeds, the group is sound.
+- The verdicts that you can trust, above, never blame or change a good survivor, or call a group clean
+  without listing its wrong sector. If no row has lost two sectors, a heal names a lone wrong one, and
+  every byte comes back.
+- `encode`, `repair`, `apply`, `repair_row`, `update` and `heal` change nothing when they refuse an
+  argument. Every `BadArgument` names a real fault in an argument, with the right sizes or position.
 - `Code.new` verifies the coefficients before it uses them. The solver can solve whatever that check
   accepts, and it accepts the coefficients of every layout.
 - No call panics, except `Layout.offset` and `Layout.end` for a position outside the group.
 
-proved.stet has the spec's three promises as short programs of real calls, and the claims about
+proved.stet has the spec's three promises and a heal as short programs of real calls, and the claims about
 layouts. The others are at the top of each function, starting from sdcode.stet, and most of their
 lemmas are in core/proofs/.
 
 **Where the proofs stop.** They're about the source, vector loops included, and not about the machine
 code that's built from it. They don't cover speed or running out of memory, and they assume the claims
-of Stet's standard library. Nothing checks that the group you pass in is sound.
+of Stet's standard library. Only a scrub or a heal checks that the group you pass in is sound.
 
 **Only tested:**
 - The built vector code writes the format above, as a separate plain version works it out, both with
   AVX-512 (if the machine has it) and without. So do the ordinary tests' calls, which shows that
   core/format.stet has the right equations.
+- The built vector code notices a flipped bit, and heals it.
+- That two wrong sectors in different rows are always healed when nothing is lost. The proofs only
+  say that their verdict follows the rule, and does no harm.
 - The wording of each refusal.
 - A separate program that adds the package can be released, with or without `must not panic`.
-  test/importers.sh releases the example above, and one that makes every call and uses its result.
+  test/importers.sh releases the examples above, and one that makes every call and uses its result.
   slow/each_call.sh releases each call alone, so run it by hand after you change a claim.
 
-The tests also repeat much of what's proved, and compare the unrecoverable list and the check of the
-coefficients with Gaussian elimination.
+The tests also repeat much of what's proved, and compare the unrecoverable list, a scrub's answers and
+the check of the coefficients with Gaussian elimination.
