@@ -105,7 +105,6 @@ pub fn heals_a_drive_and_a_wrong_sector(
   proof if format.is_same_sector(code.layout, group, healthy, wrong) {
     prove format.is_damaged(code.layout, group, healthy, lost),
       format.is_clean(code.layout, group, lost)
-    prove code.plan_repair(lost).unrecoverable.is_empty()
   } else {
     prove verdicts.is_wrong_in(code.layout, group, healthy, lost, [wrong])
   }

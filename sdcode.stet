@@ -355,10 +355,6 @@ pub fn Code.heal(self, edit group: [u8], lost: [Position]) -> Scrub
         format.recoverable_is_determined(@layout, group, erased, sector)
       }
 
-      proof if @plan_repair(erased).unrecoverable.first() is some(sector) {
-        prove erased.has(sector)
-      }
-
       prove @plan_repair(erased).unrecoverable.is_empty()
       @repair(edit group, erased)
     }

@@ -396,8 +396,10 @@ inline fn check_blocks<n>(
 
   var at = done
   while at + n <= first.size {
-    invariant done <= at <= first.size, has_parity == strip.has_parity(at)
-    invariant strip.is_added(first, second, old first, old second, done, at)
+    // The parity and the sums have both got as far as `at`.
+    invariant done <= at <= first.size,
+      has_parity == strip.has_parity(at),
+      strip.is_added(first, second, old first, old second, done, at)
 
     var first_sum = load_block<n>(first, at)
     var second_sum = load_block<n>(second, at)
@@ -450,7 +452,6 @@ inline fn check_block<n>(
     }
   }
 
-  prove every k in at..at + n { strip.parity(k, strip.layout.drives) == parity[k - at] }
   is_zero_block(parity)
 }
 
@@ -463,8 +464,6 @@ inline fn add_multiples<n>(edit first: [u8; n], edit second: [u8; n], factors: P
 
   claim every k in 0..n {
     second[k] == (old second)[k] ^ times(factors.second, block[k])
-  } by {
-    field.zero_and_one(block[k])
   }
 
   if factors != pair.zero {
@@ -476,11 +475,7 @@ inline fn is_zero_block<n>(block: [u8; n]) -> Bool {
   claim result == every k in 0..n { block[k] == 0 }
 
   var bits: u8 = 0
-  for k in 0..n {
-    invariant (bits == 0) == every j in 0..k { block[j] == 0 }
-
-    bits |= block[k]
-  }
+  for k in 0..n { bits |= block[k] }
 
   bits == 0
 }
@@ -489,11 +484,7 @@ pub simd fn is_zero(bytes: [u8]) -> Bool {
   claim result == every value in bytes { value == 0 }
 
   var bits: u8 = 0
-  for done, value in bytes {
-    invariant (bits == 0) == every j in 0..done { bytes[j] == 0 }
-
-    bits |= value
-  }
+  for value in bytes { bits |= value }
 
   bits == 0
 }

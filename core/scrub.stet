@@ -83,10 +83,7 @@ fn each_survivor(erasures: Erasures) -> List<Suspect> {
 
   layout = erasures.layout
   var suspects = List<Suspect>()
-  all = layout.positions()
-  for done, sector in all {
-    invariant lists_survivors(suspects, erasures, all[..done])
-
+  for sector in layout.positions() {
     if not erasures.has(sector) { suspects.push(Suspect { layout, sectors: [sector] }) }
   }
 
@@ -157,8 +154,6 @@ fn only_fit(
 
     erasures = only_lost.along_with(suspect.sectors)
     proof erasures.fitting_is_being_clean(group, lost + suspect.sectors)
-    prove is_explanation(layout, group, lost, suspect.sectors)
-      == erasures.fits(group, 0, layout.sector_size)
     if telling_bytes.any(i => not surveyor.fits(group, erasures, i, i + 1)) { continue }
     if surveyor.find_misfit(group, erasures) is some(i) {
       telling_bytes.push(i)

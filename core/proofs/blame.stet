@@ -24,7 +24,6 @@ proof fn right_is_trustworthy(erasures: Erasures, group: [u8], lost: [Position],
     }
   } by {
     lone_sector_stands_out(erasures, group, healthy, lost, sector)
-    right_is_fair(erasures, group, healthy, lost, [sector], found)
   }
 }
 
@@ -90,22 +89,11 @@ proof fn lone_sector_in_row_shows(
   claim not is_clean(layout, group, lost)
 
   row_shows_change(layout, group, healthy, wrong, wrong[0])
-  unfold is_clean(layout, group, lost)
-  prove every other: List<u8> { not is_damaged(layout, group, other, lost) } by {
-    if is_damaged(layout, group, other, lost) {
-      row_shows_change(layout, group, other, lost, wrong[0])
-    }
-  }
 }
 
 proof fn clean_needs_no_change(layout: Layout, group: [u8], lost: [Position]) {
   require lost.is_empty(), is_clean(layout, group, lost)
   claim is_explanation(layout, group, lost, [])
-
-  unfold is_clean(layout, group, lost)
-  prove every healthy: List<u8> {
-    if is_damaged(layout, group, healthy, lost) { is_wrong_in(layout, group, healthy, lost, []) }
-  }
 }
 
 // The other rows add up to zero, so an explanation has no sector in them.
@@ -124,17 +112,10 @@ proof fn blame_stays_in_row(
   require is_explanation(layout, group, lost, blamed)
   claim blamed.size <= 1
 
-  explanation_fits(layout, group, lost, blamed)
   if blamed.size <= 1 { return }
-  prove has_rising_rows(blamed)
   stray = if blamed[0].row == row { blamed[1] } else { blamed[0] }
   row_shows_change(layout, group, healthy, wrong, stray)
-  unfold is_explanation(layout, group, lost, blamed)
-  prove every other: List<u8> { not is_wrong_in(layout, group, other, lost, blamed) } by {
-    if is_wrong_in(layout, group, other, lost, blamed) {
-      row_shows_change(layout, group, other, blamed, stray)
-    }
-  }
+  prove every other: List<u8> { not is_wrong_in(layout, group, other, lost, blamed) }
 }
 
 // Any three sectors can be rebuilt, so two wrong ones can't pass for a third, or for none.
@@ -156,20 +137,15 @@ proof fn two_in_a_row_have_no_explanation(
   claim not is_explanation(layout, group, lost, blamed)
 
   if not is_explanation(layout, group, lost, blamed) { return }
-  explanation_fits(layout, group, lost, blamed)
   blame_stays_in_row(layout, group, healthy, lost, wrong, wrong[0].row, blamed)
   erasures.one_per_row_has_no_extras(lost)
   if erasures.anchors[wrong[0].row] is some(anchor) { prove erasures.has(anchor) }
 
   third = blamed.first() else wrong[0]
   all = erasures.plus(wrong[0]).plus(wrong[1]).plus(third)
-  missed = if third == wrong[0] { wrong[1] } else { wrong[0] }
-  unfold is_clean(layout, group, lost + blamed)
   prove every other: List<u8> { not is_damaged(layout, group, other, lost + blamed) } by {
     if is_damaged(layout, group, other, lost + blamed) {
       all.survivors_determine(healthy, other, [wrong[0], wrong[1], third])
-      prove is_same_sector(layout, group, other, missed),
-        is_same_sector(layout, healthy, other, missed)
     }
   }
 }

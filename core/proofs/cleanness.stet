@@ -7,7 +7,6 @@ pub proof fn Erasures.fitting_is_being_clean(self, group: [u8], lost: [Position]
   claim @fits(group, 0, @layout.sector_size) == is_clean(@layout, group, lost)
 
   if @fits(group, 0, @layout.sector_size) { @can_be_filled_in(group, lost) }
-  unfold is_clean(@layout, group, lost)
   prove every healthy: List<u8> {
     if format.is_damaged(@layout, group, healthy, lost) { @fits(group, 0, @layout.sector_size) }
   } by {
@@ -59,7 +58,6 @@ proof fn Erasures.survivors_fit(self, group: [u8], healthy: [u8], i: Int) {
   prove @residue(group, i, @layout.rows) == own.scaled(change)
   if @extras.size == 0 {
     prove own == pair.zero or change == 0
-    pair.scaled_by_zero_and_one(own)
     field.zero_and_one(change)
   } else {
     @extra_counts(changed)
@@ -122,7 +120,6 @@ proof fn Erasures.amounts_cancel(self, sums: Pair) {
   } else {
     @extras_are_independent()
     pair.cramers_rule(a, b, sums, amounts)
-    unfold pair.mix(a, b, amounts)
   }
 }
 
@@ -143,12 +140,10 @@ proof fn Erasures.can_be_filled_in(self, group: [u8], lost: [Position]) {
   whole = added(@layout, half, @other_extra(), second)
   format.adds_to_one_sector(@layout, group, @extras[0], first)
   format.adds_to_one_sector(@layout, half, @other_extra(), second)
-  prove lost.has(@extras[0]), lost.has(@other_extra())
   prove is_same_except(@layout, group, whole, lost)
   prove every i in 0..@layout.sector_size {
     @residue(whole, i, @layout.rows) == pair.zero and @rows_add_up(whole, i, 0)
   } by {
-    prove @fits_at(group, i)
     @whole_rows_are_kept(whole, group, i)
     @adding_moves_residue(group, @extras[0], first, i)
     @adding_moves_residue(half, @other_extra(), second, i)
@@ -182,7 +177,6 @@ proof fn Erasures.anchors_can_be_filled_in(self, group: [u8], lost: [Position], 
     }
 
     @anchors_can_be_filled_in(next, lost, row + 1)
-    prove lost.has(anchor)
     format.lost_bytes_are_ignored(@layout, group, next, lost)
   } else {
     @anchors_can_be_filled_in(group, lost, row + 1)

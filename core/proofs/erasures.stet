@@ -25,10 +25,6 @@ pub spec fn Erasures.plus(self, sector: Position) -> Erasures {
 pub proof fn Erasures.one_per_row_has_no_extras(self, lost: [Position]) {
   require @is_set_of(lost), plan.is_one_per_row(lost)
   claim @extras.is_empty()
-
-  if @extras.first() is some(extra) and @anchors[extra.row] is some(anchor) {
-    prove @has(extra), @has(anchor)
-  }
 }
 
 spec fn Erasures.link(self, extra: Position) -> Link {
@@ -42,7 +38,7 @@ pub proof fn Erasures.extra_counts(self, extra: Position) {
   require @extras.has(extra)
   claim @reduced(extra).first != 0
 
-  unfold is_solvable(@layout)
+  // This is what the coefficients were verified for.
   prove @link(extra).difference(@layout).first != 0
 }
 
@@ -50,7 +46,6 @@ proof fn Erasures.extras_are_independent(self) {
   require @extras.size >= 2
   claim pair.determinant(@reduced(@extras[0]), @reduced(@extras[1])) != 0
 
-  unfold is_solvable(@layout)
   prove @link(@extras[0]).can_go_with(@link(@extras[1]))
 }
 

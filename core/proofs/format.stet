@@ -187,9 +187,6 @@ pub proof fn adds_to_one_sector(layout: Layout, group: [u8], changed: Position, 
   }
 
   prove is_same_outside(after, group, layout.offset(changed), layout.end(changed))
-  one_sector_changed(layout, after, group, changed)
-  sector_is_a_range(layout, after, changed)
-  sector_is_a_range(layout, group, changed)
 }
 
 // So a base makes no difference to a row that adds up to zero.
@@ -206,7 +203,6 @@ pub proof fn base_scales_row_sum(
     == row_checks(layout, group, row, i, count)
       .plus(base.scaled(row_sum(layout, group, row, i, count)))
 
-  pair.scaled_by_zero_and_one(base)
   if count == 0 { return }
 
   base_scales_row_sum(layout, group, row, base, i, count - 1)
@@ -234,12 +230,6 @@ pub proof fn sound_is_clean(layout: Layout, group: [u8], lost: [Position]) {
 pub proof fn lost_bytes_are_ignored(layout: Layout, a: [u8], b: [u8], lost: [Position]) {
   require is_same_except(layout, a, b, lost), is_clean(layout, b, lost)
   claim is_clean(layout, a, lost)
-
-  prove every healthy: List<u8> {
-    if is_damaged(layout, b, healthy, lost) { is_clean(layout, a, lost) }
-  } by {
-    prove is_damaged(layout, a, healthy, lost)
-  }
 }
 
 pub proof fn recoverable_is_determined(
@@ -250,12 +240,4 @@ pub proof fn recoverable_is_determined(
 ) {
   require is_clean(layout, group, lost), is_recoverable(layout, lost), layout.has(sector)
   claim not is_undetermined(layout, sector, lost)
-
-  unfold is_clean(layout, group, lost)
-  prove every healthy: List<u8>, other: List<u8> {
-    if is_sound(layout, healthy) { not is_lookalike(layout, other, healthy, sector, lost) }
-  } by {
-    unfold is_lookalike(layout, other, healthy, sector, lost)
-    unfold is_recoverable(layout, lost)
-  }
 }

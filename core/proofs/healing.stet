@@ -17,14 +17,11 @@ proof fn located_is_recoverable(
 
   explanation_fits(layout, group, lost, wrong)
   if lost.is_empty() {
-    prove has_rising_rows(wrong)
     one_per_row_is_recoverable(layout, lost + wrong)
     return
   }
 
-  prove wrong == [wrong[0]]
   if erasures.extras.size >= 2 {
-    unfold is_clean(layout, group, lost + wrong)
     prove every healthy: List<u8> { not is_damaged(layout, group, healthy, lost + wrong) } by {
       if is_damaged(layout, group, healthy, lost + wrong) {
         neighbor_explains_too(erasures, group, healthy, lost, wrong[0])
@@ -55,14 +52,8 @@ proof fn one_per_row_is_recoverable(layout: Layout, lost: [Position]) {
       is_same_sector(layout, a, b, sector)
     }
   } by {
-    sound_row_adds_up(layout, a, sector.row)
     row_shows_change(layout, a, b, lost, sector)
   }
-}
-
-proof fn sound_row_adds_up(layout: Layout, group: [u8], row: Int) {
-  require is_sound(layout, group), 0 <= row < layout.rows
-  claim row_adds_up(layout, group, row, 0, layout.sector_size)
 }
 
 // With both global checks used up, only a row's parity shows a wrong sector, and can't say which.
@@ -82,6 +73,7 @@ proof fn neighbor_explains_too(
   claim not is_only_explanation(layout, group, lost, [sector])
 
   if erasures.anchors[sector.row] is not none {
+    // The group would have been clean.
     erasures.change_goes_unnoticed(group, healthy, sector, lost)
     return
   }

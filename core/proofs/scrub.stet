@@ -25,8 +25,6 @@ proof fn explanation_fits(layout: Layout, group: [u8], lost: [Position], wrong: 
   require is_explanation(layout, group, lost, wrong)
   claim is_clean(layout, group, lost + wrong), is_rising(wrong), verdicts.counts(wrong, lost)
   claim every sector in wrong { layout.has(sector) and not lost.has(sector) }
-
-  unfold is_explanation(layout, group, lost, wrong)
 }
 
 // Whether there's a suspect for each survivor among these sectors, and no other.
@@ -51,21 +49,10 @@ proof fn survivors_give_explanations(
 
   claim has_explanations(suspects, layout, group, lost)
 
-  prove every wrong: List<Position> {
-    if is_explanation(layout, group, lost, wrong) { is_listed(suspects, wrong) }
-  } by {
-    explanation_fits(layout, group, lost, wrong)
-    prove wrong == [wrong[0]], layout.positions().has(wrong[0])
-  }
-
   prove every suspect in suspects {
     is_explanation(layout, group, lost, suspect.sectors)
       == is_clean(layout, group, lost + suspect.sectors)
   } by {
-    if is_explanation(layout, group, lost, suspect.sectors) {
-      explanation_fits(layout, group, lost, suspect.sectors)
-    }
-
     if is_clean(layout, group, lost + suspect.sectors) {
       one_that_fits_explains(layout, group, lost, suspect.sectors)
     }
@@ -77,16 +64,6 @@ proof fn one_that_fits_explains(layout: Layout, group: [u8], lost: [Position], w
   require wrong.size == 1, layout.has(wrong[0]), not lost.has(wrong[0])
   require not is_clean(layout, group, lost), is_clean(layout, group, lost + wrong)
   claim is_explanation(layout, group, lost, wrong)
-
-  unfold is_clean(layout, group, lost + wrong)
-  prove every healthy: List<u8> {
-    if is_damaged(layout, group, healthy, lost + wrong) {
-      is_explanation(layout, group, lost, wrong)
-    }
-  } by {
-    prove not is_damaged(layout, group, healthy, lost)
-    prove is_wrong_in(layout, group, healthy, lost, wrong)
-  }
 }
 
 // Whether these are a sector from each of the rows, in a way that counts.
@@ -118,15 +95,10 @@ proof fn pairs_are_listed(suspects: [Suspect], layout: Layout, rows: [Int]) {
 
   claim lists_one_in_each(suspects, layout, rows)
 
-  prove every i in 0..suspects.size { is_one_in_each(layout, rows, suspects[i].sectors) } by {
-    prove 0 <= i / drives < drives
-  }
-
   prove every wrong: List<Position> {
     if is_one_in_each(layout, rows, wrong) { is_listed(suspects, wrong) }
   } by {
     i = wrong[0].drive * drives + wrong[1].drive
-    prove 0 <= i < suspects.size, i / drives == wrong[0].drive, i % drives == wrong[1].drive
     prove suspects[i].sectors == wrong
   }
 }
@@ -142,7 +114,6 @@ proof fn drives_are_listed(suspects: [Suspect], layout: Layout, rows: [Int]) {
 
   claim lists_one_in_each(suspects, layout, rows)
 
-  prove every drive in 0..suspects.size { is_one_in_each(layout, rows, suspects[drive].sectors) }
   prove every wrong: List<Position> {
     if is_one_in_each(layout, rows, wrong) { is_listed(suspects, wrong) }
   } by {
@@ -202,10 +173,6 @@ proof fn bad_rows_give_explanations(
 
   claim has_explanations(suspects, layout, group, lost)
 
-  prove every row in 0..layout.rows { erasures.anchors[row] is none } by {
-    if erasures.anchors[row] is some(anchor) { prove erasures.has(anchor) }
-  }
-
   prove are_all_bad_rows(rows, layout, group)
   prove every wrong: List<Position> {
     if is_explanation(layout, group, lost, wrong) { is_listed(suspects, wrong) }
@@ -217,10 +184,6 @@ proof fn bad_rows_give_explanations(
     is_explanation(layout, group, lost, suspect.sectors)
       == is_clean(layout, group, lost + suspect.sectors)
   } by {
-    if is_explanation(layout, group, lost, suspect.sectors) {
-      explanation_fits(layout, group, lost, suspect.sectors)
-    }
-
     if is_clean(layout, group, lost + suspect.sectors) {
       set_that_fits_explains(layout, group, lost, rows, suspect.sectors)
     }
@@ -240,20 +203,14 @@ proof fn set_that_fits_explains(
   require is_clean(layout, group, lost + wrong)
   claim is_explanation(layout, group, lost, wrong)
 
-  prove has_rising_rows(wrong), is_rising(wrong), verdicts.counts(wrong, lost)
-
-  unfold is_clean(layout, group, lost + wrong)
   prove every healthy: List<u8> {
     if is_damaged(layout, group, healthy, lost + wrong) {
       is_explanation(layout, group, lost, wrong)
     }
   } by {
     prove every sector in wrong { not is_same_sector(layout, group, healthy, sector) } by {
-      prove rows.has(sector.row)
       row_shows_change(layout, group, healthy, wrong, sector)
     }
-
-    prove is_wrong_in(layout, group, healthy, lost, wrong)
   }
 }
 
@@ -269,9 +226,6 @@ proof fn explanation_has_bad_rows(
     is_explanation(layout, group, lost, wrong)
   claim is_one_in_each(layout, rows, wrong)
 
-  explanation_fits(layout, group, lost, wrong)
-  prove has_rising_rows(wrong)
-  unfold is_explanation(layout, group, lost, wrong)
   prove every healthy: List<u8> {
     if is_wrong_in(layout, group, healthy, lost, wrong) { has_rows(wrong, rows) }
   } by {
@@ -279,15 +233,8 @@ proof fn explanation_has_bad_rows(
       wrong_rows_are_bad(layout, group, healthy, lost, wrong, row)
     }
 
-    prove every sector in wrong { rows.has(sector.row) } by {
-      wrong_rows_are_bad(layout, group, healthy, lost, wrong, sector.row)
-      unfold has_row(wrong, sector.row)
-    }
-
     same_rows_line_up(wrong, rows)
   }
-
-  prove has_rows(wrong, rows)
 }
 
 spec fn has_row(sectors: [Position], row: Int) -> Bool {
@@ -307,11 +254,6 @@ proof fn same_rows_line_up(sectors: [Position], rows: [Int]) {
   claim has_rows(sectors, rows)
 
   own = sectors.map(sector => sector.row)
-  prove every j in 0..own.size { rows.has(own[j]) }
-  prove every j in 0..rows.size { own.has(rows[j]) } by {
-    prove has_row(sectors, rows[j])
-    unfold has_row(sectors, rows[j])
-  }
 
   rising_rows_are_equal(own, rows)
 }
@@ -320,8 +262,6 @@ proof fn rising_rows_are_equal(a: [Int], b: [Int]) {
   require are_rising(a), are_rising(b)
   require every row in a { b.has(row) }, every row in b { a.has(row) }
   claim a == b
-
-  same_members_sorted(a, b, (x, y) => x < y)
 }
 
 proof fn wrong_rows_are_bad(
@@ -336,7 +276,6 @@ proof fn wrong_rows_are_bad(
   claim has_row(wrong, row)
     == (0 <= row < layout.rows and not row_adds_up(layout, group, row, 0, layout.sector_size))
 
-  unfold has_row(wrong, row)
   if 0 <= row < layout.rows {
     sector = wrong.first_where(other => other.row == row) else Position { row, drive: 0 }
     row_shows_change(layout, group, healthy, wrong, sector)

@@ -27,11 +27,6 @@ spec fn can_cancel_each(erasures: Erasures, first: [u8], second: [u8]) -> Bool {
 proof fn strip_has_parity(strip: Strip, end: Int) {
   claim strip.has_parity(end - strip.start)
     == row_adds_up(strip.layout, strip.group, strip.row, strip.start, end)
-
-  prove every i in strip.start..end {
-    format.row_sum(strip.layout, strip.group, strip.row, i, strip.layout.drives)
-      == strip.parity(i - strip.start, strip.layout.drives)
-  }
 }
 
 proof fn survey_is_exact(
@@ -55,23 +50,5 @@ proof fn survey_is_exact(
   prove every i in start..end {
     erasures.can_cancel(erasures.residue(group, i, rows))
       == erasures.can_cancel(Pair { first: first[i - start], second: second[i - start] })
-  }
-
-  prove if survey.is_clean() { erasures.fits(group, start, end) } by {
-    prove every row in 0..rows { not survey.bad_rows.has(row) }
-  }
-
-  prove if erasures.fits(group, start, end) { survey.is_clean() } by {
-    prove every k in 0..first.size {
-      erasures.can_cancel(Pair { first: first[k], second: second[k] })
-    } by {
-      prove erasures.fits_at(group, start + k)
-    }
-
-    if survey.bad_rows.size > 0 {
-      row = survey.bad_rows[0]
-      prove survey.bad_rows.has(row)
-      prove row_adds_up(erasures.layout, group, row, start, end)
-    }
   }
 }

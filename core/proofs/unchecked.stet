@@ -32,7 +32,6 @@ proof fn Erasures.is_never_noticed(self, sector: Position, lost: [Position]) {
       }
     }
   } by {
-    prove healthy.size == @layout.group_size()
     @flip_goes_unnoticed(healthy, sector, lost)
   }
 }
@@ -68,7 +67,6 @@ pub proof fn Erasures.change_goes_unnoticed(
   prove every i in 0..@layout.sector_size, row in 0..@layout.rows {
     if @anchors[row] is none { row_sum(@layout, group, row, i, @layout.drives) == 0 }
   } by {
-    prove format.is_sound_at(@layout, healthy, i)
     format.sum_of_same_row(@layout, group, healthy, row, i, @layout.drives)
   }
 
@@ -98,7 +96,6 @@ pub proof fn Erasures.cannot_hide(
     is_wrong_in(@layout, group, healthy, lost, [sector])
   claim not is_clean(@layout, group, lost)
 
-  unfold is_clean(@layout, group, lost)
   prove every other: List<u8> { not format.is_damaged(@layout, group, other, lost) } by {
     if format.is_damaged(@layout, group, other, lost) {
       @others_determine(healthy, other, sector, lost)
@@ -133,13 +130,11 @@ pub proof fn Erasures.survivors_determine(self, a: [u8], b: [u8], lost: [Positio
   require is_sound(@layout, a), is_sound(@layout, b), is_same_except(@layout, a, b, lost)
   claim is_same_except(@layout, a, b, [])
 
-  prove a.size == @layout.group_size()
   prove every sector: Position, i: Int {
     if @layout.has(sector) and 0 <= i < @layout.sector_size {
       byte(@layout, a, sector, i) == byte(@layout, b, sector, i)
     }
   } by {
-    prove format.is_sound_at(@layout, a, i), format.is_sound_at(@layout, b, i)
     @byte_is_determined(a, b, sector, i)
   }
 }
@@ -171,9 +166,7 @@ proof fn Erasures.extras_are_determined(self, a: [u8], b: [u8], i: Int) {
   x = change_in(@layout, a, b, first, i)
   if @extras.size == 1 {
     @residue_follows(a, b, first, i, @layout.rows)
-    @extra_counts(first)
     field.commutes(x, @reduced(first).first)
-    field.zero_and_one(@reduced(first).first)
     field.cancels(x, 0, @reduced(first).first)
     return
   }
@@ -188,7 +181,6 @@ proof fn Erasures.extras_are_determined(self, a: [u8], b: [u8], i: Int) {
   @adding_moves_residue(a, first, change, i)
   @residue_follows(half, b, second, i, @layout.rows)
   amounts = Pair { first: x, second: change_in(@layout, half, b, second, i) }
-  unfold pair.mix(@reduced(first), @reduced(second), amounts)
   @extras_are_independent()
   pair.only_zero_mixes_to_zero(@reduced(first), @reduced(second), amounts)
 }
