@@ -8,6 +8,7 @@ sectors elsewhere in a group, without giving up a second whole drive to parity.
     d G G P      On 8 drives by 16 rows, 86% of the space holds data, where RAID 6 has 75%.
 
 Any one sector in every row, and any two more, can be rebuilt. They needn't be on the same drive.
+Checks that are left over can find sectors that read back wrong, and heal them.
 
 ## Using it
 Add it with `stet add DIR home/sdcode`, where DIR is this folder. Your first proof or release takes
@@ -106,7 +107,8 @@ rows, and any number on one drive. One explanation has to cover every byte of th
 
 With every verdict, `unchecked` lists the survivors that could be wrong, alone, and leave the group
 clean. It's empty until the rows have lost two sectors beyond one each, and then it has every
-survivor of each row that lost any. So with a drive and two other sectors lost, a scrub checks nothing.
+survivor of each row that lost any. So with a drive and two other sectors lost, a scrub checks
+nothing.
 
 **You can trust a verdict** if at most one survivor is wrong, or if nothing is lost and the wrong
 sectors are any two, or all on one drive. Then no good sector is blamed or changed, and the verdict
@@ -132,11 +134,11 @@ adds up to zero, and so do the whole group's `j × sector` and `j × k × sector
 
 ## Speed
 On one core of a Xeon with AVX-512, 1 GiB of groups of 8 drives by 16 rows by 4 KiB is encoded or
-repaired at about 10 GB/s, and an update takes under 4 µs. Scrubbing a clean group takes about 1.2
-times as long as encoding it, and up to about twice as long on few drives or tiny sectors. Healing
-takes 4 to 8 times as long, but if two rows are wrong it tries every pair of drives, which takes 10 ms
-on 128 of them. To time a layout, give its drives, rows,
-sector size and number of groups:
+repaired at about 10 GB/s, and an update takes under 4 µs. Scrubbing such a group takes about 1.2
+times as long as encoding it if it's clean, and healing a wrong sector about 7 times. On few drives
+or tiny sectors, a clean scrub takes nearer twice as long as encoding. With nothing lost and exactly
+two rows wrong, a scrub tries every pair of drives, which takes about a hundredth of a second on 128
+of them. To time a layout, give its drives, rows, sector size and number of groups:
 
     stet build bench/main.stet -o tmp/bench && tmp/bench 8 16 4096 2048
 
@@ -163,27 +165,28 @@ the rules of a scrub.
   sectors in `update_positions`, at most five (six on two drives), and encoding afresh would change
   no others. Each of them comes out right if it and the target were right before, whatever the rest
   of the buffer holds.
-- A scrub's verdict is the one in the table above, and its `unchecked` list is exact. It can't change
-  the group, which it only borrows.
-- A heal returns that scrub. It changes nothing in a damaged group, and treats a clean one as a repair
-  does. It always succeeds on a located one, and changes only the wrong and the lost sectors. Whenever
-  it succeeds, the group is sound.
-- The verdicts that you can trust, above, never blame or change a good survivor, or call a group clean
-  without listing its wrong sector. If no row has lost two sectors, a heal names a lone wrong one, and
-  every byte comes back.
+- A scrub's verdict is the one in the table above, and its `unchecked` list is exact. It can't
+  change the group, which it only borrows.
+- A heal returns that scrub. It changes nothing in a damaged group, and treats a clean one as a
+  repair does. It always succeeds on a located one, and changes only the wrong and the lost sectors.
+  Whenever it succeeds, the group is sound.
+- The verdicts that you can trust, above, never blame or change a good survivor, or call a group
+  clean without listing its wrong sector. If no row has lost two sectors, a heal names a lone wrong
+  one, and every byte comes back.
 - `encode`, `repair`, `apply`, `repair_row`, `update` and `heal` change nothing when they refuse an
   argument. Every `BadArgument` names a real fault in an argument, with the right sizes or position.
 - `Code.new` verifies the coefficients before it uses them. The solver can solve whatever that check
   accepts, and it accepts the coefficients of every layout.
 - No call panics, except `Layout.offset` and `Layout.end` for a position outside the group.
 
-proved.stet has the spec's three promises and a heal as short programs of real calls, and the claims about
-layouts. The others are at the top of each function, starting from sdcode.stet, and most of their
-lemmas are in core/proofs/.
+proved.stet has the spec's three promises and a heal as short programs of real calls, and the claims
+about layouts. The others are at the top of each function, starting from sdcode.stet, and most of
+their lemmas are in core/proofs/.
 
-**Where the proofs stop.** They're about the source, vector loops included, and not about the machine
-code that's built from it. They don't cover speed or running out of memory, and they assume the claims
-of Stet's standard library. Only a scrub or a heal checks that the group you pass in is sound.
+**Where the proofs stop.** They're about the source, vector loops included, and not about the
+machine code that's built from it. They don't cover speed or running out of memory, and they assume
+the claims of Stet's standard library. Only a scrub or a heal checks that the group you pass in is
+sound.
 
 **Only tested:**
 - The built vector code writes the format above, as a separate plain version works it out, both with

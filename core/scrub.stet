@@ -6,8 +6,8 @@ part proofs/scrub, proofs/healing, proofs/blame
 import ./erasures { Erasures }
 import ./format { is_clean, is_damaged, is_same_sector, is_sound, row_adds_up }
 import ./layout { Layout, Position, is_rising }
-import ./survey { Surveyor, are_bad_rows, are_rising }
 import ./plan { is_one_per_row }
+import ./survey { Surveyor, are_bad_rows, are_rising }
 import ./verdicts { Scrub, Verdict, is_explanation, is_only_explanation, is_wrong_in }
 
 // Whether a scrub is fair about mild damage, and finds a lone wrong sector if no row lost two.
