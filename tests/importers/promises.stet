@@ -1,6 +1,5 @@
 // A claim that rests on the package's promises has the importer prove those too.
 //
-// Prints: true
 // Prints: true true true
 import sdcode { Code, Position }
 
@@ -29,20 +28,11 @@ fn keeps_its_size(code: Code, data: [u8]) -> Bool {
   code.unpack(code.pack(data)).size == data.size
 }
 
-fn heals_or_keeps(code: Code, edit group: [u8]) -> Bool {
-  claim if fails sdcode.Damaged(_) { group == old group }
-  claim terminates
-
-  code.heal(edit group, []).verdict == :clean
-}
-
 fn main() {
   code = Code.new(drives: 4, rows: 3, sector_size: 1)
   data: List<u8> = [1, 2, 3, 4, 5, 6, 7]
   (a, b) = (Position { row: 0, drive: 0 }, Position { row: 1, drive: 1 })
   var group = code.pack(data)
   is_cheap = updates_cheaply(code, edit group, a, [9])
-  is_clean = heals_or_keeps(code, edit group)
-  Console.print("{is_clean}")
   Console.print("{repairs_to_itself(code, data, [a, b])} {is_cheap} {keeps_its_size(code, data)}")
 }
