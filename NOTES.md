@@ -1,14 +1,20 @@
 # Notes
 
 ## Open questions
-None.
+- Should a partial repair read other rows when a wanted sector needs them? The ticket says that it
+  reads only the wanted rows, and lists what it can't rebuild as beyond recovery. But with a drive
+  dead and a second bad sector in the wanted row, that would call a sector beyond recovery that a
+  repair gets back, against rules 1 and 4. So for now it rebuilds that sector, and reads every
+  survivor of the group to do so. If those reads are never worth it, the plan needs a fourth list,
+  for sectors that it passed over.
 
 ## Rules that always hold
 1. If I lose one whole drive and any two other sectors of a group, I get every byte back.
 2. A row that's missing one sector is repaired from that row alone, whatever happened to the others.
 3. Updating a sector leaves the same bytes as encoding the group afresh.
 4. The list of what's beyond recovery is exact. Every lost sector that isn't on it is rebuilt
-   correctly, and nobody could work out one that's on it from what survives.
+   correctly, and nobody could work out one that's on it from what survives. For a partial repair,
+   that goes for the lost sectors that I want.
 5. A repair never changes a sector that it doesn't rebuild, and encoding never changes my data.
 6. A layout is never used until its coefficients have been verified.
 7. A call that's refused for a bad argument changes nothing.
@@ -21,13 +27,16 @@ None.
 11. If no row has lost more than one sector, and one survivor is wrong, a heal names it and gives me
     every byte back.
 12. A scrub changes nothing, and neither does a heal of a damaged group.
+13. Each sector that a plan rebuilds gets back the bytes that it lost, as long as the plan's reads
+    are right, whatever the rest of the buffer holds.
+14. A partial repair changes only sectors that are both lost and wanted.
 
 ## Other rules
 - A "small layout" has at most 256 sectors, with the drives counted up to a power of two. That limit
   and the stored format are settled.
 - A layout needs at least 2 drives, and at least one sector left for data.
-- The list of lost sectors may be in any order, and have repeats. The lists that come back are in
-  the order of the buffer, without repeats.
+- The lists of lost and wanted sectors may be in any order, and have repeats. The lists that come
+  back are in the order of the buffer, without repeats.
 - If the rows have lost more than two sectors beyond one each, no sector of a row that lost several
   is rebuilt. Those sectors are left as they were.
 - A repair that needs the global checks reads every surviving sector of the group. It still takes a
@@ -37,7 +46,7 @@ None.
 - A heal of a damaged group doesn't even rebuild a row's only lost sector. A repair still does.
 - A heal that fails doesn't say which survivors are unchecked. A scrub of the group does.
 - If both the list of lost sectors and the buffer's size are bad, a repair, a scrub and a heal all
-  name the lost sector.
+  name the lost sector. If the lost and the wanted lists are both bad, so does a partial repair.
 - `pack` takes exactly one group's worth of data, and doesn't pad it.
 - `Layout.offset` and `Layout.end` panic for a position outside the group, as an index would. The
   calls on a `Code` fail with `BadArgument` instead.
