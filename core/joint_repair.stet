@@ -8,7 +8,12 @@ import ./layout { Layout, Position }
 import ./sectors
 import ./solver { Solver }
 
-pub type JointRepair { pub readonly solver: Solver, survivors: List<List<Term>> }
+pub type JointRepair {
+  pub readonly solver: Solver,
+  // The lost sectors that it allows for in its sums, but leaves as they are.
+  pub readonly unwanted: List<Position>,
+  survivors: List<List<Term>>,
+}
   where solver.extras.size > 0
     and survivors.size == solver.layout.rows
     and survivors.all(terms => are_in_row(solver.layout, terms))
@@ -16,12 +21,12 @@ pub type JointRepair { pub readonly solver: Solver, survivors: List<List<Term>> 
     fits_row(@solver, row, terms) and are_survivors(@solver, row, terms, @solver.layout.drives)
   }
 
-pub fn JointRepair.new(take solver: Solver) -> JointRepair {
+pub fn JointRepair.new(take solver: Solver, take unwanted: List<Position>) -> JointRepair {
   require solver.extras.size > 0
-  claim result.solver == solver
+  claim result.solver == solver and result.unwanted == unwanted
 
   survivors = List.filled_by(solver.layout.rows, row => list_survivors(solver, row))
-  JointRepair { solver, survivors }
+  JointRepair { solver, unwanted, survivors }
 }
 
 fn are_in_row(layout: Layout, terms: [Term]) -> Bool {
@@ -53,9 +58,16 @@ fn anchor_offset(solver: Solver, row: Size) -> Size? {
   (try solver.anchor(row)).drive * solver.layout.sector_size
 }
 
+// The same, unless that anchor isn't to be written.
+fn JointRepair.target(self, row: Size) -> Size? {
+  require row < @solver.layout.rows
+
+  if @unwanted.has(try @solver.anchor(row)) { none } else { anchor_offset(@solver, row) }
+}
+
 pub fn JointRepair.apply(self, edit group: [u8]) {
   require group.size == @solver.layout.group_size()
-  claim @solver.is_repaired(group, old group, @solver.extras.size)
+  claim @solver.is_repaired(group, old group, @unwanted, @solver.extras.size)
 
   layout = @solver.layout
   var first = List.filled(layout.sector_size, u8(0))
@@ -65,7 +77,7 @@ pub fn JointRepair.apply(self, edit group: [u8]) {
   // One pass repairs the easy rows and adds up the extras. It leaves the anchor of a hard row
   // lacking just that row's extras.
   for row in 0..layout.rows {
-    invariant has_anchors(@solver, group, before, row)
+    invariant has_anchors(@solver, group, before, @unwanted, row)
 
     // The two sums hold what the rows so far add to the extras.
     invariant has_shares(@solver, first, second, before, row)
@@ -73,9 +85,11 @@ pub fn JointRepair.apply(self, edit group: [u8]) {
     @sum_row(row, edit group, edit first, edit second, before)
   }
 
-  prove @solver.is_repaired(group, before, 0)
-  place_extra(@solver, 0, edit group, first, before)
-  if @solver.extras.size == 2 { place_extra(@solver, 1, edit group, second, before) }
+  prove @solver.is_repaired(group, before, @unwanted, 0)
+  place_extra(@solver, @unwanted, 0, edit group, first, before)
+  if @solver.extras.size == 2 {
+    place_extra(@solver, @unwanted, 1, edit group, second, before)
+  }
 }
 
 fn JointRepair.sum_row(
@@ -88,22 +102,16 @@ fn JointRepair.sum_row(
 ) {
   require row < @solver.layout.rows, group.size == @solver.layout.group_size()
   require first.size == @solver.layout.sector_size, second.size == first.size
-  proved require has_anchors(@solver, group, before, row)
+  proved require has_anchors(@solver, group, before, @unwanted, row)
   proved require has_shares(@solver, first, second, before, row)
-  claim has_anchors(@solver, group, before, row + 1)
+  claim has_anchors(@solver, group, before, @unwanted, row + 1)
   claim has_shares(@solver, first, second, before, row + 1)
 
   layout = @solver.layout
   (start, end) = (row * layout.row_size(), (row + 1) * layout.row_size())
   proof format.row_is_a_range(layout, group, row)
   proof terms_add_up(@solver, row, @survivors[row], group[start..end], before)
-  kernels.sum_row(
-    edit group[start..end],
-    @survivors[row],
-    anchor_offset(@solver, row),
-    edit first,
-    edit second,
-  )
+  kernels.sum_row(edit group[start..end], @survivors[row], @target(row), edit first, edit second)
 
   proof if @solver.anchor(row) is some(anchor) {
     format.one_sector_changed(layout, group, old group, anchor)
@@ -113,6 +121,7 @@ fn JointRepair.sum_row(
 
 fn place_extra(
   solver: Solver,
+  unwanted: [Position],
   index: Size,
   edit group: [u8],
   solved: [u8],
@@ -120,16 +129,17 @@ fn place_extra(
 ) {
   require index < solver.extras.size
   require group.size == solver.layout.group_size(), solved.size == solver.layout.sector_size
-  proved require solver.is_repaired(group, before, index)
+  proved require solver.is_repaired(group, before, unwanted, index)
   proved require every i, value in solved { value == solver.solved(before, index, i) }
-  claim solver.is_repaired(group, before, index + 1)
+  claim solver.is_repaired(group, before, unwanted, index + 1)
 
   layout = solver.layout
   extra = solver.extras[index]
-  sectors.write(layout, edit group, extra, solved)
-  sectors.add(layout, edit group, solver.anchor_of_extra(extra), solved)
+  anchor = solver.anchor_of_extra(extra)
+  if not unwanted.has(extra) { sectors.write(layout, edit group, extra, solved) }
+  if not unwanted.has(anchor) { sectors.add(layout, edit group, anchor, solved) }
   prove every sector: Position, i: Int {
-    if layout.has(sector) and 0 <= i < layout.sector_size {
+    if layout.has(sector) and not unwanted.has(sector) and 0 <= i < layout.sector_size {
       byte(layout, group, sector, i) == solver.repaired(before, sector, i, index + 1)
     }
   } by {

@@ -35,7 +35,8 @@ pub type Plan {
   // It uses the global checks only if a row needs them.
   claim (@joint is none) == is_one_per_row(@rebuilt)
   claim if @joint is some(joint) {
-    every sector: Position { joint.solver.is_lost(sector) == @rebuilt.has(sector) }
+    joint.unwanted.is_empty()
+      and every sector: Position { joint.solver.is_lost(sector) == @rebuilt.has(sector) }
   }
 
 pub spec fn is_one_per_row(lost: [Position]) -> Bool {
@@ -60,7 +61,7 @@ pub fn for_loss(layout: Layout, take loss: Triage) -> Plan {
     loss.extras.is_empty()
   }
 
-  joint = if loss.extras.is_empty() { none } else { JointRepair.new(Solver.new(layout, loss)) }
+  joint = if loss.extras.is_empty() { none } else { JointRepair.new(Solver.new(layout, loss), []) }
   Plan {
     layout,
     rebuilt: loss.rebuilt,
@@ -128,7 +129,7 @@ pub fn rebuild(plan: Plan, edit group: [u8]) fails BadArgument {
   }
 
   joint.apply(edit group)
-  proof joint_repair_is_right(plan, joint.solver, group, old group)
+  proof joint_repair_is_right(plan, joint, group, old group)
 }
 
 // Whether the rebuilt sectors are those of any sound group that the plan's `reads` came from.

@@ -182,12 +182,24 @@ pub spec fn Solver.repaired(self, group: [u8], sector: Position, i: Int, placed:
     ^ (if placed > 1 and @extras[1].row == sector.row { second } else { 0 })
 }
 
-pub spec fn Solver.is_repaired(self, group: [u8], before: [u8], placed: Int) -> Bool {
+// Whether each sector holds that, except that the unwanted ones are as they were.
+pub spec fn Solver.is_repaired(
+  self,
+  group: [u8],
+  before: [u8],
+  unwanted: [Position],
+  placed: Int,
+) -> Bool {
   require 0 <= placed <= @extras.size
 
   every sector: Position, i: Int {
     if @layout.has(sector) and 0 <= i < @layout.sector_size {
-      byte(@layout, group, sector, i) == @repaired(before, sector, i, placed)
+      byte(@layout, group, sector, i)
+        == if unwanted.has(sector) {
+          byte(@layout, before, sector, i)
+        } else {
+          @repaired(before, sector, i, placed)
+        }
     }
   }
 }

@@ -23,18 +23,26 @@ spec fn are_survivors(solver: Solver, row: Int, terms: [Term], count: Int) -> Bo
     and are_survivors(solver, row, terms[..terms.size - 1], count - 1)
 }
 
-// Whether the anchors of the first `rows` rows hold the XOR of their survivors, and nothing else
-// has changed.
-spec fn has_anchors(solver: Solver, group: [u8], before: [u8], rows: Int) -> Bool {
+// Whether the wanted anchors of the first `rows` rows hold the XOR of their survivors, and nothing
+// else has changed.
+spec fn has_anchors(
+  solver: Solver,
+  group: [u8],
+  before: [u8],
+  unwanted: [Position],
+  rows: Int,
+) -> Bool {
   layout = solver.layout
   every sector: Position, i: Int {
     if layout.has(sector) and 0 <= i < layout.sector_size {
       byte(layout, group, sector, i)
-        == if sector.row < rows and solver.anchor(sector.row) == sector {
-          solver.row_parity(before, sector.row, i, layout.drives)
-        } else {
-          byte(layout, before, sector, i)
-        }
+        == if sector.row < rows
+            and solver.anchor(sector.row) == sector
+            and not unwanted.has(sector) {
+              solver.row_parity(before, sector.row, i, layout.drives)
+            } else {
+              byte(layout, before, sector, i)
+            }
     }
   }
 }

@@ -18,21 +18,24 @@ proof fn rows_recover(plan: Plan, group: [u8], before: [u8]) {
   }
 }
 
-proof fn joint_repair_is_right(plan: Plan, solver: Solver, group: [u8], before: [u8]) {
-  require plan.joint is some(joint) and joint.solver == solver
+proof fn joint_repair_is_right(plan: Plan, joint: JointRepair, group: [u8], before: [u8]) {
+  spec solver = joint.solver
+
+  require plan.joint == joint
   require group.size == plan.layout.group_size(),
-    solver.is_repaired(group, before, solver.extras.size)
+    solver.is_repaired(group, before, joint.unwanted, solver.extras.size)
+
   claim is_same_except(plan.layout, group, before, plan.rebuilt)
   claim has_easy_rows(plan.layout, group, before, plan.rebuilt)
   claim is_recovered(plan, group, before)
   claim if is_encoder(plan) { is_sound(plan.layout, group) }
 
   // This gives the first claim, and the rest follow in order.
-  solver.survivors_are_kept(group, before)
+  solver.the_rest_is_kept(group, before, joint.unwanted)
   prove every sector in plan.rebuilt {
     if is_only_loss(sector, plan.rebuilt) { is_from_own_row(plan.layout, group, before, sector) }
   } by {
-    solver.only_loss_is_from_own_row(group, before, sector)
+    solver.only_loss_is_from_own_row(group, before, joint.unwanted, sector)
   }
 
   prove every healthy: List<u8> {
@@ -40,7 +43,7 @@ proof fn joint_repair_is_right(plan: Plan, solver: Solver, group: [u8], before: 
       is_same_in(plan.layout, group, healthy, plan.rebuilt)
     }
   } by {
-    solver.recovers(group, before, healthy)
+    solver.recovers(group, before, joint.unwanted, healthy)
   }
 
   if is_encoder(plan) {

@@ -214,13 +214,13 @@ proof fn Solver.anchor_decides_row(self, group: [u8], before: [u8], anchor: Posi
 
 proof fn xor_moves_first(a: u8, b: u8, c: u8, x: u8) { claim a ^ (x ^ b ^ c) == x ^ (a ^ b ^ c) }
 
-pub proof fn Solver.recovers(self, group: [u8], before: [u8], healthy: [u8]) {
-  require @is_repaired(group, before, @extras.size), format.is_sound(@layout, healthy)
+pub proof fn Solver.recovers(self, group: [u8], before: [u8], unwanted: [Position], healthy: [u8]) {
+  require @is_repaired(group, before, unwanted, @extras.size), format.is_sound(@layout, healthy)
   require every i in 0..@layout.sector_size { @has_same_survivors(healthy, before, i) }
-  claim format.is_same_except(@layout, group, healthy, [])
+  claim format.is_same_except(@layout, group, healthy, unwanted)
 
   prove every sector: Position, i: Int {
-    if @layout.has(sector) and 0 <= i < @layout.sector_size {
+    if @layout.has(sector) and not unwanted.has(sector) and 0 <= i < @layout.sector_size {
       byte(@layout, group, sector, i) == byte(@layout, healthy, sector, i)
     }
   } by {
@@ -256,7 +256,9 @@ proof fn Solver.byte_is_encoded(self, group: [u8], before: [u8], i: Int) {
 }
 
 pub proof fn Solver.encodes(self, group: [u8], before: [u8]) {
-  require @uses_every_equation(), group.size == @layout.group_size(), @is_repaired(group, before, 2)
+  require @uses_every_equation(),
+    group.size == @layout.group_size(),
+    @is_repaired(group, before, [], 2)
   claim format.is_sound(@layout, group)
 
   prove every i in 0..@layout.sector_size { format.is_sound_at(@layout, group, i) } by {

@@ -95,17 +95,23 @@ proof fn Solver.row_splits(self, group: [u8], before: [u8], row: Int, i: Int, co
   }
 }
 
-pub proof fn Solver.survivors_are_kept(self, group: [u8], before: [u8]) {
-  require @is_repaired(group, before, @extras.size)
+pub proof fn Solver.the_rest_is_kept(self, group: [u8], before: [u8], unwanted: [Position]) {
+  require @is_repaired(group, before, unwanted, @extras.size)
   claim every sector: Position {
-    if @layout.has(sector) and not @is_lost(sector) {
+    if @layout.has(sector) and (unwanted.has(sector) or not @is_lost(sector)) {
       format.is_same_sector(@layout, group, before, sector)
     }
   }
 }
 
-pub proof fn Solver.only_loss_is_from_own_row(self, group: [u8], before: [u8], sector: Position) {
-  require @is_repaired(group, before, @extras.size)
+pub proof fn Solver.only_loss_is_from_own_row(
+  self,
+  group: [u8],
+  before: [u8],
+  unwanted: [Position],
+  sector: Position,
+) {
+  require @is_repaired(group, before, unwanted, @extras.size), not unwanted.has(sector)
   require @is_lost(sector),
     every other: Position {
       if @is_lost(other) and other.row == sector.row { other == sector }
