@@ -220,6 +220,19 @@ pub fn Code.plan_repair(self, lost: [Position]) -> Plan fails BadArgument {
   plan.for_loss(@layout, loss)
 }
 
+// Plans a repair of just the sectors that are both lost and wanted, and leaves the other lost ones
+// as they are. `wanted` may be in any order, and have repeats and survivors. The plan reads only
+// the rows that it rebuilds in, unless one of those lost several sectors: then it reads every
+// survivor.
+pub fn Code.plan_partial_repair(self, lost: [Position], wanted: [Position]) -> Plan
+    fails BadArgument {
+  claim if succeeds { result.layout == @layout }
+
+  for sector in lost { check_sector(@layout, sector) }
+  for sector in wanted { check_sector(@layout, sector) }
+  plan.for_wanted(@layout, triage.triage(lost), wanted)
+}
+
 // Rebuilds the only lost sector of a row. It takes just that row, and works for any row of a group.
 pub fn Code.repair_row(self, edit row: [u8], lost_drive: Int) fails BadArgument {
   claim fails == (row.size != @layout.row_size() or lost_drive < 0 or lost_drive >= @layout.drives)

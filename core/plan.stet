@@ -16,7 +16,7 @@ pub type Plan {
   pub readonly layout: Layout,
   // The lost sectors that `apply` fills in. It writes no others.
   pub readonly rebuilt: List<Position>,
-  // The lost sectors that nothing could work out from what survives.
+  // The lost sectors that nothing could work out from what survives, if they're wanted.
   pub readonly unrecoverable: List<Position>,
   // The sectors that `apply` needs. It doesn't matter what the rest of the buffer holds.
   pub readonly reads: List<Position>,
@@ -68,6 +68,25 @@ pub fn for_loss(layout: Layout, take loss: Triage) -> Plan {
     unrecoverable: loss.unrecoverable,
     reads: sectors_to_read(layout, loss),
     joint,
+  }
+}
+
+// Rebuilds and reports only the wanted sectors of a loss.
+pub fn for_wanted(layout: Layout, loss: Triage, wanted: [Position]) -> Plan {
+  require layout.has_all(loss.rebuilt), layout.has_all(loss.unrecoverable)
+  proved require is_solvable(layout)
+  claim result.layout == layout
+
+  if loss.narrowed(wanted) is some(easy) { return for_loss(layout, easy) }
+
+  // Its own row can't give back one of these sectors, but it isn't beyond recovery.
+  unwanted = loss.rebuilt.filter(sector => not wanted.has(sector))
+  Plan {
+    layout,
+    rebuilt: loss.rebuilt.filter(sector => wanted.has(sector)),
+    unrecoverable: [],
+    reads: sectors_to_read(layout, loss),
+    joint: JointRepair.new(Solver.new(layout, loss), unwanted),
   }
 }
 

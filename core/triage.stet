@@ -77,6 +77,14 @@ fn give_up_on_hard_rows(sectors: [Position]) -> Triage {
   }
 }
 
+// Leaves out the sectors that aren't wanted. It's none if a wanted one needs the global checks, as
+// those have to allow for the whole loss.
+pub fn Triage.narrowed(self, wanted: [Position]) -> Triage? {
+  rebuilt = @rebuilt.filter(sector => wanted.has(sector))
+  if rebuilt.any(sector => shares_row(sector, @rebuilt)) { return none }
+  Triage { rebuilt, unrecoverable: @unrecoverable.filter(sector => wanted.has(sector)), extras: [] }
+}
+
 // The first sector that each row rebuilds, if there is one.
 pub fn Triage.anchors(self, layout: Layout) -> List<Position?> {
   require layout.has_all(@rebuilt)

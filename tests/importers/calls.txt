@@ -7,6 +7,8 @@ code = Code.new(drives, rows, size); for each in code.plan_repair([sector]).read
 code = Code.new(drives, rows, size); for each in code.plan_repair([sector]).rebuilt { _ = code.layout.offset(each) }
 code = Code.new(drives, rows, size); for each in code.plan_repair([sector]).unrecoverable { _ = code.layout.offset(each) }
 var group = List.filled(12, u8(0)); Code.new(drives, rows, size).plan_repair([sector]).apply(edit group)
+code = Code.new(drives, rows, size); plan = code.plan_partial_repair([sector], [sector]); for each in plan.reads { _ = code.layout.offset(each) }; for each in plan.rebuilt { _ = code.layout.offset(each) }; for each in plan.unrecoverable { _ = code.layout.offset(each) }
+var group = List.filled(12, u8(0)); Code.new(drives, rows, size).plan_partial_repair([sector], [sector]).apply(edit group)
 code = Code.new(drives, rows, size); for each in code.scrub(List.filled(12, u8(0)), [sector]).unchecked { _ = code.layout.offset(each) }
 code = Code.new(drives, rows, size); if code.scrub(List.filled(12, u8(0)), [sector]).verdict is :located(wrong) { for each in wrong { _ = code.layout.offset(each) } }
 code = Code.new(drives, rows, size); var group = List.filled(12, u8(0)); for each in code.heal(edit group, [sector]).unchecked { _ = code.layout.offset(each) }
