@@ -1,6 +1,7 @@
 import random
-import sdcode { Code, Plan, Position, Unrecoverable }
-import ./groups { at, encoded, overwrite, sector }
+import sdcode { Code, Layout, Plan, Position, Unrecoverable }
+import ./plain
+import ./groups { at, code_like, encoded, overwrite, sector }
 
 // The packing of 1 to 7 on 4 drives by 3 rows.
 const sound: List<u8> = [1, 2, 3, 0, 4, 5, 6, 7, 7, 254, 236, 21]
@@ -111,4 +112,82 @@ test "a wanted sector that needs the global checks is rebuilt from every survivo
   plan = small().plan_partial_repair(lost, [wanted])
   expect_lists(plan, small().layout.positions().filter(other => not lost.has(other)), [wanted])
   expect applied(plan, read_back(lost)) == read_back(lost.filter(other => other != wanted))
+}
+
+// `open` is what Gaussian elimination can't work out. Everything that the plan doesn't ask for is
+// overwritten, so it can't be using any of that.
+fn expect_exact(code: Code, group: [u8], lost: [Position], open: [Position], wanted: [Position]) {
+  all = code.layout.positions()
+  rebuilt = all.filter(one => lost.has(one) and wanted.has(one) and not open.has(one))
+  unrecoverable = all.filter(one => wanted.has(one) and open.has(one))
+  rows = rebuilt.map(one => one.row)
+  is_hard = rows.any(row => lost.count(one => one.row == row) > 1)
+  reads = all.filter(one => not lost.has(one) and (is_hard or rows.has(one.row)))
+  plan = code.plan_partial_repair(lost, wanted)
+  expect_lists(plan, reads, rebuilt, unrecoverable)
+
+  var rng = random.new(wanted.size), damaged = copy group
+  overwrite(code, edit damaged, all.filter(one => not reads.has(one)), edit rng)
+  var repaired = copy damaged
+  if unrecoverable.is_empty() {
+    plan.apply(edit repaired)
+  } else {
+    expect plan.apply(edit repaired) fails Unrecoverable { sectors: unrecoverable }
+  }
+
+  for position in all {
+    source = if rebuilt.has(position) { group } else { damaged[..] }
+    expect sector(code, repaired, position) == sector(code, source, position)
+  }
+}
+
+fn undetermined(shape: Layout, lost: [Int]) -> List<Position> {
+  all = shape.positions()
+  plain.undetermined(shape.drives, shape.rows, lost).map(i => all[i])
+}
+
+test "every part of every loss in a small group is repaired as far as it can be" {
+  set_time_limit(120s)
+  (drives, rows) = each((2, 4), (3, 3), (4, 2))
+  code = Code.new(drives, rows, 2)
+  group = encoded(code, 7)
+  all = code.layout.positions()
+  for mask in 0..1 << all.size {
+    lost = plain.set_bits(mask).map(i => all[i])
+    open = undetermined(code.layout, plain.set_bits(mask))
+    for part in 0..1 << lost.size {
+      expect_exact(code, group, lost, open, plain.set_bits(part).map(i => lost[i]))
+    }
+  }
+}
+
+test "so are a dead drive and a few more sectors, in any layout" (
+  shape: Layout,
+  size: u8,
+  seed: u32,
+) {
+  code = code_like(shape, size)
+  var rng = random.new(seed)
+  all = shape.positions()
+  dead = rng.below(shape.drives)
+  others = List.filled_by(all.size, i => i).filter(i => all[i].drive != dead)
+  bad = rng.sample(others, rng.below(4))
+  numbers = bad + List.filled_by(shape.rows, row => row * shape.drives + dead)
+  lost = numbers.map(i => all[i])
+  wanted = rng.sample(all, rng.below(all.size + 1)) + rng.sample(lost, 1)
+  expect_exact(code, encoded(code, seed), lost, undetermined(shape, numbers), wanted)
+}
+
+test "wanting every sector gives the lists of a whole repair" (shape: Layout, seed: u32) {
+  code = code_like(shape, 0)
+  var rng = random.new(seed)
+  all = shape.positions()
+  lost = rng.sample(all, rng.below(min(all.size, shape.rows + 4) + 1))
+  whole = code.plan_repair(lost)
+  expect_lists(code.plan_partial_repair(lost, all), whole.reads, whole.rebuilt, whole.unrecoverable)
+}
+
+test "a wanted easy row comes back whatever the others hold, even beside a wanted hard one" {
+  plan = small().plan_partial_repair(drive_1 + [at(0, 0)], [at(0, 0), at(1, 1)])
+  expect applied(plan, [9, 9, 9, 9, 4, 9, 6, 7, 9, 9, 9, 9])[4..] == [4, 5, 6, 7, 9, 9, 9, 9]
 }
