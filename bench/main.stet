@@ -34,6 +34,9 @@ fn main() -> u8 {
     code.repair(edit group, dead + bad)
   })
 
+  time_read("plan and rebuild one sector", code, edit groups, dead, target)
+  time_read("the same, if its row lost two", code, edit groups, dead + bad, target)
+
   time_scrub("scrub", code, edit groups, [])
   time_scrub("scrub with a dead drive", code, edit groups, dead)
 
@@ -61,6 +64,19 @@ fn time_repair(name: Str, code: Code, edit groups: [List<u8>], lost: [Position])
   plan = code.plan_repair(lost)
   time(name, edit groups, code.layout.group_size(), (edit group) => plan.apply(edit group))
   if groups != healthy { panic("a repair gave the wrong bytes") }
+}
+
+fn time_read(name: Str, code: Code, edit groups: [List<u8>], lost: [Position], wanted: Position) {
+  healthy = copy groups
+  for edit group in groups {
+    group[code.layout.offset(wanted)..code.layout.end(wanted)].fill(0xee)
+  }
+
+  time(name, edit groups, code.layout.sector_size, (edit group) => {
+    code.plan_partial_repair(lost, [wanted]).apply(edit group)
+  })
+
+  if groups != healthy { panic("a partial repair gave the wrong bytes") }
 }
 
 fn time_scrub(name: Str, code: Code, edit groups: [List<u8>], lost: [Position]) {
