@@ -211,6 +211,9 @@ pub fn Code.plan_repair(self, lost: [Position]) -> Plan fails BadArgument {
     every sector in result.unrecoverable { format.is_undetermined(@layout, sector, lost) }
   }
 
+  // It reads other rows only for a row that lost several sectors.
+  claim if succeeds { plan.reads_what_it_needs(result, lost) }
+
   for sector in lost { check_sector(@layout, sector) }
   loss = triage.triage(lost)
   prove every sector in loss.unrecoverable { format.is_undetermined(@layout, sector, lost) } by {
@@ -226,11 +229,56 @@ pub fn Code.plan_repair(self, lost: [Position]) -> Plan fails BadArgument {
 // survivor.
 pub fn Code.plan_partial_repair(self, lost: [Position], wanted: [Position]) -> Plan
     fails BadArgument {
+  spec has_bad_loss = lost.any(sector => not @layout.has(sector))
+
+  claim fails == (has_bad_loss or wanted.any(sector => not @layout.has(sector)))
+  claim if fails BadArgument(problem) {
+    if has_bad_loss {
+      is_about_lost(problem, @layout, lost)
+    } else {
+      is_about_lost(problem, @layout, wanted)
+    }
+  }
+
   claim if succeeds { result.layout == @layout }
+
+  // Every sector that's both lost and wanted is either rebuilt or reported, and no other sector is.
+  claim every sector: Position {
+    if succeeds {
+      if lost.has(sector) and wanted.has(sector) {
+        result.rebuilt.has(sector) != result.unrecoverable.has(sector)
+      } else {
+        not result.rebuilt.has(sector) and not result.unrecoverable.has(sector)
+      }
+    }
+  }
+
+  // The only lost sector of a row is never given up on.
+  claim if succeeds {
+    every sector in result.unrecoverable { not triage.is_only_loss(sector, lost) }
+  }
+
+  // Nor is anything, if all that's lost is on one drive or is one of two other sectors.
+  claim every dead: Int, a: Position, b: Position {
+    if succeeds and triage.is_within(lost, dead, a, b) { result.unrecoverable.is_empty() }
+  }
+
+  // Nobody could work out a sector that it gives up on.
+  claim if succeeds {
+    every sector in result.unrecoverable { format.is_undetermined(@layout, sector, lost) }
+  }
+
+  // It reads other rows only for a wanted sector whose row lost several.
+  claim if succeeds { plan.reads_what_it_needs(result, lost) }
 
   for sector in lost { check_sector(@layout, sector) }
   for sector in wanted { check_sector(@layout, sector) }
-  plan.for_wanted(@layout, triage.triage(lost), wanted)
+  loss = triage.triage(lost)
+  prove every sector in loss.unrecoverable { format.is_undetermined(@layout, sector, lost) } by {
+    solver.is_beyond_recovery(@layout, sector, lost)
+  }
+
+  plan.for_wanted(@layout, loss, wanted)
 }
 
 // Rebuilds the only lost sector of a row. It takes just that row, and works for any row of a group.

@@ -29,14 +29,28 @@ pub type Plan {
   claim is_rising(@rebuilt), is_rising(@unrecoverable), is_rising(@reads)
   // It reads the survivors of the rows that it needs, and never a lost sector.
   claim every sector: Position {
-    @reads.has(sector) == is_input(@layout, @rebuilt, @joint is not none, sector)
+    @reads.has(sector)
+      == if @joint is some(joint) {
+        @layout.has(sector) and not joint.solver.is_lost(sector)
+      } else {
+        is_input(@layout, @rebuilt, false, sector)
+      }
   }
   claim every sector in @unrecoverable { not @reads.has(sector) }
   // It uses the global checks only if a row needs them.
-  claim (@joint is none) == is_one_per_row(@rebuilt)
   claim if @joint is some(joint) {
-    joint.unwanted.is_empty()
-      and every sector: Position { joint.solver.is_lost(sector) == @rebuilt.has(sector) }
+    any sector in @rebuilt {
+      any other: Position {
+        joint.solver.is_lost(other) and other.row == sector.row and other != sector
+      }
+    }
+  } else {
+    is_one_per_row(@rebuilt)
+  }
+  claim if @joint is some(joint) {
+    every sector: Position {
+      @rebuilt.has(sector) == (joint.solver.is_lost(sector) and not joint.unwanted.has(sector))
+    }
   }
 
 pub spec fn is_one_per_row(lost: [Position]) -> Bool {
@@ -49,6 +63,17 @@ spec fn is_input(layout: Layout, rebuilt: [Position], is_joint: Bool, sector: Po
     and (is_joint or any other in rebuilt { other.row == sector.row })
 }
 
+// Whether it reads just the survivors of the rows that it rebuilds in, or all of the survivors if
+// one of those rows lost several sectors.
+pub spec fn reads_what_it_needs(plan: Plan, lost: [Position]) -> Bool {
+  every sector: Position {
+    plan.reads.has(sector)
+      == (plan.layout.has(sector)
+        and not lost.has(sector)
+        and any other in plan.rebuilt { other.row == sector.row or not is_only_loss(other, lost) })
+  }
+}
+
 // This isn't a method, so that the package's users can't reach it with an unverified layout.
 pub fn for_loss(layout: Layout, take loss: Triage) -> Plan {
   require layout.has_all(loss.rebuilt), layout.has_all(loss.unrecoverable)
@@ -56,7 +81,7 @@ pub fn for_loss(layout: Layout, take loss: Triage) -> Plan {
   claim result.layout == layout
   claim result.rebuilt == loss.rebuilt and result.unrecoverable == loss.unrecoverable
   claim if result.joint is some(joint) {
-    joint.solver.extras == loss.extras
+    joint.solver.extras == loss.extras and joint.unwanted.is_empty()
   } else {
     loss.extras.is_empty()
   }
@@ -76,6 +101,17 @@ pub fn for_wanted(layout: Layout, loss: Triage, wanted: [Position]) -> Plan {
   require layout.has_all(loss.rebuilt), layout.has_all(loss.unrecoverable)
   proved require is_solvable(layout)
   claim result.layout == layout
+  claim every sector: Position {
+    result.rebuilt.has(sector) == (loss.rebuilt.has(sector) and wanted.has(sector))
+  }
+
+  claim every sector: Position {
+    result.unrecoverable.has(sector) == (loss.unrecoverable.has(sector) and wanted.has(sector))
+  }
+
+  claim every lost: List<Position> {
+    if loss.is_of(lost) { reads_what_it_needs(result, lost) }
+  }
 
   if loss.narrowed(wanted) is some(easy) { return for_loss(layout, easy) }
 
@@ -101,6 +137,7 @@ pub fn for_checks(layout: Layout) -> Plan {
 pub spec fn is_encoder(plan: Plan) -> Bool {
   plan.joint is some(joint)
     and joint.solver.extras.size == 2
+    and joint.unwanted.is_empty()
     and every sector: Position { plan.rebuilt.has(sector) == plan.layout.is_check(sector) }
 }
 
@@ -118,7 +155,7 @@ pub fn Plan.apply(self, edit group: [u8]) fails BadArgument | Unrecoverable {
   claim is_same_except(@layout, group, old group, @rebuilt)
 
   // A row's only lost sector becomes the XOR of the rest of that row, whatever other rows hold.
-  claim if group.size == @layout.group_size() { has_easy_rows(@layout, group, old group, @rebuilt) }
+  claim if group.size == @layout.group_size() { uses_own_rows(self, group, old group) }
 
   // Each rebuilt sector holds what was lost, and it only takes `reads` to be right for that.
   claim if group.size == @layout.group_size() { is_recovered(self, group, old group) }
@@ -136,7 +173,7 @@ pub fn rebuild(plan: Plan, edit group: [u8]) fails BadArgument {
 
   claim if fails { group == old group }
   claim is_same_except(plan.layout, group, old group, plan.rebuilt)
-  claim if succeeds { has_easy_rows(plan.layout, group, old group, plan.rebuilt) }
+  claim if succeeds { uses_own_rows(plan, group, old group) }
   claim if succeeds { is_recovered(plan, group, old group) }
   claim if succeeds and is_encoder(plan) { is_sound(plan.layout, group) }
 
@@ -158,6 +195,22 @@ pub spec fn is_recovered(plan: Plan, group: [u8], before: [u8]) -> Bool {
   every healthy: List<u8> {
     if is_sound(plan.layout, healthy) and is_same_in(plan.layout, before, healthy, plan.reads) {
       is_same_in(plan.layout, group, healthy, plan.rebuilt)
+    }
+  }
+}
+
+// Whether each rebuilt sector has come from its own row alone, if the plan reads the rest of that
+// row.
+pub spec fn uses_own_rows(plan: Plan, group: [u8], before: [u8]) -> Bool {
+  every sector in plan.rebuilt {
+    if reads_rest_of_row(plan, sector) { is_from_own_row(plan.layout, group, before, sector) }
+  }
+}
+
+spec fn reads_rest_of_row(plan: Plan, sector: Position) -> Bool {
+  every other: Position {
+    if plan.layout.has(other) and other.row == sector.row and other != sector {
+      plan.reads.has(other)
     }
   }
 }

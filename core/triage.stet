@@ -80,6 +80,23 @@ fn give_up_on_hard_rows(sectors: [Position]) -> Triage {
 // Leaves out the sectors that aren't wanted. It's none if a wanted one needs the global checks, as
 // those have to allow for the whole loss.
 pub fn Triage.narrowed(self, wanted: [Position]) -> Triage? {
+  claim if result is some(part) {
+    every sector in part.rebuilt { @rebuilt.has(sector) }
+  }
+
+  claim if result is some(part) {
+    every sector in part.unrecoverable { @unrecoverable.has(sector) }
+  }
+
+  claim (result is none)
+    == any sector in @rebuilt { wanted.has(sector) and not is_only_loss(sector, @rebuilt) }
+  claim if result is some(part) {
+    part.extras.is_empty() and every sector: Position {
+      part.rebuilt.has(sector) == (@rebuilt.has(sector) and wanted.has(sector))
+        and part.unrecoverable.has(sector) == (@unrecoverable.has(sector) and wanted.has(sector))
+    }
+  }
+
   rebuilt = @rebuilt.filter(sector => wanted.has(sector))
   if rebuilt.any(sector => shares_row(sector, @rebuilt)) { return none }
   Triage { rebuilt, unrecoverable: @unrecoverable.filter(sector => wanted.has(sector)), extras: [] }
@@ -154,6 +171,12 @@ proof fn follower_is_extra(layout: Layout, loss: Triage, sector: Position) {
   require every other: Position { loss.rebuilt.has(other) == layout.is_check(other) }
   require layout.is_check(sector), sector.drive < layout.drives - 1
   claim loss.extras.has(Position { ..sector, drive: sector.drive + 1 })
+}
+
+pub spec fn Triage.is_of(self, lost: [Position]) -> Bool {
+  every sector: Position {
+    lost.has(sector) == (@rebuilt.has(sector) or @unrecoverable.has(sector))
+  }
 }
 
 // Whether its row lost no other sector.

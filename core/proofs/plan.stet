@@ -26,14 +26,14 @@ proof fn joint_repair_is_right(plan: Plan, joint: JointRepair, group: [u8], befo
     solver.is_repaired(group, before, joint.unwanted, solver.extras.size)
 
   claim is_same_except(plan.layout, group, before, plan.rebuilt)
-  claim has_easy_rows(plan.layout, group, before, plan.rebuilt)
+  claim uses_own_rows(plan, group, before)
   claim is_recovered(plan, group, before)
   claim if is_encoder(plan) { is_sound(plan.layout, group) }
 
   // This gives the first claim, and the rest follow in order.
   solver.the_rest_is_kept(group, before, joint.unwanted)
   prove every sector in plan.rebuilt {
-    if is_only_loss(sector, plan.rebuilt) { is_from_own_row(plan.layout, group, before, sector) }
+    if reads_rest_of_row(plan, sector) { is_from_own_row(plan.layout, group, before, sector) }
   } by {
     solver.only_loss_is_from_own_row(group, before, joint.unwanted, sector)
   }
@@ -58,7 +58,7 @@ pub proof fn easy_rows_are_rebuilt(plan: Plan, group: [u8], before: [u8], lost: 
     plan.layout.has(sector) and (plan.rebuilt.has(sector) or not is_only_loss(sector, lost))
   }
 
-  require has_easy_rows(plan.layout, group, before, plan.rebuilt)
+  require reads_what_it_needs(plan, lost), uses_own_rows(plan, group, before)
   claim has_easy_rows(plan.layout, group, before, lost)
 }
 
