@@ -35,6 +35,44 @@ pub fn survives_a_drive_and_two_sectors(
   group == healthy
 }
 
+// The junk is in every sector that the plan doesn't read. Just the wanted lost ones come back.
+pub fn repairs_just_what_is_wanted(
+  code: Code,
+  data: [u8],
+  dead: Int,
+  a: Position,
+  b: Position,
+  wanted: [Position],
+  junk: [u8],
+) -> Bool {
+  require data.size == code.layout.data_size(), junk.size == code.layout.group_size()
+  require 0 <= dead < code.layout.drives, code.layout.has(a), code.layout.has(b)
+  require wanted.all(sector => code.layout.has(sector))
+  claim succeeds and result
+  claim terminates
+
+  healthy = code.pack(data)
+  lost = code.layout.drive_positions(dead) + [a, b]
+  prove triage.is_within(lost, dead, a, b)
+  partial = code.plan_partial_repair(lost, wanted)
+
+  var group = copy healthy
+  overwrite(
+    code,
+    edit group,
+    code.layout.positions().filter(sector => not partial.reads.has(sector)),
+    junk,
+  )
+  prove format.is_same_in(code.layout, group, healthy, partial.reads)
+  var expected = copy group
+  overwrite(code, edit expected, lost.filter(sector => wanted.has(sector)), healthy)
+
+  partial.apply(edit group)
+  prove format.is_same_in(code.layout, group, healthy, partial.rebuilt)
+  proof format.same_sectors_are_equal(code.layout, group, expected)
+  group == expected
+}
+
 pub fn a_row_repairs_itself(code: Code, data: [u8], lost: Position, junk: [u8]) -> Bool {
   require data.size == code.layout.data_size(), junk.size == code.layout.group_size()
   require code.layout.has(lost)

@@ -19,6 +19,7 @@ test "real arguments meet what each promise requires" (shape: Layout, size: u8, 
     bad[0],
     junk,
   )
+  expect repairs_just_what_is_wanted(code, data, bad[0].drive, bad[0], bad[1], bad, junk)
   expect a_row_repairs_itself(code, data, bad[0], junk)
   expect updating_matches_encoding(code, data, target, rng.bytes(code.layout.sector_size))
   expect unpacking_undoes_packing(code, data)
