@@ -80,6 +80,8 @@ fn give_up_on_hard_rows(sectors: [Position]) -> Triage {
 // Leaves out the sectors that aren't wanted. It's none if a wanted one needs the global checks, as
 // those have to allow for the whole loss.
 pub fn Triage.narrowed(self, wanted: [Position]) -> Triage? {
+  // An importer that mustn't panic needs each of the first three to be short.
+  claim if result is none { @extras.size > 0 }
   claim if result is some(part) {
     every sector in part.rebuilt { @rebuilt.has(sector) }
   }
@@ -98,7 +100,7 @@ pub fn Triage.narrowed(self, wanted: [Position]) -> Triage? {
   }
 
   rebuilt = @rebuilt.filter(sector => wanted.has(sector))
-  if rebuilt.any(sector => shares_row(sector, @rebuilt)) { return none }
+  if @extras.size > 0 and rebuilt.any(sector => shares_row(sector, @rebuilt)) { return none }
   Triage { rebuilt, unrecoverable: @unrecoverable.filter(sector => wanted.has(sector)), extras: [] }
 }
 
