@@ -49,6 +49,7 @@ A group is one buffer of yours, with its sectors in order, row by row. You do th
 | `encode(edit group)` | Fills in the checks, in place. `pack` and `unpack` copy data into and out of a group. |
 | `repair(edit group, lost)` | Rebuilds all that it can, and fails with the exact list of whatever is left. |
 | `plan_repair(lost)` | Lists the `reads`, `rebuilt` and `unrecoverable` sectors before you read any. Its `apply` can be reused for every group on a dead drive. |
+| `plan_partial_repair(lost, wanted)` | Gives the same kind of plan, for just the lost sectors that you want. |
 | `repair_row(edit row, drive)` | Rebuilds a row's one lost sector, given only that row. |
 | `scrub(group, lost)` | Says whether the survivors are sound, and if it can tell, which are wrong. It changes nothing. |
 | `heal(edit group, lost)` | Scrubs, and rebuilds the wrong sectors along with the lost ones. |
@@ -66,6 +67,40 @@ A group is one buffer of yours, with its sectors in order, row by row. You do th
 
 `stet build demo/main.stet -o tmp/demo && tmp/demo` draws a small group as it's broken, repaired,
 scrubbed and healed.
+
+## Reading while a drive is dead
+```stet
+import home/sdcode { Code, Position }
+
+fn main() {
+  code = Code.new(drives: 8, rows: 16, sector_size: 4096)
+  stored = code.pack(List.filled(code.layout.data_size(), u8(7)))
+
+  // Drive 1 is dead, and one of its sectors is wanted.
+  wanted = Position { row: 3, drive: 1 }
+  plan = code.plan_partial_repair(code.layout.drive_positions(1), [wanted])
+
+  // The buffer is a whole group's, but only the plan's reads have to be loaded.
+  var group = List.filled(code.layout.group_size(), u8(0))
+  for sector in plan.reads {
+    (start, end) = (code.layout.offset(sector), code.layout.end(sector))
+    group[start..end].copy_from(stored[start..end])
+  }
+
+  plan.apply(edit group)
+  Console.print("read {plan.reads.size} sectors, and got {group[code.layout.offset(wanted)]}")
+}
+```
+
+The plan rebuilds the sectors that are both lost and wanted, data or checks, and changes no others.
+- List every lost sector, wanted or not. One that you don't want is in none of the plan's lists and
+  isn't a failure. It's still lost afterward, so don't store it.
+- A wanted sector that isn't lost adds nothing to the plan, so read it yourself.
+- A wanted sector that's the only one its row lost takes just the rest of that row.
+- **A wanted sector whose row lost several takes every survivor of the group,** as it does in a whole
+  repair, since only the global checks can give it back. Look at `reads` first if that's too many.
+- A wanted sector that even those can't give back is listed as `unrecoverable`, and adds no reads.
+  `apply` rebuilds the others, and then fails with that list.
 
 ## Scrubbing and healing
 ```stet
@@ -138,7 +173,8 @@ repaired at about 10 GB/s, and an update takes under 4 µs. Scrubbing such a gro
 times as long as encoding it if it's clean, and healing a wrong sector about 7 times. On few drives
 or tiny sectors, a clean scrub takes nearer twice as long as encoding. With nothing lost and exactly
 two rows wrong, a scrub tries every pair of drives, which takes about a hundredth of a second on 128
-of them. To time a layout, give its drives, rows, sector size and number of groups:
+of them. Planning and rebuilding one sector of a dead drive takes about as long as an update. To time
+a layout, give its drives, rows, sector size and number of groups:
 
     stet build bench/main.stet -o tmp/bench && tmp/bench 8 16 4096 2048
 
@@ -153,14 +189,16 @@ the rules of a scrub.
 - `encode` and `pack` give a sound group. `encode` leaves the data alone, and `unpack` undoes `pack`.
 - If a sound group loses one drive and any two other sectors, `repair` succeeds and every byte comes
   back, whatever the lost sectors were left holding.
-- After any loss, each lost sector is either rebuilt with what it held in the sound group, or listed
-  as unrecoverable. `repair` and `apply` fail with the plan's list, exactly when it isn't empty.
-  Nobody could work out a listed sector: another sound group has the same survivors, and differs
-  there.
+- After any loss, a whole repair either rebuilds each lost sector with what it held in the sound
+  group, or lists it as unrecoverable. `repair` and `apply` fail with the plan's list, exactly when
+  it isn't empty. Nobody could work out a listed sector: another sound group has the same survivors,
+  and differs there.
+- A partial repair does the same for the sectors that are both lost and wanted, and changes or lists
+  no other lost ones. After one drive and any two other sectors, all of those come back.
 - A row's only lost sector becomes the XOR of the rest of that row, whatever the other rows hold.
 - A repair changes only the sectors that it rebuilds. It's right as long as the plan's `reads` are,
-  and those never include a lost sector. Unless it rebuilds two sectors of one row, they're all in
-  the rows that it repairs.
+  and those never include a lost sector. They're exactly the survivors of the rows that it repairs,
+  or every survivor if one of those rows lost several sectors.
 - `update` leaves a sound group with the same bytes as encoding it afresh. It changes only the
   sectors in `update_positions`, at most five (six on two drives), and encoding afresh would change
   no others. Each of them comes out right if it and the target were right before, whatever the rest
@@ -175,13 +213,14 @@ the rules of a scrub.
   one, and every byte comes back.
 - `encode`, `repair`, `apply`, `repair_row`, `update` and `heal` change nothing when they refuse an
   argument. Every `BadArgument` names a real fault in an argument, with the right sizes or position.
+  If both of a partial repair's lists have one, it names the lost sector.
 - `Code.new` verifies the coefficients before it uses them. The solver can solve whatever that check
   accepts, and it accepts the coefficients of every layout.
 - No call panics, except `Layout.offset` and `Layout.end` for a position outside the group.
 
-proved.stet has the spec's three promises and a heal as short programs of real calls, and the claims
-about layouts. The others are at the top of each function, starting from sdcode.stet, and most of
-their lemmas are in core/proofs/.
+proved.stet has the spec's three promises, a partial repair and a heal as short programs of real
+calls, and the claims about layouts. The others are at the top of each function, starting from
+sdcode.stet, and most of their lemmas are in core/proofs/.
 
 **Where the proofs stop.** They're about the source, vector loops included, and not about the
 machine code that's built from it. They don't cover speed or running out of memory, and they assume

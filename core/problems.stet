@@ -40,7 +40,7 @@ pub spec fn is_about_target(problem: BadArgument, layout: Layout, target: Positi
     or (problem == :not_data(target) and layout.is_check(target))
 }
 
-// The sectors that are still lost, and have been left as they were. The rest have been rebuilt.
+// The sectors that can't be rebuilt, and have been left as they were. The rest of the plan is done.
 pub data Unrecoverable { sectors: List<Position> }
 
 pub Unrecoverable is Shown {

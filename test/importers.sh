@@ -12,7 +12,8 @@ expect_example() {
 }
 
 expect_example 1 "intact: true"
-expect_example 2 "wrong: [row 3 of drive 4]
+expect_example 2 "read 7 sectors, and got 7"
+expect_example 3 "wrong: [row 3 of drive 4]
 clean: true"
 
 for program in tests/importers/*.stet; do
