@@ -97,8 +97,8 @@ The plan rebuilds the sectors that are both lost and wanted, data or checks, and
   isn't a failure. It's still lost afterward, so don't store it.
 - A wanted sector that isn't lost adds nothing to the plan, so read it yourself.
 - A wanted sector that's the only one its row lost takes just the rest of that row.
-- **A wanted sector whose row lost several takes every survivor of the group,** as it does in a whole
-  repair, since only the global checks can give it back. Look at `reads` first if that's too many.
+- **A wanted sector whose row lost several takes every survivor of the group,** as in a whole
+  repair, since only the global checks can give it back. The plan's `reads` tell you beforehand.
 - A wanted sector that even those can't give back is listed as `unrecoverable`, and adds no reads.
   `apply` rebuilds the others, and then fails with that list.
 
@@ -173,8 +173,8 @@ repaired at about 10 GB/s, and an update takes under 4 µs. Scrubbing such a gro
 times as long as encoding it if it's clean, and healing a wrong sector about 7 times. On few drives
 or tiny sectors, a clean scrub takes nearer twice as long as encoding. With nothing lost and exactly
 two rows wrong, a scrub tries every pair of drives, which takes about a hundredth of a second on 128
-of them. Planning and rebuilding one sector of a dead drive takes about as long as an update. To time
-a layout, give its drives, rows, sector size and number of groups:
+of them. Planning and rebuilding one sector of a dead drive takes about as long as an update. To
+time a layout, give its drives, rows, sector size and number of groups:
 
     stet build bench/main.stet -o tmp/bench && tmp/bench 8 16 4096 2048
 

@@ -16,7 +16,8 @@ pub type Plan {
   pub readonly layout: Layout,
   // The lost sectors that `apply` fills in. It writes no others.
   pub readonly rebuilt: List<Position>,
-  // The lost sectors that nothing could work out from what survives, if they're wanted.
+  // The lost sectors that nothing could work out from what survives. In a partial repair, both of
+  // these lists have only the wanted ones.
   pub readonly unrecoverable: List<Position>,
   // The sectors that `apply` needs. It doesn't matter what the rest of the buffer holds.
   pub readonly reads: List<Position>,
@@ -141,7 +142,7 @@ pub spec fn is_encoder(plan: Plan) -> Bool {
     and every sector: Position { plan.rebuilt.has(sector) == plan.layout.is_check(sector) }
 }
 
-// Rebuilds all that it can, and then fails with `Unrecoverable` if anything is still lost.
+// Fills in `rebuilt`, and then fails with `Unrecoverable` if the plan gave up on anything.
 pub fn Plan.apply(self, edit group: [u8]) fails BadArgument | Unrecoverable {
   claim (fails BadArgument(_)) == (group.size != @layout.group_size())
   claim if fails BadArgument(_) { group == old group }
