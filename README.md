@@ -237,8 +237,8 @@ sound.
 - The wording of each refusal.
 - A separate program that adds the package can be released, with or without `must not panic`.
   test/importers.sh releases the examples above, and one that makes every call and uses its result.
-  slow/each_call.sh releases each call alone, and slow/heal_claims.sh a program whose own claim
-  rests on a heal's, so run those by hand after you change a claim.
+  slow/each_call.sh releases each call alone, and the other scripts in slow/ release programs whose
+  own claims rest on the package's, so run those by hand after you change a claim.
 
 The tests also repeat much of what's proved, and compare the unrecoverable list, a scrub's answers and
 the check of the coefficients with Gaussian elimination.
