@@ -189,33 +189,34 @@ the rules of a scrub.
 - `encode` and `pack` give a sound group. `encode` leaves the data alone, and `unpack` undoes `pack`.
 - If a sound group loses one drive and any two other sectors, `repair` succeeds and every byte comes
   back, whatever the lost sectors were left holding.
-- After any loss, a whole repair either rebuilds each lost sector with what it held in the sound
-  group, or lists it as unrecoverable. `repair` and `apply` fail with the plan's list, exactly when
-  it isn't empty. Nobody could work out a listed sector: another sound group has the same survivors,
-  and differs there.
+- Whatever a sound group loses, a whole repair gives each lost sector its bytes back, or lists it as
+  unrecoverable. `repair` and `apply` fail with that list whenever it isn't empty. Nobody could work
+  out a listed sector: another sound group has the same survivors, and differs there.
 - A partial repair does the same for the sectors that are both lost and wanted, and changes or lists
-  no other lost ones. After one drive and any two other sectors, all of those come back.
-- A row's only lost sector becomes the XOR of the rest of that row, whatever the other rows hold.
-- A repair changes only the sectors that it rebuilds. It's right as long as the plan's `reads` are,
-  and those never include a lost sector. They're exactly the survivors of the rows that it repairs,
-  or every survivor if one of those rows lost several sectors.
-- `update` leaves a sound group with the same bytes as encoding it afresh. It changes only the
-  sectors in `update_positions`, at most five (six on two drives), and encoding afresh would change
-  no others. Each of them comes out right if it and the target were right before, whatever the rest
-  of the buffer holds.
+  no other lost ones. If no more than one drive and two other sectors are lost, it gives up on none.
+- A repair sets a row's only lost sector to the XOR of the rest of that row, whatever the other rows
+  hold.
+- A repair changes only the sectors that it rebuilds, and gets them right as long as the plan's
+  `reads` are right. Those are exactly the survivors of the rows that it repairs, or every survivor
+  if one of those rows lost several sectors.
+- Updating a sound group gives the same bytes as encoding it afresh. An update changes only the
+  sectors in `update_positions`, at most five (six on two drives). Each of them comes out right if
+  it and the target were right before, whatever the rest of the buffer holds.
 - A scrub's verdict is the one in the table above, and its `unchecked` list is exact. It can't
   change the group, which it only borrows.
 - A heal returns that scrub. It changes nothing in a damaged group, and treats a clean one as a
-  repair does. It always succeeds on a located one, and changes only the wrong and the lost sectors.
-  Whenever it succeeds, the group is sound.
-- The verdicts that you can trust, above, never blame or change a good survivor, or call a group
-  clean without listing its wrong sector. If no row has lost two sectors, a heal names a lone wrong
+  repair does. If the scrub locates sectors, the heal succeeds, and changes only those and the lost
+  ones. Whenever it succeeds, the group is sound.
+- Say that just one survivor is wrong, or that nothing is lost and the wrong sectors are any two, or
+  all on one drive. Then no good survivor is blamed or changed, and the verdict isn't clean unless
+  the wrong sector is listed as unchecked.
+- If just one survivor is wrong and no row has lost more than one sector, a heal names the wrong
   one, and every byte comes back.
 - `encode`, `repair`, `apply`, `repair_row`, `update` and `heal` change nothing when they refuse an
   argument. Every `BadArgument` names a real fault in an argument, with the right sizes or position.
   If both of a partial repair's lists have one, it names the lost sector.
-- `Code.new` verifies the coefficients before it uses them. The solver can solve whatever that check
-  accepts, and it accepts the coefficients of every layout.
+- `Code.new` verifies the coefficients before it uses them. That check passes for every layout, and
+  passes only coefficients that a repair can use.
 - No call panics, except `Layout.offset` and `Layout.end` for a position outside the group.
 
 proved.stet has the spec's three promises, a partial repair and a heal as short programs of real
@@ -224,8 +225,12 @@ sdcode.stet, and most of their lemmas are in core/proofs/.
 
 **Where the proofs stop.** They're about the source, vector loops included, and not about the
 machine code that's built from it. They don't cover speed or running out of memory, and they assume
-the claims of Stet's standard library. Only a scrub or a heal checks that the group you pass in is
-sound.
+the claims of Stet's standard library.
+
+**Sound doesn't mean that the data is right.** Only a scrub or a heal looks for wrong survivors, and
+they can miss some. If even one wrong survivor is in the `unchecked` list, a heal can rebuild lost
+sectors from it and succeed with wrong bytes, which later scrubs call clean. So look at that list in
+what a heal returns.
 
 **Only tested:**
 - The built vector code writes the format above, as a separate plain version works it out, both with
@@ -238,7 +243,8 @@ sound.
 - A separate program that adds the package can be released, with or without `must not panic`.
   test/importers.sh releases the examples above, and one that makes every call and uses its result.
   slow/each_call.sh releases each call alone, and the other scripts in slow/ release programs whose
-  own claims rest on the package's, so run those by hand after you change a claim.
+  own claims rest on the package's, so run those by hand after you change a claim. One case is known
+  to fail: a program with a `Code` or a `Plan` in a `const` can't be released (REVIEWS.md).
 
 The tests also repeat much of what's proved, and compare the unrecoverable list, a scrub's answers and
 the check of the coefficients with Gaussian elimination.
