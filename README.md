@@ -242,9 +242,10 @@ what a heal returns.
 - The wording of each refusal.
 - A separate program that adds the package can be released, with or without `must not panic`.
   test/importers.sh releases the examples above, and one that makes every call and uses its result.
-  slow/each_call.sh releases each call alone, and the other scripts in slow/ release programs whose
-  own claims rest on the package's, so run those by hand after you change a claim. One case is known
-  to fail: a program with a `Code` or a `Plan` in a `const` can't be released (REVIEWS.md).
+  test/promises.sh releases one whose own claims rest on a repair and an update. The scripts in slow/
+  release each call alone, and a claim about a heal, so run those by hand after you change a claim.
+  One case is known to fail: a program with a `Code` or a `Plan` in a `const` can't be released
+  (REVIEWS.md).
 
 The tests also repeat much of what's proved, and compare the unrecoverable list, a scrub's answers and
 the check of the coefficients with Gaussian elimination.
