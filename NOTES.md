@@ -1,12 +1,7 @@
 # Notes
 
 ## Open questions
-- Should a partial repair read other rows when a wanted sector needs them? The ticket says that it
-  reads only the wanted rows, and lists what it can't rebuild as beyond recovery. But with a drive
-  dead and a second bad sector in the wanted row, that would call a sector beyond recovery that a
-  repair gets back, against rules 1 and 4. So for now it rebuilds that sector, and reads every
-  survivor of the group to do so. If those reads are never worth it, the plan needs a fourth list,
-  for sectors that it passed over.
+None.
 
 ## Rules that always hold
 1. If I lose one whole drive and any two other sectors of a group, I get every byte back.
@@ -39,6 +34,8 @@
   back are in the order of the buffer, without repeats.
 - If the rows have lost more than two sectors beyond one each, no sector of a row that lost several
   is rebuilt. Those sectors are left as they were.
+- A partial repair rebuilds a wanted sector whose row lost several, by reading every survivor. A plan
+  has no list of sectors that it passed over. That's settled.
 - A repair that needs the global checks reads every surviving sector of the group. It still takes a
   row's only lost sector from that row alone.
 - Only a data sector can be updated. Other sectors, including checks, may be lost during an update,
