@@ -241,9 +241,9 @@ what a heal returns.
   say that their verdict follows the rule, and does no harm.
 - The wording of each refusal.
 - A separate program that adds the package can be released, with or without `must not panic`.
-  test/importers.sh releases the examples above, and one that makes every call and uses its result.
-  test/promises.sh releases one whose own claims rest on a repair and an update. The scripts in slow/
-  release each call alone, and a claim about a heal, so run those by hand after you change a claim.
+  test/readme.sh releases the examples above, test/importers.sh one that makes every call and uses
+  its result, and test/promises.sh one whose own claims rest on a repair and an update. The scripts in
+  slow/ release each call alone, and a claim about a heal, so run those by hand after you change a claim.
   One case is known to fail: a program with a `Code` or a `Plan` in a `const` can't be released
   (REVIEWS.md).
 

@@ -4,18 +4,6 @@
 set -e
 . tests/importers/project.sh
 
-# expect_example NUMBER OUTPUT releases one of README.md's examples.
-expect_example() {
-  awk -v wanted="$1" '/^```/ { inside = /stet/ && ++seen == wanted; next } inside' README.md \
-    >"$folder/example"
-  expect_release "README.md's example $1" "$2" <"$folder/example"
-}
-
-expect_example 1 "intact: true"
-expect_example 2 "read 7 sectors, and got 7"
-expect_example 3 "wrong: [row 3 of drive 4]
-clean: true"
-
 for program in tests/importers/*.stet; do
   expect_release "$program" "$(sed -n 's|^// Prints: ||p' "$program")" <"$program"
 done

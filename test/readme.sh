@@ -1,0 +1,18 @@
+#!/bin/sh
+# Callers copy README.md's examples, so this releases each one, and checks what it prints.
+set -e
+. tests/importers/project.sh
+
+# expect_example NUMBER OUTPUT releases one of README.md's examples.
+expect_example() {
+  awk -v wanted="$1" '/^```/ { inside = /stet/ && ++seen == wanted; next } inside' README.md \
+    >"$folder/example"
+  expect_release "README.md's example $1" "$2" <"$folder/example"
+}
+
+expect_example 1 "intact: true"
+expect_example 2 "read 7 sectors, and got 7"
+expect_example 3 "wrong: [row 3 of drive 4]
+clean: true"
+
+[ "$failures" = 0 ]
