@@ -1,0 +1,48 @@
+// README.md's rule for a torn update: don't heal, but repair what's lost, and then encode.
+
+import sdcode { Code, Position }
+import ./groups { at }
+
+// The packing of 1 to 7 on 4 drives by 3 rows, before and after (0, 0) is updated to 9.
+const before: List<u8> = [1, 2, 3, 0, 4, 5, 6, 7, 7, 254, 236, 21]
+const after: List<u8> = [9, 2, 3, 8, 4, 5, 6, 7, 7, 214, 164, 117]
+const drive_1: List<Position> = [at(0, 1), at(1, 1), at(2, 1)]
+
+fn small() -> Code { Code.new(4, 3, 1) }
+
+fn recovered(code: Code, torn: [u8], lost: [Position]) -> List<u8> {
+  var group = copy torn
+  code.repair(edit group, lost)
+  code.encode(edit group)
+  group
+}
+
+test "with just the target's row stored and a drive dead, the rule is right and a heal isn't" {
+  var torn: List<u8> = [9, 0, 3, 8, 4, 0, 6, 7, 7, 0, 236, 21]
+  expect recovered(small(), torn, drive_1) == after
+  expect small().heal(edit torn, drive_1).verdict == :located([at(0, 2)])
+  expect torn[..4] == [9, 10, 11, 8]
+}
+
+test "encoding before the repair destroys a lost sector" {
+  var torn: List<u8> = [9, 2, 3, 0, 4, 0, 6, 7, 7, 254, 236, 21]
+  expect recovered(small(), torn, [at(1, 1)]) == after
+  small().encode(edit torn)
+  small().repair(edit torn, [at(1, 1)])
+  expect torn[5] == 0
+}
+
+test "a lost sector comes back wrong if its row holds part of its share of the update" {
+  var torn: List<u8> = [9, 0, 3, 0, 4, 0, 6, 7, 7, 0, 236, 21]
+  expect recovered(small(), torn, drive_1) == [9, 10, 3, 0, 4, 5, 6, 7, 7, 21, 47, 61]
+
+  // A heal happens to undo this tear.
+  _ = small().heal(edit torn, drive_1)
+  expect torn == before
+}
+
+test "so does one whose row lost several, though the update has no share in that row" {
+  torn: List<u8> = [9, 2, 3, 8, 4, 0, 0, 7, 7, 254, 236, 21]
+  group = recovered(small(), torn, [at(1, 1), at(1, 2)])
+  expect group[5] != 5 and group[6] != 6
+}
