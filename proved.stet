@@ -151,6 +151,69 @@ pub fn heals_a_drive_and_a_wrong_sector(
   group == healthy
 }
 
+// README.md's rule for a power cut, on a group that may hold anything.
+pub fn recovery_keeps_surviving_data(
+  code: Code,
+  torn: [u8],
+  lost: [Position],
+  survivor: Position,
+) -> Bool {
+  require torn.size == code.layout.group_size(), lost.all(sector => code.layout.has(sector))
+  require code.layout.is_data(survivor), not lost.has(survivor)
+  claim succeeds == code.plan_repair(lost).unrecoverable.is_empty()
+  claim if succeeds { result }
+  claim terminates
+
+  var group = copy torn
+  code.repair(edit group, lost)
+  code.encode(edit group)
+  is_same(code, group, torn, survivor)
+}
+
+// The rest of the sector's row is all from after the update, or all from before it. The junk is in
+// every other sector.
+pub fn recovery_restores_an_untorn_row(
+  code: Code,
+  data: [u8],
+  target: Position,
+  contents: [u8],
+  is_updated: Bool,
+  lost: [Position],
+  sector: Position,
+  junk: [u8],
+) -> Bool {
+  require data.size == code.layout.data_size(), junk.size == code.layout.group_size()
+  require code.layout.is_data(target), contents.size == code.layout.sector_size
+  require lost.all(other => code.layout.has(other) and (other.row != sector.row or other == sector))
+  require code.layout.is_data(sector), lost.has(sector)
+  claim succeeds == code.plan_repair(lost).unrecoverable.is_empty()
+  claim if succeeds { result }
+  claim terminates
+
+  var healthy = code.pack(data)
+  if is_updated { code.update(edit healthy, target, contents) }
+
+  var group = copy junk
+  rest = code.layout.positions().filter(other => other.row == sector.row and other != sector)
+  overwrite(code, edit group, rest, healthy)
+  spec torn = group
+
+  code.repair(edit group, lost)
+  proof format.own_row_gives_back(code.layout, group, torn, healthy, sector)
+  code.encode(edit group)
+  is_same(code, group, healthy, sector)
+}
+
+fn is_same(code: Code, a: [u8], b: [u8], sector: Position) -> Bool {
+  require a.size == code.layout.group_size(), b.size == a.size, code.layout.has(sector)
+  claim result == format.is_same_sector(code.layout, a, b, sector)
+
+  proof format.sector_is_a_range(code.layout, a, sector)
+  proof format.sector_is_a_range(code.layout, b, sector)
+  (start, end) = (code.layout.offset(sector), code.layout.end(sector))
+  a[start..end] == b[start..end]
+}
+
 fn overwrite(code: Code, edit group: [u8], lost: [Position], junk: [u8]) {
   require group.size == code.layout.group_size(), junk.size == group.size
   proved require every sector in lost { code.layout.has(sector) }

@@ -23,4 +23,18 @@ test "real arguments meet what each promise requires" (shape: Layout, size: u8, 
   expect a_row_repairs_itself(code, data, bad[0], junk)
   expect updating_matches_encoding(code, data, target, rng.bytes(code.layout.sector_size))
   expect unpacking_undoes_packing(code, data)
+
+  contents = rng.bytes(code.layout.sector_size)
+  lost = shape.drive_positions(target.drive)
+  expect recovery_keeps_surviving_data(code, junk, bad.filter(sector => sector != target), target)
+  expect recovery_restores_an_untorn_row(
+    code,
+    data,
+    target,
+    contents,
+    seed % 2 == 0,
+    lost,
+    target,
+    junk,
+  )
 }

@@ -1,7 +1,9 @@
 // README.md's rule for a torn update: don't heal, but repair what's lost, and then encode.
 
-import sdcode { Code, Position }
-import ./groups { at }
+import random
+import sdcode { Code, Layout, Position }
+import ./groups { at, code_like, encoded, overwrite, sector }
+import ./plain
 
 // The packing of 1 to 7 on 4 drives by 3 rows, before and after (0, 0) is updated to 9.
 const before: List<u8> = [1, 2, 3, 0, 4, 5, 6, 7, 7, 254, 236, 21]
@@ -45,4 +47,46 @@ test "so does one whose row lost several, though the update has no share in that
   torn: List<u8> = [9, 2, 3, 8, 4, 0, 0, 7, 7, 254, 236, 21]
   group = recovered(small(), torn, [at(1, 1), at(1, 2)])
   expect group[5] != 5 and group[6] != 6
+}
+
+test "the rule keeps what it promises after any tear, in any layout" (
+  shape: Layout,
+  size: u8,
+  seed: u32,
+) {
+  code = code_like(shape, size)
+  var rng = random.new(seed)
+  target = shape.data_positions()[rng.below(shape.data_sectors())]
+  stale = encoded(code, seed)
+  var fresh = copy stale
+  code.update(edit fresh, target, rng.bytes(code.layout.sector_size))
+
+  // Each of the update's sectors is stored whole, in part or not at all.
+  var torn = copy stale
+  for position in code.update_positions(target) {
+    (start, whole) = (code.layout.offset(position), code.layout.sector_size)
+    end = start + [0, rng.below(whole), whole][rng.below(3)]
+    torn[start..end].copy_from(fresh[start..end])
+  }
+
+  drive = shape.drive_positions(rng.below(shape.drives))
+  lost = rng.sample(drive, rng.below(shape.rows + 1)) + rng.sample(shape.positions(), rng.below(3))
+  overwrite(code, edit torn, lost, edit rng)
+
+  group = recovered(code, torn, lost)
+  expect plain.is_sound(shape.drives, shape.rows, group)
+  for position in shape.data_positions() {
+    if not lost.has(position) {
+      expect sector(code, group, position) == sector(code, torn, position)
+      continue
+    }
+
+    others = shape.positions().filter(other => other.row == position.row and other != position)
+    for whole in [stale, fresh] {
+      if others.all(other => sector(code, torn, other) == sector(code, whole, other))
+          and not others.any(other => lost.has(other)) {
+        expect sector(code, group, position) == sector(code, whole, position)
+      }
+    }
+  }
 }
