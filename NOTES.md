@@ -25,6 +25,8 @@ None.
 13. Each sector that a plan rebuilds gets back the bytes that it lost, as long as the plan's reads
     are right, whatever the rest of the buffer holds.
 14. A partial repair changes only sectors that are both lost and wanted.
+15. Repairing and then encoding after a torn update changes no surviving data sector. A row's only
+    lost sector comes back right if that row holds all of its share of the update, or none.
 
 ## Other rules
 - A "small layout" has at most 256 sectors, with the drives counted up to a power of two. That limit

@@ -58,12 +58,13 @@ A group is one buffer of yours, with its sectors in order, row by row. You do th
 - The drives, rounded up to a power of two, times the rows can be at most 256. So 3 or 4 drives can
   have 64 rows, 5 to 8 can have 32, and 9 to 16 can have 16. Sectors can be any size up to 1 TiB.
 - It has to be told what's lost. Repairs, plans and updates trust every other sector, so one that
-  reads back wrong gives a wrong repair. Use `heal` if your drives might do that.
+  reads back wrong gives a wrong repair. Use `heal` if your drives might do that, but not straight
+  [after a power cut](#after-a-power-cut).
 - An update patches the checks by how the target changes, so repair a lost target first. A check
   that you couldn't read stays lost, so repair it before you store it. Otherwise the drives hold a
   wrong check that reads well, and a later repair gives wrong bytes.
-- An update's sectors have to reach the drives together. As with RAID 5, use a journal, or encode
-  the group again after a power cut.
+- An update's sectors have to reach the drives together, so use a journal, as with RAID 5. With or
+  without one, follow the rule for [after a power cut](#after-a-power-cut).
 
 `stet build demo/main.stet -o tmp/demo && tmp/demo` draws a small group as it's broken, repaired,
 scrubbed and healed.
@@ -158,8 +159,46 @@ of damaged always means that something is wrong, but the other two can mislead:
   wrong data. Three wrong sectors can do the same with nothing lost.
 - Wrong sectors can also cancel out, and leave the group clean. That takes as few as four with
   nothing lost, three with a drive dead, and two with a drive and a sector lost.
-- Sound doesn't mean up to date. A heal may undo a torn update or finish it, and a group that missed
-  a whole update is clean. Keep checksums or a journal if you need to tell.
+- Sound doesn't mean up to date. A group that missed a whole update is clean. Keep checksums or a
+  journal if you need to tell.
+
+## After a power cut
+A power cut can tear an update, so that only some of its sectors are stored.
+
+**Replay your journal, if you have one. Otherwise don't heal. Repair what's lost, and encode only
+once that succeeds.** Do this for each group that an update may have been writing.
+
+```stet
+import home/sdcode { Code }
+
+fn main() {
+  code = Code.new(drives: 4, rows: 3, sector_size: 1)
+
+  // This held 1 to 7. An update of the 1 to 9 was stored only in row 0, and then drive 1 died.
+  var group: List<u8> = [9, 0, 3, 8, 4, 0, 6, 7, 7, 0, 236, 21]
+  lost = code.layout.drive_positions(1)
+
+  code.repair(edit group, lost) catch sdcode.Unrecoverable(problem) {
+    return Console.print("{problem}")  // Encoding now would pass those sectors off as good data.
+  }
+
+  // Store the lost sectors afterward, and every check.
+  code.encode(edit group)
+  Console.print("{code.unpack(group).map(byte => Int(byte))}")
+}
+```
+
+Encoding first would destroy a lost sector that the repair brings back. A heal can blame a good
+sector for the tear, overwrite it and succeed, as it would here. On 8 drives, it usually does if a
+drive is dead and the global checks weren't stored.
+
+The rule changes no surviving data sector, so a target that survives keeps whatever reached it. A
+row's only lost sector comes back right if that row holds all of its share of the update, or none.
+A row's *share* is its sectors among the `update_positions`.
+
+**Without a journal, a lost sector can still come back wrong,** with no warning, if its row holds
+only part of its share, or lost several sectors. A heal happens to undo some of those tears, but the
+bytes can't tell you which, so neither way is safe without a journal.
 
 ## The format
 Bytes are members of GF(256), modulo x^8 + x^4 + x^3 + x^2 + 1. The last drive holds parity, and the
@@ -202,6 +241,9 @@ the rules of a scrub.
 - Updating a sound group gives the same bytes as encoding it afresh. An update changes only the
   sectors in `update_positions`, at most five (six on two drives). Each of them comes out right if
   it and the target were right before, whatever the rest of the buffer holds.
+- Repairing and then encoding changes no surviving data sector, however an update was torn. A data
+  sector that's the only one its row lost comes back as it was before the update, or after it, if the
+  rest of that row is all from that time.
 - A scrub's verdict is the one in the table above, and its `unchecked` list is exact. It can't
   change the group, which it only borrows.
 - A heal returns that scrub. It changes nothing in a damaged group, and treats a clean one as a
@@ -219,9 +261,9 @@ the rules of a scrub.
   passes only coefficients that a repair can use.
 - No call panics, except `Layout.offset` and `Layout.end` for a position outside the group.
 
-proved.stet has the spec's three promises, a partial repair and a heal as short programs of real
-calls, and the claims about layouts. The others are at the top of each function, starting from
-sdcode.stet, and most of their lemmas are in core/proofs/.
+proved.stet has the spec's three promises, a partial repair, a heal and the rule for a power cut as
+short programs of real calls, and the claims about layouts. The others are at the top of each
+function, starting from sdcode.stet, and most of their lemmas are in core/proofs/.
 
 **Where the proofs stop.** They're about the source, vector loops included, and not about the
 machine code that's built from it. They don't cover speed or running out of memory, and they assume

@@ -77,7 +77,8 @@ pub fn Code.new(drives: Int, rows: Int, sector_size: Int) -> Code fails BadLayou
   }
 }
 
-// Fills in a group's parity and global checks from its data sectors.
+// Fills in a group's parity and global checks from its data sectors, so repair any that are lost
+// first.
 pub fn Code.encode(self, edit group: [u8]) fails BadArgument {
   claim fails == (group.size != @layout.group_size())
   claim if fails BadArgument(problem) { is_about_size(problem, group.size, @layout.group_size()) }
@@ -340,7 +341,8 @@ pub fn Code.scrub(self, group: [u8], lost: [Position]) -> Scrub fails BadArgumen
 
 // Scrubs the group, and rebuilds the wrong sectors along with the lost ones. A clean group is just
 // repaired, and a damaged one is left as it is. Store the lost sectors afterward, and any that the
-// result locates.
+// result locates. It can overwrite a good sector after a torn update, so follow README.md's rule
+// for a power cut first.
 pub fn Code.heal(self, edit group: [u8], lost: [Position]) -> Scrub
     fails BadArgument | Damaged | Unrecoverable {
   spec is_valid = (old group).size == @layout.group_size()
