@@ -60,6 +60,8 @@ A group is one buffer of yours, with its sectors in order, row by row. You do th
 - It has to be told what's lost. Repairs, plans and updates trust every other sector, so one that
   reads back wrong gives a wrong repair. Use `heal` if your drives might do that, but not straight
   [after a power cut](#after-a-power-cut).
+- It can't tell which drive is which, and [even a scrub](#scrubbing-and-healing) may not notice the
+  wrong order. Label each drive, and check their order before you load a group.
 - An update patches the checks by how the target changes, so repair a lost target first. A check
   that you couldn't read stays lost, so repair it before you store it. Otherwise the drives hold a
   wrong check that reads well, and a later repair gives wrong bytes.
@@ -159,6 +161,10 @@ of damaged always means that something is wrong, but the other two can mislead:
   wrong data. Three wrong sectors can do the same with nothing lost.
 - Wrong sectors can also cancel out, and leave the group clean. That takes as few as four with
   nothing lost, three with a drive dead, and two with a drive and a sector lost.
+- **A scrub can't check the order of your drives, so label each one, and check their order yourself.**
+  On 4, 8 or 16 drives, reversing them or exchanging their halves leaves any group clean, with nothing
+  unchecked, and `unpack` then gives scrambled data. A group with its rows reversed can be clean too,
+  as can one of nothing but 0 or 255.
 - Sound doesn't mean up to date. A group that missed a whole update is clean. Keep checksums or a
   journal if you need to tell.
 

@@ -1,7 +1,7 @@
 import random
 import sdcode { Code, Layout, Position, Scrub, Verdict }
 import ./plain
-import ./groups { at, code_like, encoded, overwrite }
+import ./groups { at, code_like, encoded, overwrite, sector }
 
 // Compares a scrub with what Gaussian elimination gives.
 fn expect_plain_scrub(code: Code, group: [u8], lost: [Int]) {
@@ -128,4 +128,35 @@ test "a bad argument is refused as a repair refuses it" {
     expected: 12,
     actual: 13,
   })
+}
+
+// README.md warns of these.
+test "reversed drives scrub clean, and unpack to scrambled data" {
+  code = Code.new(4, 3, 1)
+  reversed: List<u8> = [0, 3, 2, 1, 7, 6, 5, 4, 21, 236, 254, 7]
+  expect code.scrub(reversed, []) == Scrub { verdict: :clean, unchecked: [] }
+  expect code.unpack(reversed) == [0, 3, 2, 7, 6, 5, 21]
+}
+
+test "drives or rows out of order can scrub clean, as can nothing but 0 or 255" (seed: u32) {
+  (drives, rows) = (each(4, 8, 16), 16)
+  code = Code.new(drives, rows, 3)
+  healthy = encoded(code, seed)
+  positions = code.layout.positions()
+  groups = [
+    gathered(code, healthy, positions.map(p => at(p.row, drives - 1 - p.drive))),
+    gathered(code, healthy, positions.map(p => at(p.row, (p.drive + drives / 2) % drives))),
+    gathered(code, healthy, positions.map(p => at(rows - 1 - p.row, p.drive))),
+    List.filled(healthy.size, u8(0)),
+    List.filled(healthy.size, u8(255)),
+  ]
+
+  for group in groups {
+    expect code.unpack(group) != code.unpack(healthy)
+    expect code.scrub(group, []) == Scrub { verdict: :clean, unchecked: [] }
+  }
+}
+
+fn gathered(code: Code, group: [u8], positions: [Position]) -> List<u8> {
+  positions.flat_map(position => copy sector(code, group, position))
 }
