@@ -40,8 +40,14 @@ pub spec fn is_about_target(problem: BadArgument, layout: Layout, target: Positi
     or (problem == :not_data(target) and layout.is_check(target))
 }
 
-// The sectors that can't be rebuilt, and have been left as they were. The rest of the plan is done.
-pub data Unrecoverable { sectors: List<Position> }
+// Some lost sectors are beyond recovery. The rest of the plan is done.
+pub data Unrecoverable {
+  // The sectors that can't be rebuilt, and have been left as they were.
+  sectors: List<Position>,
+  // From a heal, the survivors that its scrub couldn't check. It may have rebuilt sectors from
+  // them. A repair and a plan check no survivor at all, and leave this empty.
+  unchecked: List<Position> = [],
+}
 
 pub Unrecoverable is Shown {
   fn text(self) -> Text {

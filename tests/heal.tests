@@ -75,9 +75,22 @@ test "a heal gives up on what a repair does, and rebuilds nothing of a damaged g
   (lost, unchecked) = (row_0 + [at(1, 0)], [at(1, 1), at(1, 2), at(1, 3)])
   var group = read_back(lost)
   expect small().scrub(group, lost) == Scrub { verdict: :clean, unchecked }
-  expect small().heal(edit group, lost) fails Unrecoverable { sectors: row_0 }
+  expect small().heal(edit group, lost) fails Unrecoverable { sectors: row_0, unchecked }
   expect group == read_back(row_0)
   expect_damaged(small(), read_back(lost, [(at(2, 0), 9)]), lost, unchecked)
+}
+
+test "a heal that fails says which survivors it rebuilt from, unchecked" {
+  row_0: List<Position> = [at(0, 0), at(0, 1), at(0, 2), at(0, 3)]
+  (lost, unchecked) = (row_0 + [at(1, 1)], [at(1, 0), at(1, 2), at(1, 3)])
+  var healed = read_back(lost, [(at(1, 0), 9)]), repaired = copy healed
+  expect small().heal(edit healed, lost) fails Unrecoverable { sectors: row_0, unchecked }
+  expect healed == [0, 0, 0, 0, 9, 8, 6, 7, 7, 254, 236, 21]
+  expect small().repair(edit repaired, lost) fails Unrecoverable { sectors: row_0, unchecked: [] }
+  expect repaired == healed
+
+  var group = read_back(row_0)
+  expect small().heal(edit group, row_0) fails Unrecoverable { sectors: row_0, unchecked: [] }
 }
 
 test "a torn update is undone or finished, if only one sector is out of step" {

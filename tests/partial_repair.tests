@@ -70,7 +70,7 @@ test "a hopeless row is a failure only for its wanted sectors" {
   both = small().plan_partial_repair(lost, [at(1, 0), at(0, 2)])
   expect_lists(both, reads, [at(1, 0)], [at(0, 2)])
   var group = read_back(lost)
-  expect both.apply(edit group) fails Unrecoverable { sectors: [at(0, 2)] }
+  expect both.apply(edit group) fails Unrecoverable { sectors: [at(0, 2)], unchecked: [] }
   expect group == [0, 0, 0, 0, 4, 5, 6, 7, 7, 254, 236, 21]
 }
 
@@ -132,7 +132,7 @@ fn expect_exact(code: Code, group: [u8], lost: [Position], open: [Position], wan
   if unrecoverable.is_empty() {
     plan.apply(edit repaired)
   } else {
-    expect plan.apply(edit repaired) fails Unrecoverable { sectors: unrecoverable }
+    expect plan.apply(edit repaired) fails Unrecoverable { sectors: unrecoverable, unchecked: [] }
   }
 
   for position in all {

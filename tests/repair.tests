@@ -55,7 +55,7 @@ fn expect_exact_repair(code: Code, group: [u8], lost: [Int], edit rng: random.Rn
   if open.is_empty() {
     plan.apply(edit repaired)
   } else {
-    expect plan.apply(edit repaired) fails Unrecoverable { sectors: open }
+    expect plan.apply(edit repaired) fails Unrecoverable { sectors: open, unchecked: [] }
   }
 
   for position in all {
