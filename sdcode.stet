@@ -368,6 +368,20 @@ pub fn Code.heal(self, edit group: [u8], lost: [Position]) -> Scrub
 
   claim if fails Damaged(_) { group == old group }
 
+  // Whenever it rebuilds anything, it says which survivors were unchecked.
+  claim if fails Unrecoverable(problem) { problem.unchecked == @scrub(old group, lost).unchecked }
+
+  // So it never rebuilds from a lone wrong survivor without naming it.
+  claim every healthy: List<u8>, sector: Position {
+    if is_wrong_in(@layout, old group, healthy, lost, [sector]) and group != old group {
+      if fails Unrecoverable(problem) {
+        problem.unchecked.has(sector)
+      } else {
+        succeeds and verdicts.is_fair(result, [sector])
+      }
+    }
+  }
+
   // For a clean group, it gives up on what a repair does, and the rest comes back.
   claim if is_valid and @scrub(old group, lost).verdict == :clean {
     succeeds == @plan_repair(lost).unrecoverable.is_empty()

@@ -3,7 +3,7 @@ import sdcode { Code, Layout, Position, Scrub, Verdict }
 import ./plain
 import ./groups { at, code_like, encoded, overwrite, sector }
 
-// Compares a scrub with what Gaussian elimination gives.
+// Compares a scrub, and a heal's unchecked list, with what Gaussian elimination gives.
 fn expect_plain_scrub(code: Code, group: [u8], lost: [Int]) {
   (drives, rows, all) = (code.layout.drives, code.layout.rows, code.layout.positions())
   totals = plain.sums(drives, rows, group)
@@ -17,6 +17,18 @@ fn expect_plain_scrub(code: Code, group: [u8], lost: [Int]) {
 
   unchecked = plain.unchecked(drives, rows, lost).map(i => all[i])
   expect code.scrub(group, lost.map(i => all[i])) == Scrub { verdict, unchecked }
+
+  var healed = copy group
+  listed = code.heal(edit healed, lost.map(i => all[i])).unchecked catch problem {
+    sdcode.Unrecoverable(failure) = problem else {
+      expect healed == group
+      return
+    }
+
+    failure.unchecked
+  }
+
+  expect listed == unchecked
 }
 
 test "every loss in a small group, with up to two wrong sectors, is scrubbed as the ticket says" {
