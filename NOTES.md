@@ -1,7 +1,10 @@
 # Notes
 
 ## Open questions
-None.
+- Is it all right that the pattern `Unrecoverable { sectors }` now needs a `..`? A heal's failure has
+  to give the unchecked list, and programs that catch it have to go on building. Stet can't have both
+  for a pattern that names every field. Rule 16 won, as it guards against wrong bytes, and the
+  compiler points out each such pattern. Every other way of catching the failure still builds.
 
 ## Rules that always hold
 1. If I lose one whole drive and any two other sectors of a group, I get every byte back.
@@ -27,6 +30,8 @@ None.
 14. A partial repair changes only sectors that are both lost and wanted.
 15. Repairing and then encoding after a torn update changes no surviving data sector. A row's only
     lost sector comes back right if that row holds all of its share of the update, or none.
+16. Whenever a heal rebuilds anything, whether it succeeds or fails, it tells me which survivors were
+    unchecked.
 
 ## Other rules
 - A "small layout" has at most 256 sectors, with the drives counted up to a power of two. That limit
@@ -43,7 +48,8 @@ None.
 - Only a data sector can be updated. Other sectors, including checks, may be lost during an update,
   and are still lost after it.
 - A heal of a damaged group doesn't even rebuild a row's only lost sector. A repair still does.
-- A heal that fails doesn't say which survivors are unchecked. A scrub of the group does.
+- A heal that fails with `Damaged` has rebuilt nothing, and gives no unchecked list. A scrub does.
+- The text of an `Unrecoverable` names only the sectors beyond recovery, and not the unchecked ones.
 - If both the list of lost sectors and the buffer's size are bad, a repair, a scrub and a heal all
   name the lost sector. If the lost and the wanted lists are both bad, so does a partial repair.
 - `pack` takes exactly one group's worth of data, and doesn't pad it.

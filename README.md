@@ -15,7 +15,7 @@ Add it with `stet add DIR home/sdcode`, where DIR is this folder. Your first pro
 about half a minute, as it proves part of the package again. Your program may say `must not panic`.
 It then has to show that a position of its own is in the group before it calls `offset` or `end`, as
 a test of `layout.has` does. Those in a plan or a scrub, and those from `update_positions`, need no
-test.
+test. Those in an `Unrecoverable` do.
 
 ```stet
 import home/sdcode { Code, Position }
@@ -125,11 +125,17 @@ fn main() {
   }
 
   // A heal does its own scrub, and returns it. Store the lost sectors, and those that it located.
-  _ = code.heal(edit group, lost) catch sdcode.Damaged(problem) {
-    return Console.print("{problem}")  // Nothing has changed.
+  unchecked = code.heal(edit group, lost).unchecked catch problem {
+    Console.print("{problem}")
+    sdcode.Unrecoverable(failure) = problem else return  // Nothing has changed.
+    failure.unchecked  // Every lost sector but failure.sectors has been rebuilt.
   }
 
-  Console.print("clean: {code.scrub(group, []).verdict == :clean}")
+  if unchecked.is_empty() {
+    Console.print("every survivor was checked")
+  } else {
+    Console.print("the rebuilt sectors are only right if these were: {unchecked}")
+  }
 }
 ```
 
@@ -147,6 +153,11 @@ With every verdict, `unchecked` lists the survivors that could be wrong, alone, 
 clean. It's empty until the rows have lost two sectors beyond one each, and then it has every
 survivor of each row that lost any. So with a drive and two other sectors lost, a scrub checks
 nothing.
+
+A heal gives that list whenever it rebuilds anything: in the scrub that it returns, or as the
+`unchecked` of the `Unrecoverable` that it fails with. A repair checks no survivor, so the list in
+its failure is always empty, and tells you nothing. A pattern for the failure has to name both
+fields, or end in `..`, as `Unrecoverable { sectors, .. }` does.
 
 **You can trust a verdict** if at most one survivor is wrong, or if nothing is lost and the wrong
 sectors are any two, or all on one drive. Then no good sector is blamed or changed, and the verdict
@@ -252,9 +263,10 @@ the rules of a scrub.
   rest of that row is all from that time.
 - A scrub's verdict is the one in the table above, and its `unchecked` list is exact. It can't
   change the group, which it only borrows.
-- A heal returns that scrub. It changes nothing in a damaged group, and treats a clean one as a
-  repair does. If the scrub locates sectors, the heal succeeds, and changes only those and the lost
-  ones. Whenever it succeeds, the group is sound.
+- A heal returns that scrub, or gives its `unchecked` list if it fails with `Unrecoverable`. It
+  changes nothing in a damaged group, and treats a clean one as a repair does. If the scrub locates
+  sectors, the heal succeeds, and changes only those and the lost ones. Whenever it succeeds, the
+  group is sound.
 - Say that just one survivor is wrong, or that nothing is lost and the wrong sectors are any two, or
   all on one drive. Then no good survivor is blamed or changed, and the verdict isn't clean unless
   the wrong sector is listed as unchecked.
@@ -277,8 +289,8 @@ the claims of Stet's standard library.
 
 **Sound doesn't mean that the data is right.** Only a scrub or a heal looks for wrong survivors, and
 they can miss some. If even one wrong survivor is in the `unchecked` list, a heal can rebuild lost
-sectors from it and succeed with wrong bytes, which later scrubs call clean. So look at that list in
-what a heal returns.
+sectors from it with wrong bytes, which later scrubs call clean. So look at that list, whether the
+heal succeeds or fails.
 
 **Only tested:**
 - The built vector code writes the format above, as a separate plain version works it out, both with

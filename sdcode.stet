@@ -341,8 +341,9 @@ pub fn Code.scrub(self, group: [u8], lost: [Position]) -> Scrub fails BadArgumen
 
 // Scrubs the group, and rebuilds the wrong sectors along with the lost ones. A clean group is just
 // repaired, and a damaged one is left as it is. Store the lost sectors afterward, and any that the
-// result locates. It can overwrite a good sector after a torn update, so follow README.md's rule
-// for a power cut first.
+// result locates. The result and an `Unrecoverable` both list the survivors that were unchecked.
+//
+// It can overwrite a good sector after a torn update, so follow README.md's rule for a power cut.
 pub fn Code.heal(self, edit group: [u8], lost: [Position]) -> Scrub
     fails BadArgument | Damaged | Unrecoverable {
   spec is_valid = (old group).size == @layout.group_size()
@@ -425,7 +426,9 @@ pub fn Code.heal(self, edit group: [u8], lost: [Position]) -> Scrub
 
   found = @scrub(group, lost)
   match found.verdict {
-    :clean => @repair(edit group, lost)
+    :clean => @repair(edit group, lost) catch Unrecoverable(problem) {
+      fail Unrecoverable { sectors: problem.sectors, unchecked: found.unchecked }
+    }
     :located(wrong) => {
       erased = lost + wrong
       prove every sector in erased { not format.is_undetermined(@layout, sector, erased) } by {

@@ -13,7 +13,7 @@ expect_example() {
 expect_example 1 "intact: true"
 expect_example 2 "read 7 sectors, and got 7"
 expect_example 3 "wrong: [row 3 of drive 4]
-clean: true"
+every survivor was checked"
 expect_example 4 "[9, 2, 3, 4, 5, 6, 7]"  # Healing, or encoding first, would lose some of this.
 
 [ "$failures" = 0 ]
