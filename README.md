@@ -302,10 +302,9 @@ heal succeeds or fails.
 - The wording of each refusal.
 - A separate program that adds the package can be released, with or without `must not panic`.
   test/readme.sh releases the examples above, test/importers.sh one that makes every call and uses
-  its result, and test/promises.sh one whose own claims rest on a repair and an update. The scripts in
-  slow/ release each call alone, and a claim about a heal, so run those by hand after you change a claim.
-  One case is known to fail: a program with a `Code` or a `Plan` in a `const` can't be released
-  (REVIEWS.md).
+  its result, test/constants.sh those that keep a `Code` or a `Plan` in a `const`, and
+  test/promises.sh one whose own claims rest on a repair and an update. The scripts in slow/ release
+  each call alone, and a claim about a heal, so run those by hand after you change a claim.
 
 The tests also repeat much of what's proved, and compare the unrecoverable list, a scrub's answers and
 the check of the coefficients with Gaussian elimination.

@@ -45,24 +45,19 @@ spec fn Multiplier.multiplies_by(self, factor: u8) -> Bool {
 }
 
 // A sector of a row, and its factor in each of two sums.
-pub type Term {
-  pub readonly offset: Size,
-  pub readonly factors: ProofOnly<Pair>,
-  first: Multiplier,
-  second: Multiplier,
-}
-  claim @first.multiplies_by(@factors.first) and @second.multiplies_by(@factors.second)
+pub type Term { pub readonly offset: Size, first: Multiplier, second: Multiplier }
+  claim @first.multiplies_by(@factors().first) and @second.multiplies_by(@factors().second)
+
+// A factor is its product with 1. This isn't a `ProofOnly` field, since a program with one of those
+// in a constant `Code` or `Plan` can't be released.
+pub spec fn Term.factors(self) -> Pair { Pair { first: @first.low[1], second: @second.low[1] } }
 
 pub fn Term.new(offset: Size, factors: Pair) -> Term {
-  claim result.offset == offset and result.factors == factors
+  claim result.offset == offset and result.factors() == factors
 
   proof multiplier_was_checked(factors.first)
-  Term {
-    offset,
-    factors: proof_only(factors),
-    first: multipliers[factors.first],
-    second: multipliers[factors.second],
-  }
+  proof multiplier_was_checked(factors.second)
+  Term { offset, first: multipliers[factors.first], second: multipliers[factors.second] }
 }
 
 // Whether the lost drive's first `done` bytes are now the XOR of the rest of the row, and nothing
@@ -155,7 +150,7 @@ pub spec fn parity_of(terms: [Term], row: [u8], i: Int) -> u8 {
 pub spec fn sums_of(terms: [Term], row: [u8], i: Int) -> Pair {
   last = terms.last() else return pair.zero
   sums_of(terms[..terms.size - 1], row, i)
-    .plus(last.factors.scaled(row.get(last.offset + i) else 0))
+    .plus(last.factors().scaled(row.get(last.offset + i) else 0))
 }
 
 // Whether the terms and the target are all in the row, and no term overlaps the target.
@@ -297,11 +292,11 @@ inline fn load_block<n>(bytes: [u8], start: Size) -> [u8; n] {
 inline fn add_products<n>(edit first: [u8; n], edit second: [u8; n], term: Term, block: [u8]) {
   proved require block.size == n
   claim every k in 0..n {
-    first[k] == (old first)[k] ^ times(term.factors.first, block[k])
+    first[k] == (old first)[k] ^ times(term.factors().first, block[k])
   }
 
   claim every k in 0..n {
-    second[k] == (old second)[k] ^ times(term.factors.second, block[k])
+    second[k] == (old second)[k] ^ times(term.factors().second, block[k])
   }
 
   var low = [u8(0); n], high = [u8(0); n]

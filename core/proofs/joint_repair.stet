@@ -19,7 +19,7 @@ spec fn are_survivors(solver: Solver, row: Int, terms: [Term], count: Int) -> Bo
 
   terms.last() is some(last)
     and last.offset == sector.drive * solver.layout.sector_size
-    and last.factors == solver.factors_of(sector)
+    and last.factors() == solver.factors_of(sector)
     and are_survivors(solver, row, terms[..terms.size - 1], count - 1)
 }
 

@@ -18,8 +18,10 @@ fn is_right_for(factor: u8, value: u8) -> Bool {
 
 proof fn multiplier_was_checked(factor: u8) {
   claim multipliers[factor].multiplies_by(factor)
+  claim multipliers[factor].low[1] == factor
 
   prove are_multipliers_right
+  prove is_right_for(factor, 1), is_right_for(factor, 0)
 }
 
 proof fn next_term(terms: [Term], done: Int, row: [u8], i: Int) {
@@ -30,7 +32,7 @@ proof fn next_term(terms: [Term], done: Int, row: [u8], i: Int) {
 
   claim parity_of(terms[..done + 1], row, i) == parity_of(terms[..done], row, i) ^ value
   claim sums_of(terms[..done + 1], row, i)
-    == sums_of(terms[..done], row, i).plus(term.factors.scaled(value))
+    == sums_of(terms[..done], row, i).plus(term.factors().scaled(value))
 }
 
 // The XOR of byte `i` of the first `count` sectors, leaving out the lost one.
