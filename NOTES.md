@@ -18,8 +18,8 @@
 7. A call that's refused for a bad argument changes nothing.
 8. No call on a `Code` or a `Plan` panics, which could leave my group half written.
 9. My program can be released with the package as it comes, whichever calls it makes, and even if
-   it says `must not panic`, or keeps a `Code` or a `Plan` in a constant. It needn't test the size of
-   a buffer that a call gives it.
+   it says `must not panic`, keeps a `Code` or a `Plan` in a constant, or has claims that name calls
+   that it never makes. It needn't test the size of a buffer that a call gives it.
 10. Say that just one survivor is wrong, whatever is lost, or that nothing is lost and the wrong
     sectors are any two, or all on one drive. Then a scrub or a heal never blames or changes a good
     survivor, and the verdict is never clean unless the wrong sector is listed as unchecked.

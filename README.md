@@ -12,10 +12,12 @@ Checks that are left over can find sectors that read back wrong, and heal them.
 
 ## Using it
 Add it with `stet add DIR home/sdcode`, where DIR is this folder. Your first proof or release takes
-about half a minute, as it proves part of the package again. Your program may say `must not panic`.
-It then has to show that a position of its own is in the group before it calls `offset` or `end`, as
-a test of `layout.has` does. Those in a plan or a scrub, and those from `update_positions`, need no
-test. Those in an `Unrecoverable` do.
+up to a minute, as it proves part of the package again. You can keep a `Code` or a `Plan` in a
+constant, and your claims can name calls that your program never makes.
+
+Your program may say `must not panic`. It then has to show that a position of its own, or one in an
+`Unrecoverable`, is in the group before it calls `offset` or `end`, as a test of `layout.has` does.
+Those in a plan or a scrub, and those from `update_positions`, need no test.
 
 ```stet
 import home/sdcode { Code, Position }
@@ -303,8 +305,9 @@ heal succeeds or fails.
 - A separate program that adds the package can be released, with or without `must not panic`.
   test/readme.sh releases the examples above, test/importers.sh one that makes every call and uses
   its result, test/constants.sh those that keep a `Code` or a `Plan` in a `const`, and
-  test/promises.sh one whose own claims rest on a repair and an update. The scripts in slow/ release
-  each call alone, and a claim about a heal, so run those by hand after you change a claim.
+  test/promises.sh one whose own claims rest on a repair and an update. test/claims.sh and
+  test/named_calls.sh release those whose claims name calls that they don't make. The scripts in slow/
+  release each call alone, and a claim about a heal, so run those by hand after you change a claim.
 
 The tests also repeat much of what's proved, and compare the unrecoverable list, a scrub's answers and
 the check of the coefficients with Gaussian elimination.

@@ -13,7 +13,7 @@ pub module
 // with a line to itself. test/importers.sh fails if a guard is left.
 must not panic
 
-import ./core/coefficients
+import ./core/coefficients { Verified }
 import ./core/format {
   holds, is_damaged, is_reencoded, is_same_except, is_same_in, is_same_sector, is_sound,
 }
@@ -47,9 +47,17 @@ pub type Unrecoverable = problems.Unrecoverable
 pub type Damaged = problems.Damaged
 
 // The code for one layout. Make it once, and use it for every group.
-pub type Code { pub readonly layout: Layout, encoder: Plan, updater: Updater, surveyor: Surveyor }
-  where encoder.layout == layout and updater.layout == layout and surveyor.layout == layout
-  claim coefficients.is_solvable(@layout)
+pub type Code {
+  pub readonly layout: Layout,
+  verified: Verified,
+  encoder: Plan,
+  updater: Updater,
+  surveyor: Surveyor,
+}
+  where verified.layout == layout
+    and encoder.layout == layout
+    and updater.layout == layout
+    and surveyor.layout == layout
   claim plan.is_encoder(@encoder)
 
 // `drives` includes the one that holds parity. Rounded up to a power of two and multiplied by
@@ -60,20 +68,21 @@ pub fn Code.new(drives: Int, rows: Int, sector_size: Int) -> Code fails BadLayou
   claim if succeeds { result.layout == Layout.new(drives, rows, sector_size) }
 
   // A layout is never used until its coefficients have been verified.
-  claim before plan.for_loss(used, _) { coefficients.verify_layout(used) returned true }
-  claim before Updater.new(used) { coefficients.verify_layout(used) returned true }
-  claim before Surveyor.new(used) { coefficients.verify_layout(used) returned true }
+  claim before plan.for_loss(used, _) { coefficients.verify_layout(used.layout) returned some(_) }
+  claim before Updater.new(used) { coefficients.verify_layout(used.layout) returned some(_) }
+  claim before Surveyor.new(used) { coefficients.verify_layout(used.layout) returned some(_) }
 
   shape = Layout.new(drives, rows, sector_size)
 
   // It's proved that no layout is refused here, but an importer would count `never` as a panic.
-  if not coefficients.verify_layout(shape) { fail :too_many_rows(shape.rows - 1) }
+  verified = coefficients.verify_layout(shape) else fail :too_many_rows(shape.rows - 1)
 
   Code {
     layout: shape,
-    encoder: plan.for_checks(shape),
-    updater: Updater.new(shape),
-    surveyor: Surveyor.new(shape),
+    verified,
+    encoder: plan.for_checks(verified),
+    updater: Updater.new(verified),
+    surveyor: Surveyor.new(verified),
   }
 }
 
@@ -221,7 +230,7 @@ pub fn Code.plan_repair(self, lost: [Position]) -> Plan fails BadArgument {
     solver.is_beyond_recovery(@layout, sector, lost)
   }
 
-  plan.for_loss(@layout, loss)
+  plan.for_loss(@verified, loss)
 }
 
 // Plans a repair of just the sectors that are both lost and wanted, and leaves the other lost ones
@@ -279,7 +288,7 @@ pub fn Code.plan_partial_repair(self, lost: [Position], wanted: [Position]) -> P
     solver.is_beyond_recovery(@layout, sector, lost)
   }
 
-  plan.for_wanted(@layout, loss, wanted)
+  plan.for_wanted(@verified, loss, wanted)
 }
 
 // Rebuilds the only lost sector of a row. It takes just that row, and works for any row of a group.

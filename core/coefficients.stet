@@ -75,18 +75,28 @@ pub spec fn is_solvable(layout: Layout) -> Bool {
     }
 }
 
-pub fn verify_layout(layout: Layout) -> Bool {
-  claim any verify(table) returned verdict { is_table_of(layout, table) and result == verdict }
-  claim if result { is_solvable(layout) }
+// A layout whose coefficients have been verified. Only `verify_layout` makes one.
+//
+// Functions take this in place of a `proved require`. If one with such a line builds a value whose
+// type has claims, a program that only reaches it from a claim can't be released.
+pub type Verified { pub readonly layout: Layout }
+  claim is_solvable(@layout)
+
+pub fn verify_layout(layout: Layout) -> Verified? {
+  claim any verify(table) returned verdict {
+    is_table_of(layout, table) and (result is not none) == verdict
+  }
+
+  claim if result is some(verified) { verified.layout == layout }
 
   // The formula suits every layout.
-  claim result
+  claim result is not none
 
   table = table_of(layout)
   proof formula_has_distinct_slopes(layout, table)
-  is_accepted = verify(table)
-  proof if is_accepted { distinct_slopes_are_solvable(layout, table) }
-  is_accepted
+  if not verify(table) { return none }
+  proof distinct_slopes_are_solvable(layout, table)
+  Verified { layout }
 }
 
 // Whether these coefficients can recover any one sector in every row, and any two more.

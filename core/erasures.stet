@@ -7,7 +7,7 @@
 
 part proofs/erasures, proofs/cleanness, proofs/unchecked
 
-import ./coefficients { Link, is_solvable }
+import ./coefficients { Link, Verified, is_solvable }
 import ./field { times }
 import ./format { added, byte, change_in, is_clean, is_same_except, is_sound, row_sum }
 import ./layout { Layout, Position, global_checks, is_rising }
@@ -28,15 +28,22 @@ pub type Erasures {
     if entry is some(anchor) { anchor.row == row }
   }
   claim every extra in @extras { @anchors[extra.row] is some(anchor) and anchor != extra }
-  claim @extras.size < 2 or @extras[0] != @extras[1]
+  claim every j in 0..@extras.size {
+    every i in 0..j { @extras[i] != @extras[j] }
+  }
+  // A claim on a caller's type can only name a scrub if this list is known not to fill up.
+  claim @extras.size <= sector_numbers
+
+// Every sector of every layout has a number of its own below this.
+const sector_numbers = 256 * 256
 
 // `sectors` may be in any order, and have repeats.
-pub fn Erasures.new(layout: Layout, sectors: [Position]) -> Erasures {
-  require layout.has_all(sectors)
-  proved require is_solvable(layout)
-  claim result.layout == layout
+pub fn Erasures.new(verified: Verified, sectors: [Position]) -> Erasures {
+  require verified.layout.has_all(sectors)
+  claim result.layout == verified.layout
   claim result.is_set_of(sectors)
 
+  layout = verified.layout
   var erasures = Erasures { layout, anchors: List.filled(layout.rows, none), extras: [] }
   for sector in sectors { erasures.add(sector) }
   erasures
@@ -63,6 +70,7 @@ fn Erasures.add(edit self, sector: Position) {
     @anchors[sector.row] = sector
   } else if not @has(sector) {
     @extras.push(sector)
+    proof pigeonhole_in_range(@extras, extra => extra.row * 256 + extra.drive, 0, sector_numbers)
   }
 }
 

@@ -1,4 +1,5 @@
 import ../tests/plain
+import ./coefficients
 import ./triage
 
 fn at(row: Int, drive: Int) -> Position { Position { row, drive } }
@@ -12,6 +13,7 @@ test "any of the lost sectors can be left as they are, and the others still come
   var group = copy sound, expected = copy sound
   for sector in lost { group[layout.offset(sector)] = 99 }
   for sector in unwanted { expected[layout.offset(sector)] = 99 }
-  JointRepair.new(Solver.new(layout, triage.triage(lost)), unwanted).apply(edit group)
+  verified = try coefficients.verify_layout(layout)
+  JointRepair.new(Solver.new(verified, triage.triage(lost)), unwanted).apply(edit group)
   expect group == expected
 }

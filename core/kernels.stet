@@ -2,6 +2,9 @@
 //
 // Each works through a row in blocks, and keeps a block's sums in vector registers while it visits
 // the sectors, so that a byte is loaded once. Smaller blocks finish a sector of an odd size.
+//
+// The helpers that several loops share have a plain `require`. With a `proved` one, a program that
+// runs one loop, and only reaches another from a claim, can't be released.
 
 part proofs/kernels
 
@@ -125,14 +128,14 @@ inline fn restore_blocks<n>(
 }
 
 inline fn add_block<n>(edit sum: [u8; n], block: [u8]) {
-  proved require block.size == n
+  require block.size == n
   claim every k in 0..n { sum[k] == (old sum)[k] ^ block[k] }
 
   for k in 0..n { sum[k] ^= block[k] }
 }
 
 inline fn store_block<n>(edit bytes: [u8], start: Size, block: [u8; n]) {
-  proved require start + n <= bytes.size
+  require start + n <= bytes.size
   claim is_same_outside(bytes, old bytes, start, start + n)
   claim every at in start..start + n { bytes[at] == block[at - start] }
 
@@ -281,7 +284,7 @@ inline fn sum_blocks<n>(
 }
 
 inline fn load_block<n>(bytes: [u8], start: Size) -> [u8; n] {
-  proved require start + n <= bytes.size
+  require start + n <= bytes.size
   claim every k in 0..n { result[k] == bytes[start + k] }
 
   var block = [u8(0); n]
@@ -290,7 +293,7 @@ inline fn load_block<n>(bytes: [u8], start: Size) -> [u8; n] {
 }
 
 inline fn add_products<n>(edit first: [u8; n], edit second: [u8; n], term: Term, block: [u8]) {
-  proved require block.size == n
+  require block.size == n
   claim every k in 0..n {
     first[k] == (old first)[k] ^ times(term.factors().first, block[k])
   }

@@ -37,7 +37,7 @@ pub fn scrub(surveyor: Surveyor, group: [u8], lost: [Position]) -> Scrub {
 
   claim is_trustworthy(surveyor.layout, group, lost, result)
 
-  erasures = Erasures.new(surveyor.layout, lost)
+  erasures = Erasures.new(surveyor.verified, lost)
   found = Scrub { verdict: judge(surveyor, group, lost, erasures), unchecked: erasures.unchecked() }
   proof {
     erasures.unchecked_is_exact(found.unchecked, lost)
@@ -129,27 +129,33 @@ fn only_fit(
   lost: [Position],
   suspects: [Suspect],
 ) -> List<Position>? {
+  // As a `proved require`, this would keep an importer from showing that a scrub returns.
+  spec is_complete = has_explanations(suspects, surveyor.layout, group, lost)
+
   require group.size == surveyor.layout.group_size(), surveyor.layout.has_all(lost)
   require suspects.all(suspect => suspect.layout == surveyor.layout)
-  proved require has_explanations(suspects, surveyor.layout, group, lost)
   claim if result is some(wrong) { surveyor.layout.has_all(wrong) }
-  claim if result is some(wrong) {
+  claim if is_complete and result is some(wrong) {
     is_only_explanation(surveyor.layout, group, lost, wrong)
-  } else {
+  }
+
+  claim if is_complete and result is none {
     every wrong: List<Position> { not is_only_explanation(surveyor.layout, group, lost, wrong) }
   }
 
   layout = surveyor.layout
-  only_lost = Erasures.new(layout, lost)
+  only_lost = Erasures.new(surveyor.verified, lost)
 
   // There can be thousands of sets. A byte that rules one out rules out most of the others, so
   // trying those bytes first leaves only a few passes over the whole group.
   var telling_bytes = List<Size>()
   var found: List<Position>? = none
   for done, suspect in suspects {
-    invariant if found is some(wrong) { is_explanation(layout, group, lost, wrong) }
+    invariant if is_complete and found is some(wrong) { is_explanation(layout, group, lost, wrong) }
     invariant every other in suspects[..done] {
-      if is_explanation(layout, group, lost, other.sectors) { found == other.sectors }
+      if is_complete and is_explanation(layout, group, lost, other.sectors) {
+        found == other.sectors
+      }
     }
 
     erasures = only_lost.along_with(suspect.sectors)

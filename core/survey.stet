@@ -2,7 +2,7 @@
 
 part proofs/survey
 
-import ./coefficients { is_solvable }
+import ./coefficients { Verified }
 import ./erasures { Erasures }
 import ./field
 import ./format { row_adds_up }
@@ -10,15 +10,20 @@ import ./kernels { Strip }
 import ./layout { Layout }
 import ./pair { Pair }
 
-pub type Surveyor { pub readonly layout: Layout, weights: List<List<Pair>> }
-  where weights.size == layout.rows and weights.all(pairs => pairs.size == layout.drives)
-  claim is_solvable(@layout), coefficients.is_table_of(@layout, @weights)
+pub type Surveyor {
+  pub readonly layout: Layout,
+  pub readonly verified: Verified,
+  weights: List<List<Pair>>,
+}
+  where verified.layout == layout
+    and weights.size == layout.rows
+    and weights.all(pairs => pairs.size == layout.drives)
+  claim coefficients.is_table_of(@layout, @weights)
 
-pub fn Surveyor.new(layout: Layout) -> Surveyor {
-  proved require is_solvable(layout)
-  claim result.layout == layout
+pub fn Surveyor.new(verified: Verified) -> Surveyor {
+  claim result.layout == verified.layout
 
-  Surveyor { layout, weights: coefficients.table_of(layout) }
+  Surveyor { layout: verified.layout, verified, weights: coefficients.table_of(verified.layout) }
 }
 
 pub data Survey {

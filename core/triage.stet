@@ -55,26 +55,27 @@ pub fn triage(lost: [Position]) -> Triage {
     two_of_three_remain(lost, sector, extras[0], extras[1], extras[2])
   }
 
-  give_up_on_hard_rows(sectors)
+  (easy, hard) = split_off_hard_rows(sectors)
+  Triage { rebuilt: easy, unrecoverable: hard, extras: [] }
 }
 
-fn give_up_on_hard_rows(sectors: [Position]) -> Triage {
-  proved require is_rising(sectors)
-  claim every sector in result.rebuilt { sectors.has(sector) }
-  claim every sector in result.unrecoverable { sectors.has(sector) }
+// The sectors that are their row's only loss, and the others.
+fn split_off_hard_rows(sectors: [Position]) -> (List<Position>, List<Position>) {
+  claim every sector in result.0 { sectors.has(sector) }
+  claim every sector in result.1 { sectors.has(sector) }
+  claim if is_rising(sectors) { is_rising(result.0) and is_rising(result.1) }
   claim every sector: Position {
-    result.rebuilt.has(sector) == (sectors.has(sector) and is_only_loss(sector, sectors))
+    result.0.has(sector) == (sectors.has(sector) and is_only_loss(sector, sectors))
   }
 
   claim every sector: Position {
-    result.unrecoverable.has(sector) == (sectors.has(sector) and not is_only_loss(sector, sectors))
+    result.1.has(sector) == (sectors.has(sector) and not is_only_loss(sector, sectors))
   }
 
-  Triage {
-    rebuilt: sectors.filter(sector => not shares_row(sector, sectors)),
-    unrecoverable: sectors.filter(sector => shares_row(sector, sectors)),
-    extras: [],
-  }
+  (
+    sectors.filter(sector => not shares_row(sector, sectors)),
+    sectors.filter(sector => shares_row(sector, sectors)),
+  )
 }
 
 // Leaves out the sectors that aren't wanted. It's none if a wanted one needs the global checks, as

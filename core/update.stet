@@ -4,14 +4,13 @@
 
 part proofs/update
 
-import ./coefficients { is_solvable }
+import ./coefficients { Verified }
 import ./field
 import ./format { byte, holds, is_reencoded, is_same_except, is_same_sector }
 import ./kernels
 import ./layout { Layout, Position, in_order, is_rising }
 import ./sectors
 import ./solver { Solver }
-import ./triage
 
 // A check sector, and what a change to one data sector is multiplied by on its way there.
 type Patch { sector: Position, factor: u8 }
@@ -20,11 +19,10 @@ pub type Updater { pub readonly layout: Layout, solver: Solver } where solver.la
   claim @solver.extras.size == 2
   claim every sector: Position { @solver.is_lost(sector) == @layout.is_check(sector) }
 
-pub fn Updater.new(layout: Layout) -> Updater {
-  proved require is_solvable(layout)
-  claim result.layout == layout
+pub fn Updater.new(verified: Verified) -> Updater {
+  claim result.layout == verified.layout
 
-  Updater { layout, solver: Solver.new(layout, triage.of_checks(layout)) }
+  Updater { layout: verified.layout, solver: Solver.for_checks(verified) }
 }
 
 pub fn Updater.apply(self, edit group: [u8], target: Position, contents: [u8]) {
@@ -99,6 +97,9 @@ fn Updater.patches(self, target: Position) -> List<Patch> {
     invariant if @layout.drives > 2 and i > 0 {
       patches.size <= 2 + i and is_listed(patches, @solver.anchor_of_extra(@solver.extras[0]))
     }
+
+    // A claim on a caller's type can only name `update_positions` if this list can't fill up.
+    invariant i <= 2, patches.size <= 5
 
     factor = if i == 0 { factors.first } else { factors.second }
     merge(edit patches, extra, factor)

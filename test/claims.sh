@@ -33,25 +33,23 @@ fn main() {
 }
 END
 
-# It doesn't even run `Code.new`. slow/named_edits.sh has the calls that edit a group.
-expect_release "claims that name every call that a claim can" 4 <<'END'
+# A type's claim also needs each call to be proved to return.
+expect_release "a type's claim that names the other calls" 12 <<'END'
 import sdcode { Code, Position }
 
-fn drives_of(drives: Int, data: [u8], lost: [Position], target: Position) -> Int {
-  claim if Code.new(drives, 3, 1) returns code {
-    code.layout.drives == result
-      and (if code.plan_repair(lost) returns plan { plan.layout == code.layout })
-      and (if code.plan_partial_repair(lost, [target]) returns plan { plan.layout == code.layout })
-      and (if code.update_positions(target) returns sectors { sectors.has(target) })
-      and if code.pack(data) returns group {
-        code.unpack(group).size == data.size and code.scrub(group, []).verdict == :clean
-      }
-  }
+type Stored { code: Code, group: List<u8>, lost: List<Position> }
+  where group.size == code.layout.group_size() and lost.all(sector => code.layout.has(sector))
+  claim @code.pack(@code.unpack(@group)).size == @group.size
+  claim @code.plan_repair(@lost).layout == @code.layout
+  claim @code.plan_partial_repair(@lost, @lost).layout == @code.layout
+  claim @code.update_positions(Position { row: 0, drive: 0 }).size <= 6
+  claim @code.scrub(@group, @lost).unchecked.all(sector => @code.layout.has(sector))
 
-  drives
+fn store(code: Code, data: [u8], lost: [Position]) -> Stored {
+  Stored { code, group: code.pack(data), lost }
 }
 
-fn main() { Console.print("{drives_of(4, [], [], Position { row: 0, drive: 0 })}") }
+fn main() { Console.print("{store(Code.new(4, 3, 1), [1, 2, 3, 4, 5, 6, 7], []).group.size}") }
 END
 
 [ "$failures" = 0 ]

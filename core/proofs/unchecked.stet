@@ -183,4 +183,9 @@ proof fn Erasures.extras_are_determined(self, a: [u8], b: [u8], i: Int) {
   amounts = Pair { first: x, second: change_in(@layout, half, b, second, i) }
   @extras_are_independent()
   pair.only_zero_mixes_to_zero(@reduced(first), @reduced(second), amounts)
+
+  // An importer gets no saved proofs, and its search needs these.
+  prove byte(@layout, a, first, i) == byte(@layout, b, first, i)
+  prove byte(@layout, half, second, i) == byte(@layout, a, second, i)
+  prove byte(@layout, a, second, i) == byte(@layout, b, second, i)
 }
