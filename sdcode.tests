@@ -47,6 +47,10 @@ test "packed data fills the data sectors in order" {
   expect Code.new(4, 3, 1).pack([1, 2, 3, 4, 5, 6, 7]) == [1, 2, 3, 0, 4, 5, 6, 7, 7, 254, 236, 21]
 }
 
+test "each byte of a sector is encoded by itself" {
+  expect Code.new(3, 2, 2).pack([1, 2, 3, 4]) == [1, 2, 3, 4, 2, 6, 15, 18, 252, 239, 243, 253]
+}
+
 test "unpacking undoes packing" (shape: Layout, size: u8, seed: u32) {
   code = code_like(shape, size)
   var rng = random.new(seed)
@@ -85,6 +89,19 @@ test "a row's repair is refused for a wrong size or drive, and changes nothing" 
   expect code.repair_row(edit row, drive) fails :no_such_drive(_)
   expect code.repair_row(edit row[..3], 0) fails :wrong_size(_)
   expect row == [1, 2, 3, 4]
+}
+
+test "a row's repair is refused for its size before its drive" {
+  var row: List<u8> = [1, 2, 3]
+  size = WrongSize { expected: 4, actual: 3 }
+  expect Code.new(4, 3, 1).repair_row(edit row, 4) fails :wrong_size(size)
+}
+
+test "a code is refused for its drives, its rows, its room for data, and then its sector size" {
+  expect Code.new(1, 0, 0) fails :bad_drive_count
+  expect Code.new(6, 33, 0) fails :too_many_rows(32)
+  expect Code.new(3, 1, 0) fails :no_room_for_data
+  expect Code.new(4, 3, 0) fails :bad_sector_size
 }
 
 test "each refusal says what's wrong" {

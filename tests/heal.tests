@@ -1,5 +1,5 @@
 import random
-import sdcode { Code, Damaged, Layout, Position, Scrub, Unrecoverable }
+import sdcode { BadArgument, Code, Damaged, Layout, Position, Scrub, Unrecoverable }
 import ./groups { at, code_like, encoded, overwrite }
 
 // The packing of 1 to 7 on 4 drives by 3 rows.
@@ -52,6 +52,11 @@ test "a wrong sector beside a dead drive is healed, though a repair trusts it" {
   expect group[..4] == [1, 8, 9, 0]
 }
 
+test "a wrong global check is healed while the parity drive is dead" {
+  group: List<u8> = [1, 2, 3, 0, 4, 5, 6, 0, 7, 0, 236, 0]
+  expect_heal(small(), group, small().layout.drive_positions(3), located([at(2, 1)]), sound)
+}
+
 test "two wrong sectors are healed in different rows, and not in the same one" {
   group = read_back([], [(at(0, 0), 9), (at(2, 3), 0)])
   expect_heal(small(), group, [], located([at(0, 0), at(2, 3)]), sound)
@@ -91,6 +96,26 @@ test "a heal that fails says which survivors it rebuilt from, unchecked" {
 
   var group = read_back(row_0)
   expect small().heal(edit group, row_0) fails Unrecoverable { sectors: row_0, unchecked: [] }
+}
+
+test "with two drives lost, a heal changes nothing, and its failure's text names only those" {
+  lost = [at(0, 0), at(0, 1), at(1, 0), at(1, 1), at(2, 0), at(2, 1)]
+  unchecked = [at(0, 2), at(0, 3), at(1, 2), at(1, 3), at(2, 2), at(2, 3)]
+  var group: List<u8> = [0, 0, 3, 0, 0, 0, 6, 7, 0, 0, 236, 21]
+  expect small().heal(edit group, lost) fails Unrecoverable { sectors: lost, unchecked }
+  expect group == [0, 0, 3, 0, 0, 0, 6, 7, 0, 0, 236, 21]
+  expect "{Unrecoverable { sectors: lost, unchecked }}"
+    == "beyond recovery: row 0 of drive 0, row 0 of drive 1, row 1 of drive 0, row 1 of drive 1, "
+      + "row 2 of drive 0, row 2 of drive 1"
+}
+
+test "a repair and a heal name the first lost sector that's outside the group, before its size" {
+  lost = [at(0, 0), at(3, 0), at(0, 4)]
+  var group = copy sound[..11]
+  expect small().repair(edit group, lost) fails :no_such_sector(at(3, 0))
+  expect small().heal(edit group, lost) fails :no_such_sector(at(3, 0))
+  expect group == sound[..11]
+  expect "{BadArgument.no_such_sector(at(3, 0))}" == "the group has no row 3 of drive 0"
 }
 
 test "a torn update is undone or finished, if only one sector is out of step" {

@@ -101,6 +101,21 @@ test "an easy row comes back whatever the other rows hold, even when they're sol
   expect sector(code, damaged, at(1, 2)) == sector(code, group, at(1, 2))
 }
 
+test "one plan serves every group that lost the same sectors" {
+  code = Code.new(4, 3, 1)
+  plan = code.plan_repair([at(0, 0), at(0, 1), at(1, 2), at(1, 3)])
+  expect plan.reads
+    == [at(0, 2), at(0, 3), at(1, 0), at(1, 1), at(2, 0), at(2, 1), at(2, 2), at(2, 3)]
+
+  var first: List<u8> = [0, 0, 3, 0, 4, 5, 0, 0, 7, 254, 236, 21]
+  plan.apply(edit first)
+  expect first == code.pack([1, 2, 3, 4, 5, 6, 7])
+
+  var second: List<u8> = [0, 0, 5, 4, 4, 3, 0, 0, 1, 23, 37, 51]
+  plan.apply(edit second)
+  expect second == [7, 6, 5, 4, 4, 3, 2, 5, 1, 23, 37, 51]
+}
+
 test "a repair with a bad argument changes nothing" {
   code = Code.new(4, 3, 1)
   var group = List.filled(13, u8(7))

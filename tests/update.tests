@@ -1,5 +1,5 @@
 import random
-import sdcode { Code, Layout, Position }
+import sdcode { Code, Layout, Position, WrongSize }
 import ./groups { at, code_like, encoded, overwrite, sector }
 import ./plain
 
@@ -52,6 +52,19 @@ test "the sectors that an update lists" {
   expect code.update_positions(at(2, 0)) == [at(2, 0), at(2, 1), at(2, 2), at(2, 3)]
 }
 
+test "the smallest group has one data sector, and any one sector gives back the rest" {
+  code = Code.new(2, 3, 1)
+  var group = code.pack([9])
+  expect group == [9, 9, 14, 14, 7, 7]
+  expect code.update_positions(at(0, 0)) == code.layout.positions()
+  code.update(edit group, at(0, 0), [5])
+  expect group == [5, 5, 6, 6, 3, 3]
+
+  var left: List<u8> = [0, 0, 0, 0, 0, 3]
+  code.repair(edit left, code.layout.positions().filter(position => position != at(2, 1)))
+  expect left == group
+}
+
 test "updates that are made while a drive is dead survive its rebuild" {
   code = Code.new(5, 4, 100)
   dead = each(0..5)
@@ -92,4 +105,13 @@ test "an update with a bad argument changes nothing" {
   expect code.update(edit group[..11], at(0, 0), [9]) fails :wrong_size(_)
   expect code.update_positions(at(0, 3)) fails :not_data(_)
   expect group == encoded(code, 3)
+}
+
+test "an update is refused for the group's size, then the contents' size, and then the target" {
+  code = Code.new(4, 3, 1)
+  var group = encoded(code, 3)
+  (short, long) = (WrongSize { expected: 12, actual: 11 }, WrongSize { expected: 1, actual: 2 })
+  expect code.update(edit group[..11], at(0, 3), [9, 9]) fails :wrong_size(short)
+  expect code.update(edit group, at(0, 3), [9, 9]) fails :wrong_size(long)
+  expect code.update(edit group, at(0, 3), [9]) fails :not_data(at(0, 3))
 }
