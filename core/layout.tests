@@ -1,4 +1,4 @@
-fn at(row: Int, drive: Int) -> Position { Position { row, drive } }
+import ../tests/groups { at }
 
 test "4 drives by 3 rows, as it's drawn" {
   layout = Layout.new(4, 3, 512)

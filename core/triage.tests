@@ -1,8 +1,7 @@
 import random
+import ../tests/groups { at }
 import ../tests/plain
 import ./layout { Layout }
-
-fn at(row: Int, drive: Int) -> Position { Position { row, drive } }
 
 fn expect_exact(shape: Layout, lost: [Int]) {
   positions = shape.positions()

@@ -1,20 +1,6 @@
 import random
 import sdcode { BadArgument, Code, Damaged, Layout, Position, Scrub, Unrecoverable }
-import ./groups { at, code_like, encoded, overwrite }
-
-// The packing of 1 to 7 on 4 drives by 3 rows.
-const sound: List<u8> = [1, 2, 3, 0, 4, 5, 6, 7, 7, 254, 236, 21]
-const drive_1: List<Position> = [at(0, 1), at(1, 1), at(2, 1)]
-
-fn small() -> Code { Code.new(4, 3, 1) }
-
-// That group, with 0 in the lost sectors, and these bytes in some others.
-fn read_back(lost: [Position], changes: [(Position, u8)] = []) -> List<u8> {
-  var group = copy sound
-  for sector in lost { group[small().layout.offset(sector)] = 0 }
-  for (sector, value) in changes { group[small().layout.offset(sector)] = value }
-  group
-}
+import ./groups { at, code_like, drive_1, encoded, overwrite, read_back, small, sound }
 
 fn located(wrong: [Position]) -> Scrub { Scrub { verdict: :located(wrong), unchecked: [] } }
 

@@ -1,19 +1,8 @@
 import random
 import sdcode { Code, Layout, Plan, Position, Unrecoverable }
 import ./plain
-import ./groups { at, code_like, encoded, overwrite, sector }
-
-// The packing of 1 to 7 on 4 drives by 3 rows.
-const sound: List<u8> = [1, 2, 3, 0, 4, 5, 6, 7, 7, 254, 236, 21]
-const drive_1: List<Position> = [at(0, 1), at(1, 1), at(2, 1)]
-
-fn small() -> Code { Code.new(4, 3, 1) }
-
-// That group, with 0 in the lost sectors.
-fn read_back(lost: [Position]) -> List<u8> {
-  var group = copy sound
-  for position in lost { group[small().layout.offset(position)] = 0 }
-  group
+import ./groups {
+  at, code_like, drive_1, encoded, expect_plan_kept, overwrite, read_back, sector, small,
 }
 
 fn applied(plan: Plan, take group: List<u8>) -> List<u8> {
@@ -114,8 +103,7 @@ test "a wanted sector that needs the global checks is rebuilt from every survivo
   expect applied(plan, read_back(lost)) == read_back(lost.filter(other => other != wanted))
 }
 
-// `open` is what Gaussian elimination can't work out. Everything that the plan doesn't ask for is
-// overwritten, so it can't be using any of that.
+// `open` is what Gaussian elimination can't work out.
 fn expect_exact(code: Code, group: [u8], lost: [Position], open: [Position], wanted: [Position]) {
   all = code.layout.positions()
   rebuilt = all.filter(one => lost.has(one) and wanted.has(one) and not open.has(one))
@@ -126,19 +114,8 @@ fn expect_exact(code: Code, group: [u8], lost: [Position], open: [Position], wan
   plan = code.plan_partial_repair(lost, wanted)
   expect_lists(plan, reads, rebuilt, unrecoverable)
 
-  var rng = random.new(wanted.size), damaged = copy group
-  overwrite(code, edit damaged, all.filter(one => not reads.has(one)), edit rng)
-  var repaired = copy damaged
-  if unrecoverable.is_empty() {
-    plan.apply(edit repaired)
-  } else {
-    expect plan.apply(edit repaired) fails Unrecoverable { sectors: unrecoverable, unchecked: [] }
-  }
-
-  for position in all {
-    source = if rebuilt.has(position) { group } else { damaged[..] }
-    expect sector(code, repaired, position) == sector(code, source, position)
-  }
+  var rng = random.new(wanted.size)
+  expect_plan_kept(code, plan, group, edit rng)
 }
 
 fn undetermined(shape: Layout, lost: [Int]) -> List<Position> {

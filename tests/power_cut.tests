@@ -2,15 +2,11 @@
 
 import random
 import sdcode { Code, Layout, Position }
-import ./groups { at, code_like, encoded, overwrite, sector }
+import ./groups { at, code_like, drive_1, encoded, overwrite, sector, small, sound }
 import ./plain
 
-// The packing of 1 to 7 on 4 drives by 3 rows, before and after (0, 0) is updated to 9.
-const before: List<u8> = [1, 2, 3, 0, 4, 5, 6, 7, 7, 254, 236, 21]
-const after: List<u8> = [9, 2, 3, 8, 4, 5, 6, 7, 7, 214, 164, 117]
-const drive_1: List<Position> = [at(0, 1), at(1, 1), at(2, 1)]
-
-fn small() -> Code { Code.new(4, 3, 1) }
+// The group `sound`, after (0, 0) is updated to 9.
+const updated: List<u8> = [9, 2, 3, 8, 4, 5, 6, 7, 7, 214, 164, 117]
 
 fn recovered(code: Code, torn: [u8], lost: [Position]) -> List<u8> {
   var group = copy torn
@@ -21,14 +17,14 @@ fn recovered(code: Code, torn: [u8], lost: [Position]) -> List<u8> {
 
 test "with just the target's row stored and a drive dead, the rule is right and a heal isn't" {
   var torn: List<u8> = [9, 0, 3, 8, 4, 0, 6, 7, 7, 0, 236, 21]
-  expect recovered(small(), torn, drive_1) == after
+  expect recovered(small(), torn, drive_1) == updated
   expect small().heal(edit torn, drive_1).verdict == :located([at(0, 2)])
   expect torn[..4] == [9, 10, 11, 8]
 }
 
 test "encoding before the repair destroys a lost sector" {
   var torn: List<u8> = [9, 2, 3, 0, 4, 0, 6, 7, 7, 254, 236, 21]
-  expect recovered(small(), torn, [at(1, 1)]) == after
+  expect recovered(small(), torn, [at(1, 1)]) == updated
   small().encode(edit torn)
   small().repair(edit torn, [at(1, 1)])
   expect torn[5] == 0
@@ -40,7 +36,7 @@ test "a lost sector comes back wrong if its row holds part of its share of the u
 
   // A heal happens to undo this tear.
   _ = small().heal(edit torn, drive_1)
-  expect torn == before
+  expect torn == sound
 }
 
 test "so does one whose row lost several, though the update has no share in that row" {

@@ -1,7 +1,7 @@
 import random
 import sdcode { Code, Layout, Position, Unrecoverable }
 import ./plain
-import ./groups { at, code_like, encoded, overwrite, sector }
+import ./groups { at, code_like, encoded, expect_plan_kept, overwrite, sector }
 
 fn expect_recovery(code: Code, group: [u8], lost: [Position]) {
   var rng = random.new(lost.size), damaged = copy group
@@ -40,7 +40,6 @@ test "a dead drive and two more sectors, at the corners of the largest layouts" 
   expect_recovery(code, encoded(code, 2), lost)
 }
 
-// Everything that the plan doesn't ask for is overwritten too, so it can't be using any of that.
 fn expect_exact_repair(code: Code, group: [u8], lost: [Int], edit rng: random.Rng) {
   all = code.layout.positions()
   open = plain.undetermined(code.layout.drives, code.layout.rows, lost).sorted().map(i => all[i])
@@ -48,20 +47,7 @@ fn expect_exact_repair(code: Code, group: [u8], lost: [Int], edit rng: random.Rn
   expect plan.unrecoverable == open
   expect plan.rebuilt == lost.sorted().map(i => all[i]).filter(position => not open.has(position))
   expect not lost.any(i => plan.reads.has(all[i]))
-
-  var damaged = copy group
-  overwrite(code, edit damaged, all.filter(position => not plan.reads.has(position)), edit rng)
-  var repaired = copy damaged
-  if open.is_empty() {
-    plan.apply(edit repaired)
-  } else {
-    expect plan.apply(edit repaired) fails Unrecoverable { sectors: open, unchecked: [] }
-  }
-
-  for position in all {
-    source = if plan.rebuilt.has(position) { group } else { damaged[..] }
-    expect sector(code, repaired, position) == sector(code, source, position)
-  }
+  expect_plan_kept(code, plan, group, edit rng)
 }
 
 test "every loss in a small group is repaired as far as it can be, and nothing else changes" {

@@ -31,7 +31,7 @@ fn expect_plain_scrub(code: Code, group: [u8], lost: [Int]) {
   expect listed == unchecked
 }
 
-test "every loss in a small group, with up to two wrong sectors, is scrubbed as the ticket says" {
+test "every loss in a small group, with up to two wrong sectors, is judged as the model judges it" {
   set_time_limit(120s)
   (drives, rows) = each((2, 4), (3, 3), (4, 2), (5, 1))
   code = Code.new(drives, rows, 2)
