@@ -1,6 +1,6 @@
 import random
 import ./sdcode { Layout }
-import ./tests/groups { code_like }
+import ./unit_tests/groups { code_like }
 
 // A promise whose `require` nobody could meet would still be proved.
 test "real arguments meet what each promise requires" (shape: Layout, size: u8, seed: u32) {

@@ -1,6 +1,6 @@
 import random
-import ./tests/groups { code_like, sector }
-import ./tests/plain
+import ./unit_tests/groups { code_like, sector }
+import ./unit_tests/plain
 
 // These end in each of the kernels' block sizes, and on either side of them.
 const sector_sizes = [1, 15, 16, 17, 63, 64, 65, 255, 256, 257, 520]

@@ -1,6 +1,6 @@
 import random
 import ./layout { max_rows }
-import ../tests/plain
+import ../unit_tests/plain
 
 fn accepts(shape: Layout, coefficients_of: fn(Position) -> Pair) -> Bool {
   verify(List.filled_by(shape.rows, row => {

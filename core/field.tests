@@ -1,4 +1,4 @@
-import ../tests/plain
+import ../unit_tests/plain
 
 test "every product matches long multiplication" {
   for a in 0..256 {

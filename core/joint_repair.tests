@@ -1,5 +1,5 @@
-import ../tests/groups { at, sound }
-import ../tests/plain
+import ../unit_tests/groups { at, sound }
+import ../unit_tests/plain
 import ./coefficients
 import ./triage
 

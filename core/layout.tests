@@ -1,4 +1,4 @@
-import ../tests/groups { at }
+import ../unit_tests/groups { at }
 
 test "4 drives by 3 rows, as it's drawn" {
   layout = Layout.new(4, 3, 512)

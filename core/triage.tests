@@ -1,6 +1,6 @@
 import random
-import ../tests/groups { at }
-import ../tests/plain
+import ../unit_tests/groups { at }
+import ../unit_tests/plain
 import ./layout { Layout }
 
 fn expect_exact(shape: Layout, lost: [Int]) {

@@ -2,7 +2,7 @@
 # A claim that rests on a heal's promises has the importer prove those too. From an empty cache, that
 # would take test/importers.sh over a minute.
 set -e
-. tests/importers/project.sh
+. importers/project.sh
 
 expect_release "a claim about a heal" true <<'END'
 import sdcode { Code }

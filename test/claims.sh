@@ -2,7 +2,7 @@
 # Code that only a claim reaches is proved on stricter terms than code that runs. So this releases
 # programs whose claims name calls that they never make.
 set -e
-. tests/importers/project.sh
+. importers/project.sh
 
 expect_release "a claim that names a scrub" 12 <<'END'
 import sdcode { Code }

@@ -2,7 +2,7 @@
 # A value in a constant is worked out by the build, which changes what an importer has to prove. So
 # this releases programs that keep the package's values in constants.
 set -e
-. tests/importers/project.sh
+. importers/project.sh
 
 expect_release "a code in a constant" "clean: true
 [9, 2, 3, 8, 4, 5, 6, 7, 7, 214, 164, 117]" <<'END'
@@ -62,7 +62,7 @@ fn main() {
 }
 END
 
-grep -F 'Code.new(' tests/importers/calls.txt | program_of |
+grep -F 'Code.new(' importers/calls.txt | program_of |
   sed -e 's/Code.new(drives, rows, size)/fixed/' -e 's/Code, Layout,/Code,/' \
     -e 's/(drives: Int, rows: Int, size: Int)/()/' -e 's/(4, 3, 1) catch/() catch/' >"$folder/calls"
 { echo 'must not panic'; cat "$folder/calls"; echo 'const fixed = Code.new(4, 3, 1)'; } >"$folder/fixed"

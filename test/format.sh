@@ -5,8 +5,8 @@ set -e
 
 folder=$(mktemp -d)
 trap 'rm -rf "$folder"' EXIT
-stet build tests/format/main.stet -o "$folder/widest"
-stet build tests/format/main.stet --no-avx512 -o "$folder/narrow"
+stet build format_check/main.stet -o "$folder/widest"
+stet build format_check/main.stet --no-avx512 -o "$folder/narrow"
 
 "$folder/widest"
 "$folder/narrow"

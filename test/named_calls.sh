@@ -1,7 +1,7 @@
 #!/bin/sh
 # As test/claims.sh does for a scrub, this releases programs whose claims reach all the other calls.
 set -e
-. tests/importers/project.sh
+. importers/project.sh
 
 # It doesn't even run `Code.new`.
 expect_release "claims that name every call that a claim can" 4 <<'END'

@@ -1,7 +1,7 @@
 #!/bin/sh
 # Callers copy README.md's examples, so this releases each one, and checks what it prints.
 set -e
-. tests/importers/project.sh
+. importers/project.sh
 
 # expect_example NUMBER OUTPUT releases one of README.md's examples.
 expect_example() {

@@ -28,7 +28,7 @@ expect_release() {
   fi
 }
 
-# Prints a program that makes each call on its input, as tests/importers/calls.txt has them, and
+# Prints a program that makes each call on its input, as importers/calls.txt has them, and
 # then prints "done". It prints a failure too, so that the code for its message is built. The
 # layout is a parameter, so that what's proved of the call can't depend on its numbers.
 program_of() {

@@ -1,8 +1,8 @@
-// Checks what the built code writes against the stored format, as tests/plain.stet works it out.
-// The equations allow only one set of checks for the same data, so this pins every byte.
+// Checks what the built code writes against the stored format, as unit_tests/plain.stet works it
+// out. The equations allow only one set of checks for the same data, so this pins every byte.
 import random
 import sdcode { Code, Position }
-import /tests/plain
+import /unit_tests/plain
 
 const shapes = [(2, 3), (3, 2), (4, 1), (6, 5), (2, 128), (6, 32), (16, 16), (256, 1)]
 
