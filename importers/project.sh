@@ -11,10 +11,13 @@ mkdir "$project"
 
 failures=0
 
+# add_module FILE puts its input in the project, where the package has another name.
+add_module() { sed 's|^import sdcode|import home/sdcode|' >"$project/src/$1"; }
+
 # expect_release NAME OUTPUT proves and releases the program on its input, and runs the release.
 # It counts a failure and goes on, so that one run shows every program that's refused.
 expect_release() {
-  sed 's|^import sdcode|import home/sdcode|' >"$project/src/main.stet"
+  add_module main.stet
   rm -rf "$project/proofs"  # No program gets a saved proof from the one before.
   if ! (cd "$project" && stet prove && stet release) >"$folder/log" 2>&1; then
     echo "$1: REFUSED"
@@ -28,32 +31,15 @@ expect_release() {
   fi
 }
 
-# Prints a program that makes each call on its input, as importers/calls.txt has them, and
-# then prints "done". It prints a failure too, so that the code for its message is built. The
-# layout is a parameter, so that what's proved of the call can't depend on its numbers.
-program_of() {
-  echo 'import sdcode { Code, Layout, Position }'
-  echo 'const sector = Position { row: 0, drive: 1 }'
-  number=0
-  while read -r call; do
-    number=$((number + 1))
-    echo "fn call_$number(drives: Int, rows: Int, size: Int) { $call }"
+# expect_releases PROGRAM... releases each file, which has to print what its "// Prints:" lines say.
+expect_releases() {
+  for program in "$@"; do
+    expect_release "$program" "$(sed -n 's|^// Prints: ||p' "$program")" <"$program"
   done
-
-  echo 'fn main() {'
-  for each in $(seq "$number"); do
-    echo "  call_$each(4, 3, 1) catch problem { Console.print(\"{problem}\") }"
-  done
-
-  echo '  Console.print("done")'
-  echo '}'
 }
 
-# expect_calls_release NAME releases that program as it is, and again with `must not panic`.
-expect_calls_release() {
-  program_of >"$folder/plain"
-  expect_release "$1" done <"$folder/plain"
-
-  { echo 'must not panic'; cat "$folder/plain"; } >"$folder/strict"
-  expect_release "$1, which must not panic" done <"$folder/strict"
+# expect_strict_release PROGRAM does the same, with `must not panic` added at the top.
+expect_strict_release() {
+  { echo 'must not panic'; cat "$1"; } >"$folder/strict"
+  expect_release "$1, which must not panic" "$(sed -n 's|^// Prints: ||p' "$1")" <"$folder/strict"
 }
