@@ -82,13 +82,13 @@ pub fn a_row_repairs_itself(code: Code, data: [u8], lost: Position, junk: [u8]) 
   healthy = code.pack(data)
   var group = copy healthy
   overwrite(code, edit group, [lost], junk)
-  spec damaged = group
+  spec left = group
 
   (start, end) = (lost.row * code.layout.row_size(), (lost.row + 1) * code.layout.row_size())
   code.repair_row(edit group[start..end], lost.drive)
   proof {
-    sectors.row_was_restored(code.layout, group, damaged, lost)
-    format.own_row_gives_back(code.layout, group, damaged, healthy, lost)
+    sectors.row_was_restored(code.layout, group, left, lost)
+    format.own_row_gives_back(code.layout, group, left, healthy, lost)
     format.same_sectors_are_equal(code.layout, group, healthy)
   }
 
@@ -141,7 +141,7 @@ pub fn heals_a_drive_and_a_wrong_sector(
   overwrite(code, edit group, lost + [wrong], junk)
   prove plan.is_one_per_row(lost), triage.is_within(lost, dead, wrong, wrong)
   proof if format.is_same_sector(code.layout, group, healthy, wrong) {
-    prove format.is_damaged(code.layout, group, healthy, lost),
+    prove format.has_survivors_of(code.layout, group, healthy, lost),
       format.is_clean(code.layout, group, lost)
   } else {
     prove verdicts.is_wrong_in(code.layout, group, healthy, lost, [wrong])

@@ -15,13 +15,13 @@ must not panic
 
 import ./core/coefficients { Verified }
 import ./core/format {
-  holds, is_damaged, is_reencoded, is_same_except, is_same_in, is_same_sector, is_sound,
+  holds, has_survivors_of, is_reencoded, is_same_except, is_same_in, is_same_sector, is_sound,
 }
 import ./core/kernels
 import ./core/layout
 import ./core/plan
 import ./core/problems {
-  check_data_sector, check_sector, check_size, is_about_lost, is_about_size, is_about_target,
+  check_data_sector, check_sector, check_size, is_about_sectors, is_about_size, is_about_target,
 }
 import ./core/scrub
 import ./core/sectors
@@ -141,7 +141,7 @@ pub fn Code.repair(self, edit group: [u8], lost: [Position]) fails BadArgument |
   claim if fails BadArgument(_) { group == old group }
   claim if fails BadArgument(problem) {
     is_about_size(problem, group.size, @layout.group_size())
-      or is_about_lost(problem, @layout, lost)
+      or is_about_sectors(problem, @layout, lost)
   }
 
   // It gives up on just what the plan does.
@@ -166,17 +166,17 @@ pub fn Code.repair(self, edit group: [u8], lost: [Position]) fails BadArgument |
 
   // If the group was sound before it lost these sectors, all that it doesn't give up on comes back.
   claim every healthy: List<u8> {
-    if succeeds and is_damaged(@layout, old group, healthy, lost) { group == healthy }
+    if succeeds and has_survivors_of(@layout, old group, healthy, lost) { group == healthy }
   } by {
-    plan.damage_is_undone(@plan_repair(lost), group, old group, healthy, lost)
+    plan.loss_is_undone(@plan_repair(lost), group, old group, healthy, lost)
   }
 
   claim every healthy: List<u8> {
-    if is_valid and is_damaged(@layout, old group, healthy, lost) {
+    if is_valid and has_survivors_of(@layout, old group, healthy, lost) {
       is_same_except(@layout, group, healthy, @plan_repair(lost).unrecoverable)
     }
   } by {
-    plan.damage_is_undone(@plan_repair(lost), group, old group, healthy, lost)
+    plan.loss_is_undone(@plan_repair(lost), group, old group, healthy, lost)
   }
 
   @plan_repair(lost).apply(edit group)
@@ -186,7 +186,7 @@ pub fn Code.repair(self, edit group: [u8], lost: [Position]) fails BadArgument |
 // can be applied to every group that has lost the same sectors, as they do when a drive dies.
 pub fn Code.plan_repair(self, lost: [Position]) -> Plan fails BadArgument {
   claim fails == lost.any(sector => not @layout.has(sector))
-  claim if fails BadArgument(problem) { is_about_lost(problem, @layout, lost) }
+  claim if fails BadArgument(problem) { is_about_sectors(problem, @layout, lost) }
   claim if succeeds { result.layout == @layout }
 
   // Every lost sector is either rebuilt or reported, and no other sector is.
@@ -244,9 +244,9 @@ pub fn Code.plan_partial_repair(self, lost: [Position], wanted: [Position]) -> P
   claim fails == (has_bad_loss or wanted.any(sector => not @layout.has(sector)))
   claim if fails BadArgument(problem) {
     if has_bad_loss {
-      is_about_lost(problem, @layout, lost)
+      is_about_sectors(problem, @layout, lost)
     } else {
-      is_about_lost(problem, @layout, wanted)
+      is_about_sectors(problem, @layout, wanted)
     }
   }
 
@@ -317,7 +317,7 @@ pub fn Code.scrub(self, group: [u8], lost: [Position]) -> Scrub fails BadArgumen
     == (group.size == @layout.group_size() and every sector in lost { @layout.has(sector) })
   claim if fails BadArgument(problem) {
     is_about_size(problem, group.size, @layout.group_size())
-      or is_about_lost(problem, @layout, lost)
+      or is_about_sectors(problem, @layout, lost)
   }
 
   claim if succeeds { result.unchecked.all(sector => @layout.has(sector)) }
@@ -362,7 +362,7 @@ pub fn Code.heal(self, edit group: [u8], lost: [Position]) -> Scrub
   claim if fails BadArgument(_) { group == old group }
   claim if fails BadArgument(problem) {
     is_about_size(problem, group.size, @layout.group_size())
-      or is_about_lost(problem, @layout, lost)
+      or is_about_sectors(problem, @layout, lost)
   }
 
   claim if succeeds { result.unchecked.all(sector => @layout.has(sector)) }
@@ -403,7 +403,7 @@ pub fn Code.heal(self, edit group: [u8], lost: [Position]) -> Scrub
   }
 
   claim every healthy: List<u8> {
-    if is_valid and is_damaged(@layout, old group, healthy, lost) {
+    if is_valid and has_survivors_of(@layout, old group, healthy, lost) {
       is_same_except(@layout, group, healthy, @plan_repair(lost).unrecoverable)
     }
   }

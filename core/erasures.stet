@@ -10,7 +10,7 @@ part proofs/erasures, proofs/cleanness, proofs/unchecked
 import ./coefficients { Link, Verified, is_solvable }
 import ./field { times }
 import ./format { added, byte, change_in, is_clean, is_same_except, is_sound, row_sum }
-import ./layout { Layout, Position, global_checks, is_rising }
+import ./layout { Layout, Position, global_check_count, is_rising }
 import ./pair { Pair }
 import ./plan
 import ./verdicts { is_wrong_in }
@@ -97,7 +97,7 @@ pub fn Erasures.reduced(self, sector: Position) -> Pair {
 pub fn Erasures.is_unchecked_row(self, row: Int) -> Bool {
   require 0 <= row < @layout.rows
 
-  @extras.size >= global_checks and @anchors[row] is not none
+  @extras.size >= global_check_count and @anchors[row] is not none
 }
 
 // The survivors that no equation is left to check.
@@ -107,7 +107,7 @@ pub fn Erasures.unchecked(self) -> List<Position> {
   claim every sector: Position { result.has(sector) == @leaves_unchecked(sector) }
 
   // This is the usual case, and listing the positions would slow the scrub of a small group.
-  if @extras.size < global_checks { return [] }
+  if @extras.size < global_check_count { return [] }
   @layout.positions().filter(sector => @is_unchecked_row(sector.row) and not @has(sector))
 }
 

@@ -110,11 +110,11 @@ pub spec fn reduced_checks(
 }
 
 // What the first `count` rows add to the global checks.
-pub spec fn global_checks(layout: Layout, group: [u8], i: Int, count: Int) -> Pair {
+pub spec fn global_sums(layout: Layout, group: [u8], i: Int, count: Int) -> Pair {
   require 0 <= count <= layout.rows
 
   if count == 0 { return pair.zero }
-  global_checks(layout, group, i, count - 1)
+  global_sums(layout, group, i, count - 1)
     .plus(row_checks(layout, group, count - 1, i, layout.drives))
 }
 
@@ -131,7 +131,7 @@ pub spec fn row_adds_up(layout: Layout, group: [u8], row: Int, start: Int, end: 
 
 // Whether byte `i` of the sectors adds up to zero in each row, and in both global checks.
 pub spec fn is_sound_at(layout: Layout, group: [u8], i: Int) -> Bool {
-  has_row_parity(layout, group, i) and global_checks(layout, group, i, layout.rows) == pair.zero
+  has_row_parity(layout, group, i) and global_sums(layout, group, i, layout.rows) == pair.zero
 }
 
 // Whether this is a group that satisfies every equation of the format.
@@ -143,7 +143,7 @@ pub spec fn is_sound(layout: Layout, group: [u8]) -> Bool {
 }
 
 // Whether `group` could be what's left of the sound group `healthy`, after it lost these sectors.
-pub spec fn is_damaged(layout: Layout, group: [u8], healthy: [u8], lost: [Position]) -> Bool {
+pub spec fn has_survivors_of(layout: Layout, group: [u8], healthy: [u8], lost: [Position]) -> Bool {
   is_sound(layout, healthy) and is_same_except(layout, group, healthy, lost)
 }
 
@@ -151,7 +151,7 @@ pub spec fn is_damaged(layout: Layout, group: [u8], healthy: [u8], lost: [Positi
 pub spec fn is_clean(layout: Layout, group: [u8], lost: [Position]) -> Bool {
   opaque
 
-  any healthy: List<u8> { is_damaged(layout, group, healthy, lost) }
+  any healthy: List<u8> { has_survivors_of(layout, group, healthy, lost) }
 }
 
 pub spec fn holds(layout: Layout, group: [u8], sector: Position, contents: [u8]) -> Bool {
@@ -213,7 +213,9 @@ pub spec fn is_recoverable(layout: Layout, lost: [Position]) -> Bool {
   opaque
 
   every a: List<u8>, b: List<u8> {
-    if is_sound(layout, a) and is_damaged(layout, a, b, lost) { is_same_except(layout, a, b, []) }
+    if is_sound(layout, a) and has_survivors_of(layout, a, b, lost) {
+      is_same_except(layout, a, b, [])
+    }
   }
 }
 
@@ -238,5 +240,6 @@ pub spec fn is_lookalike(
 ) -> Bool {
   opaque
 
-  is_damaged(layout, healthy, other, lost) and not is_same_sector(layout, healthy, other, sector)
+  has_survivors_of(layout, healthy, other, lost)
+    and not is_same_sector(layout, healthy, other, sector)
 }

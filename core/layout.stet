@@ -14,7 +14,7 @@ const max_sectors = 256
 // No buffer can be larger than 2^48 bytes.
 const max_sector_size = (1 << 48) / max_sectors
 
-pub const global_checks = 2
+pub const global_check_count = 2
 
 // A sector of a group. Rows and drives both count from 0.
 pub data Position { row: Int, drive: Int }
@@ -71,7 +71,7 @@ pub type Layout {
   pub readonly drives: DriveCount,
   pub readonly rows: RowCount,
   pub readonly sector_size: SectorSize,
-} where rows <= max_rows(drives) and rows * (drives - 1) > global_checks
+} where rows <= max_rows(drives) and rows * (drives - 1) > global_check_count
 
 // The most rows that a group on this many drives can have.
 pub fn max_rows(drives: DriveCount) -> RowCount { max_sectors >> drive_bits(drives) }
@@ -86,7 +86,7 @@ pub fn Layout.new(drives: Int, rows: Int, sector_size: Int) -> Layout fails BadL
 
   if not (2 <= drives <= max_sectors) { fail :bad_drive_count }
   if rows > max_rows(drives) { fail :too_many_rows(max_rows(drives)) }
-  if rows < 1 or rows * (drives - 1) <= global_checks { fail :no_room_for_data }
+  if rows < 1 or rows * (drives - 1) <= global_check_count { fail :no_room_for_data }
   if not (1 <= sector_size <= max_sector_size) { fail :bad_sector_size }
   Layout { drives, rows, sector_size }
 }
@@ -100,7 +100,7 @@ pub fn Layout.group_size(self) -> Size { @rows * @row_size() }
 // The bytes of the caller's own data that a group holds.
 pub fn Layout.data_size(self) -> Size { @data_sectors() * @sector_size }
 
-pub fn Layout.data_sectors(self) -> Size { @rows * (@drives - 1) - global_checks }
+pub fn Layout.data_sectors(self) -> Size { @rows * (@drives - 1) - global_check_count }
 
 pub fn Layout.has(self, position: Position) -> Bool {
   0 <= position.row < @rows and 0 <= position.drive < @drives

@@ -31,8 +31,8 @@ pub spec fn is_about_size(problem: BadArgument, actual: Int, expected: Int) -> B
     and actual != expected
 }
 
-pub spec fn is_about_lost(problem: BadArgument, layout: Layout, lost: [Position]) -> Bool {
-  problem is :no_such_sector(sector) and lost.has(sector) and not layout.has(sector)
+pub spec fn is_about_sectors(problem: BadArgument, layout: Layout, listed: [Position]) -> Bool {
+  problem is :no_such_sector(sector) and listed.has(sector) and not layout.has(sector)
 }
 
 pub spec fn is_about_target(problem: BadArgument, layout: Layout, target: Position) -> Bool {

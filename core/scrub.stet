@@ -4,7 +4,7 @@
 part proofs/scrub, proofs/healing, proofs/blame
 
 import ./erasures { Erasures }
-import ./format { is_clean, is_damaged, is_same_sector, is_sound, row_adds_up }
+import ./format { is_clean, has_survivors_of, is_same_sector, is_sound, row_adds_up }
 import ./layout { Layout, Position, is_rising }
 import ./plan { is_one_per_row }
 import ./survey { Surveyor, are_bad_rows, are_rising }

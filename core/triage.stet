@@ -5,7 +5,7 @@
 // more, then leaving out any one still leaves two that use up both checks, so no sector of a row
 // that lost several is determined by what survives.
 
-import ./layout { Layout, Position, global_checks, in_order, is_rising }
+import ./layout { Layout, Position, global_check_count, in_order, is_rising }
 
 // Each list is in the order of a group's buffer, with no repeats.
 pub type Triage {
@@ -13,7 +13,7 @@ pub type Triage {
   pub readonly unrecoverable: List<Position>,
   // The rebuilt sectors that need the global checks: all but the first that each row lost.
   pub readonly extras: List<Position>,
-} where extras.size <= global_checks and extras.all(sector => rebuilt.has(sector))
+} where extras.size <= global_check_count and extras.all(sector => rebuilt.has(sector))
   claim is_rising(@rebuilt), is_rising(@unrecoverable), is_rising(@extras)
   claim every sector in @rebuilt { @extras.has(sector) == follows_another(sector, @rebuilt) }
   // Nothing that's rebuilt depends on a sector that stays lost.
@@ -47,7 +47,7 @@ pub fn triage(lost: [Position]) -> Triage {
 
   sectors = in_order(lost)
   extras = find_extras(sectors)
-  if extras.size <= global_checks {
+  if extras.size <= global_check_count {
     return Triage { rebuilt: sectors, unrecoverable: [], extras }
   }
 

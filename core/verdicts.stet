@@ -1,6 +1,6 @@
 // What a scrub finds, and what that means, as README.md gives it.
 
-import ./format { is_clean, is_damaged, is_same_sector, is_sound }
+import ./format { is_clean, has_survivors_of, is_same_sector, is_sound }
 import ./layout { Layout, Position, is_rising }
 
 pub type Verdict =
@@ -27,7 +27,7 @@ pub spec fn is_wrong_in(
   lost: [Position],
   wrong: [Position],
 ) -> Bool {
-  is_damaged(layout, group, healthy, lost + wrong) and every sector in wrong {
+  has_survivors_of(layout, group, healthy, lost + wrong) and every sector in wrong {
     layout.has(sector)
       and not lost.has(sector)
       and not is_same_sector(layout, group, healthy, sector)

@@ -45,7 +45,7 @@ proof fn right_is_fair(
   claim verdicts.is_fair(found, wrong)
 
   if wrong.size == 0 {
-    prove is_damaged(layout, group, healthy, lost), is_clean(layout, group, lost)
+    prove has_survivors_of(layout, group, healthy, lost), is_clean(layout, group, lost)
     return
   }
 
@@ -143,8 +143,8 @@ proof fn two_in_a_row_have_no_explanation(
 
   third = blamed.first() else wrong[0]
   all = erasures.plus(wrong[0]).plus(wrong[1]).plus(third)
-  prove every other: List<u8> { not is_damaged(layout, group, other, lost + blamed) } by {
-    if is_damaged(layout, group, other, lost + blamed) {
+  prove every other: List<u8> { not has_survivors_of(layout, group, other, lost + blamed) } by {
+    if has_survivors_of(layout, group, other, lost + blamed) {
       all.survivors_determine(healthy, other, [wrong[0], wrong[1], third])
     }
   }

@@ -8,7 +8,9 @@ pub proof fn Erasures.fitting_is_being_clean(self, group: [u8], lost: [Position]
 
   if @fits(group, 0, @layout.sector_size) { @can_be_filled_in(group, lost) }
   prove every healthy: List<u8> {
-    if format.is_damaged(@layout, group, healthy, lost) { @fits(group, 0, @layout.sector_size) }
+    if format.has_survivors_of(@layout, group, healthy, lost) {
+      @fits(group, 0, @layout.sector_size)
+    }
   } by {
     prove every i in 0..@layout.sector_size { @fits_at(group, i) } by {
       @survivors_fit(group, healthy, i)

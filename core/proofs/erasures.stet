@@ -119,7 +119,7 @@ proof fn Erasures.residue_follows(self, a: [u8], b: [u8], changed: Position, i: 
 
 proof fn Erasures.residue_is_checks(self, group: [u8], i: Int, rows: Int) {
   require 0 <= rows <= @layout.rows, format.has_row_parity(@layout, group, i)
-  claim @residue(group, i, rows) == format.global_checks(@layout, group, i, rows)
+  claim @residue(group, i, rows) == format.global_sums(@layout, group, i, rows)
 
   if rows == 0 { return }
   @residue_is_checks(group, i, rows - 1)

@@ -224,7 +224,7 @@ pub proof fn sound_is_clean(layout: Layout, group: [u8], lost: [Position]) {
   claim is_clean(layout, group, lost)
 
   prove group.size == layout.group_size()
-  prove is_damaged(layout, group, group, lost)
+  prove has_survivors_of(layout, group, group, lost)
 }
 
 pub proof fn lost_bytes_are_ignored(layout: Layout, a: [u8], b: [u8], lost: [Position]) {

@@ -22,8 +22,10 @@ proof fn located_is_recoverable(
   }
 
   if erasures.extras.size >= 2 {
-    prove every healthy: List<u8> { not is_damaged(layout, group, healthy, lost + wrong) } by {
-      if is_damaged(layout, group, healthy, lost + wrong) {
+    prove every healthy: List<u8> {
+      not has_survivors_of(layout, group, healthy, lost + wrong)
+    } by {
+      if has_survivors_of(layout, group, healthy, lost + wrong) {
         neighbor_explains_too(erasures, group, healthy, lost, wrong[0])
       }
     }
@@ -32,7 +34,7 @@ proof fn located_is_recoverable(
   }
 
   prove every a: List<u8>, b: List<u8> {
-    if is_sound(layout, a) and is_damaged(layout, a, b, lost + wrong) {
+    if is_sound(layout, a) and has_survivors_of(layout, a, b, lost + wrong) {
       format.is_same_except(layout, a, b, [])
     }
   } by {
@@ -46,7 +48,7 @@ proof fn one_per_row_is_recoverable(layout: Layout, lost: [Position]) {
 
   prove every a: List<u8>, b: List<u8>, sector: Position {
     if is_sound(layout, a)
-        and is_damaged(layout, a, b, lost)
+        and has_survivors_of(layout, a, b, lost)
         and layout.has(sector)
         and lost.has(sector) {
       is_same_sector(layout, a, b, sector)
@@ -68,7 +70,7 @@ proof fn neighbor_explains_too(
 
   require erasures.is_set_of(lost), erasures.extras.size >= 2, layout.has(sector)
   require group.size == layout.group_size(), not is_clean(layout, group, lost)
-  require is_damaged(layout, group, healthy, lost + [sector])
+  require has_survivors_of(layout, group, healthy, lost + [sector])
 
   claim not is_only_explanation(layout, group, lost, [sector])
 

@@ -62,7 +62,7 @@ pub proof fn easy_rows_are_rebuilt(plan: Plan, group: [u8], before: [u8], lost: 
   claim has_easy_rows(plan.layout, group, before, lost)
 }
 
-pub proof fn damage_is_undone(
+pub proof fn loss_is_undone(
   plan: Plan,
   group: [u8],
   before: [u8],
@@ -74,7 +74,7 @@ pub proof fn damage_is_undone(
   }
 
   require group.size == plan.layout.group_size(),
-    format.is_damaged(plan.layout, before, healthy, lost)
+    format.has_survivors_of(plan.layout, before, healthy, lost)
   require is_recovered(plan, group, before),
     is_same_except(plan.layout, group, before, plan.rebuilt)
   claim is_same_except(plan.layout, group, healthy, plan.unrecoverable)

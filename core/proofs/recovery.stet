@@ -154,7 +154,7 @@ proof fn Solver.errors_add_up(self, group: [u8], before: [u8], i: Int, row: Int)
 proof fn Solver.checks_show_error(self, group: [u8], before: [u8], i: Int, rows: Int) {
   require 0 <= rows <= @layout.rows
   require @has_same_survivors(group, before, i), format.has_row_parity(@layout, group, i)
-  claim format.global_checks(@layout, group, i, rows) == @mix(@error(group, before, i, rows))
+  claim format.global_sums(@layout, group, i, rows) == @mix(@error(group, before, i, rows))
 
   (a, b) = @columns()
   if rows == 0 {

@@ -136,7 +136,7 @@ proof fn row_shows_change(
   changed: [Position],
   sector: Position,
 ) {
-  require is_damaged(layout, group, healthy, changed), layout.has(sector)
+  require has_survivors_of(layout, group, healthy, changed), layout.has(sector)
   require every other in changed { other.row != sector.row or other == sector }
   claim row_adds_up(layout, group, sector.row, 0, layout.sector_size)
     == is_same_sector(layout, group, healthy, sector)
@@ -204,7 +204,7 @@ proof fn set_that_fits_explains(
   claim is_explanation(layout, group, lost, wrong)
 
   prove every healthy: List<u8> {
-    if is_damaged(layout, group, healthy, lost + wrong) {
+    if has_survivors_of(layout, group, healthy, lost + wrong) {
       is_explanation(layout, group, lost, wrong)
     }
   } by {

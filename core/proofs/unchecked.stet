@@ -61,7 +61,7 @@ pub proof fn Erasures.change_goes_unnoticed(
 ) {
   require @is_set_of(lost), @layout.has(sector), @is_unchecked_row(sector.row)
   require group.size == @layout.group_size(),
-    format.is_damaged(@layout, group, healthy, lost + [sector])
+    format.has_survivors_of(@layout, group, healthy, lost + [sector])
   claim is_clean(@layout, group, lost)
 
   prove every i in 0..@layout.sector_size, row in 0..@layout.rows {
@@ -96,8 +96,8 @@ pub proof fn Erasures.cannot_hide(
     is_wrong_in(@layout, group, healthy, lost, [sector])
   claim not is_clean(@layout, group, lost)
 
-  prove every other: List<u8> { not format.is_damaged(@layout, group, other, lost) } by {
-    if format.is_damaged(@layout, group, other, lost) {
+  prove every other: List<u8> { not format.has_survivors_of(@layout, group, other, lost) } by {
+    if format.has_survivors_of(@layout, group, other, lost) {
       @others_determine(healthy, other, sector, lost)
     }
   }
