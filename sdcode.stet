@@ -17,7 +17,7 @@ import ./core/coefficients { Verified }
 import ./core/format {
   holds, has_survivors_of, is_reencoded, is_same_except, is_same_in, is_same_sector, is_sound,
 }
-import ./core/kernels
+import ./core/kernels/restoring
 import ./core/layout
 import ./core/plan
 import ./core/problems {
@@ -302,12 +302,12 @@ pub fn Code.repair_row(self, edit row: [u8], lost_drive: Int) fails BadArgument 
 
   // The lost sector becomes the XOR of the others, which don't change.
   claim if succeeds {
-    kernels.is_restored(@layout, row, old row, lost_drive, @layout.sector_size)
+    restoring.is_restored(@layout, row, old row, lost_drive, @layout.sector_size)
   }
 
   check_size(row, @layout.row_size())
   if not (0 <= lost_drive < @layout.drives) { fail :no_such_drive(lost_drive) }
-  kernels.restore_parity(@layout, edit row, lost_drive)
+  restoring.restore_parity(@layout, edit row, lost_drive)
 }
 
 // Says whether the survivors are those of a sound group, and if not, which of them are wrong. It

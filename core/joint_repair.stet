@@ -3,7 +3,8 @@
 part proofs/joint_repair
 
 import ./format { byte, is_row_of, is_same_sector }
-import ./kernels { Term }
+import ./kernels/multipliers { Term }
+import ./kernels/summing
 import ./layout { Layout, Position }
 import ./sectors
 import ./solver { Solver }
@@ -111,7 +112,7 @@ fn JointRepair.sum_row(
   (start, end) = (row * layout.row_size(), (row + 1) * layout.row_size())
   proof format.row_is_a_range(layout, group, row)
   proof terms_add_up(@solver, row, @survivors[row], group[start..end], before)
-  kernels.sum_row(edit group[start..end], @survivors[row], @target(row), edit first, edit second)
+  summing.sum_row(edit group[start..end], @survivors[row], @target(row), edit first, edit second)
 
   proof if @solver.anchor(row) is some(anchor) {
     format.one_sector_changed(layout, group, old group, anchor)

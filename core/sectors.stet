@@ -2,7 +2,8 @@
 
 import ./field { times }
 import ./format { byte, holds_in_order, is_from_own_row, is_same_except, rest_of_row }
-import ./kernels
+import ./kernels/buffers
+import ./kernels/restoring
 import ./layout { Layout, Position, is_rising }
 
 pub fn write(layout: Layout, edit group: [u8], sector: Position, contents: [u8]) {
@@ -21,7 +22,7 @@ pub fn add(layout: Layout, edit group: [u8], sector: Position, change: [u8]) {
     byte(layout, group, sector, i) == byte(layout, old group, sector, i) ^ change[i]
   }
 
-  kernels.add(edit group[layout.offset(sector)..layout.end(sector)], change)
+  buffers.add(edit group[layout.offset(sector)..layout.end(sector)], change)
   proof format.one_sector_changed(layout, group, old group, sector)
 }
 
@@ -32,7 +33,7 @@ pub fn add_multiple(layout: Layout, edit group: [u8], sector: Position, change: 
     byte(layout, group, sector, i) == byte(layout, old group, sector, i) ^ times(factor, change[i])
   }
 
-  kernels.add_multiple(edit group[layout.offset(sector)..layout.end(sector)], change, factor)
+  buffers.add_multiple(edit group[layout.offset(sector)..layout.end(sector)], change, factor)
   proof format.one_sector_changed(layout, group, old group, sector)
 }
 
@@ -43,7 +44,7 @@ pub fn restore(layout: Layout, edit group: [u8], sector: Position) {
   claim is_from_own_row(layout, group, old group, sector)
 
   (start, end) = (sector.row * layout.row_size(), (sector.row + 1) * layout.row_size())
-  kernels.restore_parity(layout, edit group[start..end], sector.drive)
+  restoring.restore_parity(layout, edit group[start..end], sector.drive)
   proof row_was_restored(layout, group, old group, sector)
 }
 
@@ -54,7 +55,7 @@ pub proof fn row_was_restored(layout: Layout, group: [u8], before: [u8], sector:
 
   require group.size == layout.group_size(), layout.has(sector)
   require format.is_same_outside(group, before, start, end)
-  require kernels.is_restored(
+  require restoring.is_restored(
     layout,
     group[start..end],
     before[start..end],

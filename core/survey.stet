@@ -6,7 +6,8 @@ import ./coefficients { Verified }
 import ./erasures { Erasures }
 import ./field
 import ./format { row_adds_up }
-import ./kernels { Strip }
+import ./kernels/buffers
+import ./kernels/checking { Strip }
 import ./layout { Layout }
 import ./pair { Pair }
 
@@ -77,9 +78,9 @@ pub fn Surveyor.survey(self, group: [u8], erasures: Erasures, start: Size, end: 
 
     if erasures.is_unchecked_row(row) { continue }
     strip = Strip { layout: @layout, group, row, start, weights, base: erasures.base(row) }
-    has_parity = kernels.check_strip(strip, edit first, edit second)
-    proof strip_has_parity(strip, end)
-    if not has_parity and erasures.anchors[row] is none { bad_rows.push(row) }
+    adds_up = checking.check_strip(strip, edit first, edit second)
+    proof strip_adds_up(strip, end)
+    if not adds_up and erasures.anchors[row] is none { bad_rows.push(row) }
   }
 
   spec sums = second
@@ -121,13 +122,13 @@ fn can_cancel(erasures: Erasures, first: [u8], edit second: [u8]) -> Bool {
   claim result == can_cancel_each(erasures, first, old second)
 
   match erasures.extras {
-    [] => kernels.is_zero(first) and kernels.is_zero(second)
+    [] => buffers.is_zero(first) and buffers.is_zero(second)
     [extra] => {
       // Whatever the extra holds, it adds to the two sums in the same ratio.
       proof erasures.extra_counts(extra)
       own = erasures.reduced(extra)
-      kernels.add_multiple(edit second, first, field.divide(own.second, own.first))
-      kernels.is_zero(second)
+      buffers.add_multiple(edit second, first, field.divide(own.second, own.first))
+      buffers.is_zero(second)
     }
     else => true
   }

@@ -7,7 +7,7 @@ part proofs/update
 import ./coefficients { Verified }
 import ./field
 import ./format { byte, holds, is_reencoded, is_same_except, is_same_sector }
-import ./kernels
+import ./kernels/buffers
 import ./layout { Layout, Position, in_order, is_rising }
 import ./sectors
 import ./solver { Solver }
@@ -35,7 +35,7 @@ pub fn Updater.apply(self, edit group: [u8], target: Position, contents: [u8]) {
   patches = @patches(target)
   var change = copy contents
   proof format.sector_is_a_range(@layout, group, target)
-  kernels.add(edit change, group[@layout.offset(target)..@layout.end(target)])
+  buffers.add(edit change, group[@layout.offset(target)..@layout.end(target)])
   sectors.write(@layout, edit group, target, contents)
   patch_all(@layout, edit group, patches, change)
 

@@ -6,7 +6,7 @@ spec fn fits_row(solver: Solver, row: Int, terms: [Term]) -> Bool {
   require 0 <= row < solver.layout.rows
 
   layout = solver.layout
-  kernels.are_placed(terms, anchor_offset(solver, row), layout.sector_size, layout.row_size())
+  summing.are_placed(terms, anchor_offset(solver, row), layout.sector_size, layout.row_size())
 }
 
 // Whether there's a term for each survivor among the row's first `count` sectors, and no other.
@@ -62,8 +62,8 @@ proof fn terms_add_up(solver: Solver, row: Int, terms: [Term], bytes: [u8], grou
   require are_survivors(solver, row, terms, drives), is_row_of(solver.layout, bytes, group, row)
 
   claim every i in 0..solver.layout.sector_size {
-    kernels.parity_of(terms, bytes, i) == solver.row_parity(group, row, i, drives)
-      and kernels.sums_of(terms, bytes, i) == solver.row_share(group, row, i, drives)
+    summing.parity_of(terms, bytes, i) == solver.row_parity(group, row, i, drives)
+      and summing.sums_of(terms, bytes, i) == solver.row_share(group, row, i, drives)
   } by {
     first_terms_add_up(solver, row, terms, bytes, group, i, drives)
   }
@@ -82,8 +82,8 @@ proof fn first_terms_add_up(
   require 0 <= i < solver.layout.sector_size
   require are_survivors(solver, row, terms, count), is_row_of(solver.layout, bytes, group, row)
   decreases count
-  claim kernels.parity_of(terms, bytes, i) == solver.row_parity(group, row, i, count)
-  claim kernels.sums_of(terms, bytes, i) == solver.row_share(group, row, i, count)
+  claim summing.parity_of(terms, bytes, i) == solver.row_parity(group, row, i, count)
+  claim summing.sums_of(terms, bytes, i) == solver.row_share(group, row, i, count)
 
   if count > 0 {
     sector = Position { row, drive: count - 1 }

@@ -24,8 +24,8 @@ spec fn can_cancel_each(erasures: Erasures, first: [u8], second: [u8]) -> Bool {
   }
 }
 
-proof fn strip_has_parity(strip: Strip, end: Int) {
-  claim strip.has_parity(end - strip.start)
+proof fn strip_adds_up(strip: Strip, end: Int) {
+  claim strip.adds_up(end - strip.start)
     == row_adds_up(strip.layout, strip.group, strip.row, strip.start, end)
 }
 
