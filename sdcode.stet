@@ -13,7 +13,7 @@ pub module
 // with a line to itself. test/importers.sh fails if a guard is left.
 must not panic
 
-import ./core/coefficients { Verified }
+import ./core/coefficients { Coefficients, verify_layout }
 import ./core/format {
   holds, has_survivors_of, is_reencoded, is_same_except, is_same_in, is_same_sector, is_sound,
 }
@@ -26,7 +26,6 @@ import ./core/problems {
 import ./core/scrub
 import ./core/sectors
 import ./core/solver
-import ./core/survey { Surveyor }
 import ./core/triage
 import ./core/update { Updater }
 import ./core/verdicts { is_wrong_in }
@@ -49,15 +48,10 @@ pub type Damaged = problems.Damaged
 // The code for one layout. Make it once, and use it for every group.
 pub type Code {
   pub readonly layout: Layout,
-  verified: Verified,
+  coefficients: Coefficients,
   encoder: Plan,
   updater: Updater,
-  surveyor: Surveyor,
-}
-  where verified.layout == layout
-    and encoder.layout == layout
-    and updater.layout == layout
-    and surveyor.layout == layout
+} where coefficients.layout == layout and encoder.layout == layout and updater.layout == layout
   claim plan.is_encoder(@encoder)
 
 // `drives` includes the one that holds parity. Rounded up to a power of two and multiplied by
@@ -68,21 +62,19 @@ pub fn Code.new(drives: Int, rows: Int, sector_size: Int) -> Code fails BadLayou
   claim if succeeds { result.layout == Layout.new(drives, rows, sector_size) }
 
   // A layout is never used until its coefficients have been verified.
-  claim before plan.for_loss(used, _) { coefficients.verify_layout(used.layout) returned some(_) }
-  claim before Updater.new(used) { coefficients.verify_layout(used.layout) returned some(_) }
-  claim before Surveyor.new(used) { coefficients.verify_layout(used.layout) returned some(_) }
+  claim before plan.for_loss(used, _) { verify_layout(used.layout) returned some(_) }
+  claim before Updater.new(used) { verify_layout(used.layout) returned some(_) }
 
   shape = Layout.new(drives, rows, sector_size)
 
   // It's proved that no layout is refused here, but an importer would count `never` as a panic.
-  verified = coefficients.verify_layout(shape) else fail :too_many_rows(shape.rows - 1)
+  coefficients = verify_layout(shape) else fail :too_many_rows(shape.rows - 1)
 
   Code {
     layout: shape,
-    verified,
-    encoder: plan.for_checks(verified),
-    updater: Updater.new(verified),
-    surveyor: Surveyor.new(verified),
+    encoder: plan.for_checks(coefficients),
+    updater: Updater.new(coefficients),
+    coefficients,
   }
 }
 
@@ -230,7 +222,7 @@ pub fn Code.plan_repair(self, lost: [Position]) -> Plan fails BadArgument {
     solver.is_beyond_recovery(@layout, sector, lost)
   }
 
-  plan.for_loss(@verified, loss)
+  plan.for_loss(@coefficients, loss)
 }
 
 // Plans a repair of just the sectors that are both lost and wanted, and leaves the other lost ones
@@ -288,7 +280,7 @@ pub fn Code.plan_partial_repair(self, lost: [Position], wanted: [Position]) -> P
     solver.is_beyond_recovery(@layout, sector, lost)
   }
 
-  plan.for_wanted(@verified, loss, wanted)
+  plan.for_wanted(@coefficients, loss, wanted)
 }
 
 // Rebuilds the only lost sector of a row. It takes just that row, and works for any row of a group.
@@ -345,7 +337,7 @@ pub fn Code.scrub(self, group: [u8], lost: [Position]) -> Scrub fails BadArgumen
 
   for sector in lost { check_sector(@layout, sector) }
   check_size(group, @layout.group_size())
-  scrub.scrub(@surveyor, group, lost)
+  scrub.scrub(@coefficients, group, lost)
 }
 
 // Scrubs the group, and rebuilds the wrong sectors along with the lost ones. A clean group is just

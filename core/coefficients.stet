@@ -25,7 +25,7 @@ pub fn of(layout: Layout, position: Position) -> Pair {
 }
 
 // Every sector's coefficients, row by row.
-pub fn table_of(layout: Layout) -> List<List<Pair>> {
+fn table_of(layout: Layout) -> List<List<Pair>> {
   claim is_table_of(layout, result)
   claim result.size == layout.rows, result.all(pairs => pairs.size == layout.drives)
 
@@ -34,7 +34,7 @@ pub fn table_of(layout: Layout) -> List<List<Pair>> {
   })
 }
 
-pub spec fn is_table_of(layout: Layout, table: [List<Pair>]) -> Bool {
+spec fn is_table_of(layout: Layout, table: [List<Pair>]) -> Bool {
   table.size == layout.rows and every row, pairs in table {
     pairs.size == layout.drives and every drive, own in pairs { own == weights(layout, row, drive) }
   }
@@ -75,14 +75,16 @@ pub spec fn is_solvable(layout: Layout) -> Bool {
     }
 }
 
-// A layout whose coefficients have been verified. Only `verify_layout` makes one.
+// A layout's coefficients, which have been verified. Only `verify_layout` makes these.
 //
 // Functions take this in place of a `proved require`. If one with such a line builds a value whose
 // type has claims, a program that only reaches it from a claim can't be released.
-pub type Verified { pub readonly layout: Layout }
+pub type Coefficients { pub readonly layout: Layout, pub readonly table: List<List<Pair>> }
+  where table.size == layout.rows and table.all(pairs => pairs.size == layout.drives)
+  claim is_table_of(@layout, @table)
   claim is_solvable(@layout)
 
-pub fn verify_layout(layout: Layout) -> Verified? {
+pub fn verify_layout(layout: Layout) -> Coefficients? {
   claim any verify(table) returned verdict {
     is_table_of(layout, table) and (result is not none) == verdict
   }
@@ -96,7 +98,7 @@ pub fn verify_layout(layout: Layout) -> Verified? {
   proof formula_has_distinct_slopes(layout, table)
   if not verify(table) { return none }
   proof distinct_slopes_are_solvable(layout, table)
-  Verified { layout }
+  Coefficients { layout, table }
 }
 
 // Whether these coefficients can recover any one sector in every row, and any two more.

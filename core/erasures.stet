@@ -7,7 +7,7 @@
 
 part proofs/erasures, proofs/cleanness, proofs/unchecked
 
-import ./coefficients { Link, Verified, is_solvable }
+import ./coefficients { Link, Coefficients, is_solvable }
 import ./field { times }
 import ./format { added, byte, change_in, is_clean, is_same_except, is_sound, row_sum }
 import ./layout { Layout, Position, global_check_count, is_rising }
@@ -38,12 +38,12 @@ pub type Erasures {
 const sector_numbers = 256 * 256
 
 // `sectors` may be in any order, and have repeats.
-pub fn Erasures.new(verified: Verified, sectors: [Position]) -> Erasures {
-  require verified.layout.has_all(sectors)
-  claim result.layout == verified.layout
+pub fn Erasures.new(coefficients: Coefficients, sectors: [Position]) -> Erasures {
+  require coefficients.layout.has_all(sectors)
+  claim result.layout == coefficients.layout
   claim result.is_set_of(sectors)
 
-  layout = verified.layout
+  layout = coefficients.layout
   var erasures = Erasures { layout, anchors: List.filled(layout.rows, none), extras: [] }
   for sector in sectors { erasures.add(sector) }
   erasures

@@ -1,6 +1,6 @@
 import ../unit_tests/groups { at, sound }
 import ../unit_tests/plain
-import ./coefficients
+import ./coefficients { verify_layout }
 import ./triage
 
 test "any of the lost sectors can be left as they are, and the others still come back" {
@@ -11,7 +11,7 @@ test "any of the lost sectors can be left as they are, and the others still come
   var group = copy sound, expected = copy sound
   for sector in lost { group[layout.offset(sector)] = 99 }
   for sector in unwanted { expected[layout.offset(sector)] = 99 }
-  verified = try coefficients.verify_layout(layout)
-  JointRepair.new(Solver.new(verified, triage.triage(lost)), unwanted).apply(edit group)
+  coefficients = try verify_layout(layout)
+  JointRepair.new(Solver.new(coefficients, triage.triage(lost)), unwanted).apply(edit group)
   expect group == expected
 }

@@ -2,7 +2,7 @@
 
 part proofs/plan
 
-import ./coefficients { Verified }
+import ./coefficients { Coefficients }
 import ./format { is_from_own_row, is_same_except, is_same_in, is_sound, rest_of_row }
 import ./joint_repair { JointRepair }
 import ./layout { Layout, Position, is_rising }
@@ -76,9 +76,9 @@ pub spec fn reads_what_it_needs(plan: Plan, lost: [Position]) -> Bool {
 }
 
 // This isn't a method, so that the package's users can't reach it.
-pub fn for_loss(verified: Verified, take loss: Triage) -> Plan {
-  require verified.layout.has_all(loss.rebuilt), verified.layout.has_all(loss.unrecoverable)
-  claim result.layout == verified.layout
+pub fn for_loss(coefficients: Coefficients, take loss: Triage) -> Plan {
+  require coefficients.layout.has_all(loss.rebuilt), coefficients.layout.has_all(loss.unrecoverable)
+  claim result.layout == coefficients.layout
   claim result.rebuilt == loss.rebuilt and result.unrecoverable == loss.unrecoverable
   claim if result.joint is some(joint) {
     joint.solver.extras == loss.extras and joint.unwanted.is_empty()
@@ -86,11 +86,11 @@ pub fn for_loss(verified: Verified, take loss: Triage) -> Plan {
     loss.extras.is_empty()
   }
 
-  layout = verified.layout
+  layout = coefficients.layout
   joint = if loss.extras.is_empty() {
     none
   } else {
-    JointRepair.new(Solver.new(verified, loss), [])
+    JointRepair.new(Solver.new(coefficients, loss), [])
   }
 
   Plan {
@@ -103,9 +103,9 @@ pub fn for_loss(verified: Verified, take loss: Triage) -> Plan {
 }
 
 // Rebuilds and reports only the wanted sectors of a loss.
-pub fn for_wanted(verified: Verified, loss: Triage, wanted: [Position]) -> Plan {
-  require verified.layout.has_all(loss.rebuilt), verified.layout.has_all(loss.unrecoverable)
-  claim result.layout == verified.layout
+pub fn for_wanted(coefficients: Coefficients, loss: Triage, wanted: [Position]) -> Plan {
+  require coefficients.layout.has_all(loss.rebuilt), coefficients.layout.has_all(loss.unrecoverable)
+  claim result.layout == coefficients.layout
   claim every sector: Position {
     result.rebuilt.has(sector) == (loss.rebuilt.has(sector) and wanted.has(sector))
   }
@@ -118,25 +118,25 @@ pub fn for_wanted(verified: Verified, loss: Triage, wanted: [Position]) -> Plan 
     if loss.is_of(lost) { reads_what_it_needs(result, lost) }
   }
 
-  if loss.narrowed(wanted) is some(easy) { return for_loss(verified, easy) }
+  if loss.narrowed(wanted) is some(easy) { return for_loss(coefficients, easy) }
 
   // Its own row can't give back one of these sectors, but it isn't beyond recovery.
-  layout = verified.layout
+  layout = coefficients.layout
   unwanted = loss.rebuilt.filter(sector => not wanted.has(sector))
   Plan {
     layout,
     rebuilt: loss.rebuilt.filter(sector => wanted.has(sector)),
     unrecoverable: [],
     reads: sectors_to_read(layout, loss),
-    joint: JointRepair.new(Solver.new(verified, loss), unwanted),
+    joint: JointRepair.new(Solver.new(coefficients, loss), unwanted),
   }
 }
 
-pub fn for_checks(verified: Verified) -> Plan {
-  claim result.layout == verified.layout
+pub fn for_checks(coefficients: Coefficients) -> Plan {
+  claim result.layout == coefficients.layout
   claim is_encoder(result)
 
-  for_loss(verified, triage.of_checks(verified.layout))
+  for_loss(coefficients, triage.of_checks(coefficients.layout))
 }
 
 pub spec fn is_encoder(plan: Plan) -> Bool {

@@ -3,11 +3,12 @@
 
 part proofs/scrub, proofs/healing, proofs/blame
 
+import ./coefficients { Coefficients }
 import ./erasures { Erasures }
 import ./format { is_clean, has_survivors_of, is_same_sector, is_sound, row_adds_up }
 import ./layout { Layout, Position, is_rising }
 import ./plan { is_one_per_row }
-import ./survey { Surveyor, are_bad_rows, are_rising }
+import ./survey { are_bad_rows, are_rising, find_misfit, fits, take_survey }
 import ./verdicts { Scrub, Verdict, is_explanation, is_only_explanation, is_wrong_in }
 
 // Whether a scrub is fair about mild damage, and finds a lone wrong sector if no row lost two.
@@ -24,21 +25,25 @@ pub spec fn is_trustworthy(layout: Layout, group: [u8], lost: [Position], found:
     }
 }
 
-pub fn scrub(surveyor: Surveyor, group: [u8], lost: [Position]) -> Scrub {
-  require group.size == surveyor.layout.group_size(), surveyor.layout.has_all(lost)
-  claim surveyor.layout.has_all(result.unchecked)
-  claim if result.verdict is :located(wrong) { surveyor.layout.has_all(wrong) }
-  claim verdicts.is_right_verdict(surveyor.layout, group, lost, result.verdict)
-  claim verdicts.lists_the_unchecked(surveyor.layout, result.unchecked, lost)
+pub fn scrub(coefficients: Coefficients, group: [u8], lost: [Position]) -> Scrub {
+  require group.size == coefficients.layout.group_size(), coefficients.layout.has_all(lost)
+  claim coefficients.layout.has_all(result.unchecked)
+  claim if result.verdict is :located(wrong) { coefficients.layout.has_all(wrong) }
+  claim verdicts.is_right_verdict(coefficients.layout, group, lost, result.verdict)
+  claim verdicts.lists_the_unchecked(coefficients.layout, result.unchecked, lost)
   claim if result.verdict is :located(wrong) {
-    is_clean(surveyor.layout, group, lost + wrong)
-      and format.is_recoverable(surveyor.layout, lost + wrong)
+    is_clean(coefficients.layout, group, lost + wrong)
+      and format.is_recoverable(coefficients.layout, lost + wrong)
   }
 
-  claim is_trustworthy(surveyor.layout, group, lost, result)
+  claim is_trustworthy(coefficients.layout, group, lost, result)
 
-  erasures = Erasures.new(surveyor.verified, lost)
-  found = Scrub { verdict: judge(surveyor, group, lost, erasures), unchecked: erasures.unchecked() }
+  erasures = Erasures.new(coefficients, lost)
+  found = Scrub {
+    verdict: judge(coefficients, group, lost, erasures),
+    unchecked: erasures.unchecked(),
+  }
+
   proof {
     erasures.unchecked_is_exact(found.unchecked, lost)
     if found.verdict is :located(wrong) { located_is_recoverable(erasures, group, lost, wrong) }
@@ -48,19 +53,19 @@ pub fn scrub(surveyor: Surveyor, group: [u8], lost: [Position]) -> Scrub {
   found
 }
 
-fn judge(surveyor: Surveyor, group: [u8], lost: [Position], erasures: Erasures) -> Verdict {
-  require group.size == surveyor.layout.group_size(), surveyor.layout.has_all(lost)
-  require erasures.layout == surveyor.layout
+fn judge(coefficients: Coefficients, group: [u8], lost: [Position], erasures: Erasures) -> Verdict {
+  require group.size == coefficients.layout.group_size(), coefficients.layout.has_all(lost)
+  require erasures.layout == coefficients.layout
   proved require erasures.is_set_of(lost)
-  claim if result is :located(wrong) { surveyor.layout.has_all(wrong) }
-  claim verdicts.is_right_verdict(surveyor.layout, group, lost, result)
+  claim if result is :located(wrong) { coefficients.layout.has_all(wrong) }
+  claim verdicts.is_right_verdict(coefficients.layout, group, lost, result)
 
-  survey = surveyor.survey(group, erasures, 0, surveyor.layout.sector_size)
+  survey = take_survey(coefficients, group, erasures, 0, coefficients.layout.sector_size)
   proof erasures.fitting_is_being_clean(group, lost)
   if survey.is_clean() { return :clean }
 
   suspects = if lost.is_empty() {
-    one_in_each_row(surveyor.layout, survey.bad_rows)
+    one_in_each_row(coefficients.layout, survey.bad_rows)
   } else {
     each_survivor(erasures)
   }
@@ -71,7 +76,11 @@ fn judge(surveyor: Surveyor, group: [u8], lost: [Position], erasures: Erasures) 
     survivors_give_explanations(erasures, group, lost, suspects)
   }
 
-  if only_fit(surveyor, group, lost, suspects) is some(wrong) { :located(wrong) } else { :damaged }
+  if only_fit(coefficients, group, lost, suspects) is some(wrong) {
+    :located(wrong)
+  } else {
+    :damaged
+  }
 }
 
 // A set that could be the wrong sectors. A plain list would leave a guard on its positions.
@@ -124,27 +133,29 @@ fn each_drive(layout: Layout, rows: [Int]) -> List<Suspect> {
 
 // The one set that fits. This is none if no set does, or several do.
 fn only_fit(
-  surveyor: Surveyor,
+  coefficients: Coefficients,
   group: [u8],
   lost: [Position],
   suspects: [Suspect],
 ) -> List<Position>? {
   // As a `proved require`, this would keep an importer from showing that a scrub returns.
-  spec is_complete = has_explanations(suspects, surveyor.layout, group, lost)
+  spec is_complete = has_explanations(suspects, coefficients.layout, group, lost)
 
-  require group.size == surveyor.layout.group_size(), surveyor.layout.has_all(lost)
-  require suspects.all(suspect => suspect.layout == surveyor.layout)
-  claim if result is some(wrong) { surveyor.layout.has_all(wrong) }
+  require group.size == coefficients.layout.group_size(), coefficients.layout.has_all(lost)
+  require suspects.all(suspect => suspect.layout == coefficients.layout)
+  claim if result is some(wrong) { coefficients.layout.has_all(wrong) }
   claim if is_complete and result is some(wrong) {
-    is_only_explanation(surveyor.layout, group, lost, wrong)
+    is_only_explanation(coefficients.layout, group, lost, wrong)
   }
 
   claim if is_complete and result is none {
-    every wrong: List<Position> { not is_only_explanation(surveyor.layout, group, lost, wrong) }
+    every wrong: List<Position> {
+      not is_only_explanation(coefficients.layout, group, lost, wrong)
+    }
   }
 
-  layout = surveyor.layout
-  only_lost = Erasures.new(surveyor.verified, lost)
+  layout = coefficients.layout
+  only_lost = Erasures.new(coefficients, lost)
 
   // There can be thousands of sets. A byte that rules one out rules out most of the others, so
   // trying those bytes first leaves only a few passes over the whole group.
@@ -160,8 +171,8 @@ fn only_fit(
 
     erasures = only_lost.along_with(suspect.sectors)
     proof erasures.fitting_is_being_clean(group, lost + suspect.sectors)
-    if telling_bytes.any(i => not surveyor.fits(group, erasures, i, i + 1)) { continue }
-    if surveyor.find_misfit(group, erasures) is some(i) {
+    if telling_bytes.any(i => not fits(coefficients, group, erasures, i, i + 1)) { continue }
+    if find_misfit(coefficients, group, erasures) is some(i) {
       telling_bytes.push(i)
       continue
     }

@@ -6,7 +6,7 @@
 
 part proofs/solver, proofs/recovery, proofs/linearity, proofs/exactness
 
-import ./coefficients { Link, Verified, is_solvable }
+import ./coefficients { Link, Coefficients, is_solvable }
 import ./field
 import ./format { byte, row_sum }
 import ./layout { Layout, Position }
@@ -28,23 +28,33 @@ pub type Solver {
   claim @extras.size == 1 or (@extras.size == 2 and @extras[0] != @extras[1])
   claim every extra in @extras { @anchors[extra.row] != extra }
 
-pub fn Solver.new(verified: Verified, loss: Triage) -> Solver {
-  require verified.layout.has_all(loss.rebuilt), loss.extras.size > 0
-  claim result.layout == verified.layout and result.extras == loss.extras
+pub fn Solver.new(coefficients: Coefficients, loss: Triage) -> Solver {
+  require coefficients.layout.has_all(loss.rebuilt), loss.extras.size > 0
+  claim result.layout == coefficients.layout and result.extras == loss.extras
   claim every sector: Position { result.is_lost(sector) == loss.rebuilt.has(sector) }
 
-  Solver { layout: verified.layout, anchors: loss.anchors(verified.layout), extras: loss.extras }
+  Solver {
+    layout: coefficients.layout,
+    anchors: loss.anchors(coefficients.layout),
+    extras: loss.extras,
+  }
 }
 
 // This doesn't call `new`, as only the claims know that the checks have extras, and an importer
 // would count its `require` as a panic.
-pub fn Solver.for_checks(verified: Verified) -> Solver {
-  claim result.layout == verified.layout
+pub fn Solver.for_checks(coefficients: Coefficients) -> Solver {
+  claim result.layout == coefficients.layout
   claim result.extras.size == 2
-  claim every sector: Position { result.is_lost(sector) == verified.layout.is_check(sector) }
+  claim every sector: Position {
+    result.is_lost(sector) == coefficients.layout.is_check(sector)
+  }
 
-  loss = triage.of_checks(verified.layout)
-  Solver { layout: verified.layout, anchors: loss.anchors(verified.layout), extras: loss.extras }
+  loss = triage.of_checks(coefficients.layout)
+  Solver {
+    layout: coefficients.layout,
+    anchors: loss.anchors(coefficients.layout),
+    extras: loss.extras,
+  }
 }
 
 pub fn Solver.is_lost(self, sector: Position) -> Bool {

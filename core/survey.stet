@@ -2,30 +2,13 @@
 
 part proofs/survey
 
-import ./coefficients { Verified }
+import ./coefficients { Coefficients }
 import ./erasures { Erasures }
 import ./field
 import ./format { row_adds_up }
 import ./kernels/buffers
 import ./kernels/checking { Strip }
-import ./layout { Layout }
 import ./pair { Pair }
-
-pub type Surveyor {
-  pub readonly layout: Layout,
-  pub readonly verified: Verified,
-  weights: List<List<Pair>>,
-}
-  where verified.layout == layout
-    and weights.size == layout.rows
-    and weights.all(pairs => pairs.size == layout.drives)
-  claim coefficients.is_table_of(@layout, @weights)
-
-pub fn Surveyor.new(verified: Verified) -> Surveyor {
-  claim result.layout == verified.layout
-
-  Surveyor { layout: verified.layout, verified, weights: coefficients.table_of(verified.layout) }
-}
 
 pub data Survey {
   // The rows that have no erased sector, and don't add up to zero.
@@ -62,22 +45,28 @@ pub spec fn are_bad_rows(
 }
 
 // Looks at the bytes from `start` to `end` of every sector.
-pub fn Surveyor.survey(self, group: [u8], erasures: Erasures, start: Size, end: Size) -> Survey {
-  require group.size == @layout.group_size(), erasures.layout == @layout
-  require start <= end <= @layout.sector_size
-  claim result.bad_rows.all(row => 0 <= row < @layout.rows)
-  claim are_bad_rows(result.bad_rows, erasures, group, start, end, @layout.rows)
+pub fn take_survey(
+  coefficients: Coefficients,
+  group: [u8],
+  erasures: Erasures,
+  start: Size,
+  end: Size,
+) -> Survey {
+  require group.size == erasures.layout.group_size(), erasures.layout == coefficients.layout
+  require start <= end <= erasures.layout.sector_size
+  claim result.bad_rows.all(row => 0 <= row < erasures.layout.rows)
+  claim are_bad_rows(result.bad_rows, erasures, group, start, end, erasures.layout.rows)
   claim result.is_clean() == erasures.fits(group, start, end)
 
   var first = List.filled(end - start, u8(0))
   var second = List.filled(end - start, u8(0))
   var bad_rows = List<Int>()
-  for row, weights in @weights {
+  for row, weights in coefficients.table {
     invariant are_bad_rows(bad_rows, erasures, group, start, end, row)
     invariant erasures.extras.size >= 2 or has_residues(first, second, erasures, group, start, row)
 
     if erasures.is_unchecked_row(row) { continue }
-    strip = Strip { layout: @layout, group, row, start, weights, base: erasures.base(row) }
+    strip = Strip { layout: erasures.layout, group, row, start, weights, base: erasures.base(row) }
     adds_up = checking.check_strip(strip, edit first, edit second)
     proof strip_adds_up(strip, end)
     if not adds_up and erasures.anchors[row] is none { bad_rows.push(row) }
@@ -90,27 +79,33 @@ pub fn Surveyor.survey(self, group: [u8], erasures: Erasures, start: Size, end: 
 }
 
 // Whether the group is clean in the bytes from `start` to `end` of its sectors.
-pub fn Surveyor.fits(self, group: [u8], erasures: Erasures, start: Size, end: Size) -> Bool {
-  require group.size == @layout.group_size(), erasures.layout == @layout
-  require start <= end <= @layout.sector_size
+pub fn fits(
+  coefficients: Coefficients,
+  group: [u8],
+  erasures: Erasures,
+  start: Size,
+  end: Size,
+) -> Bool {
+  require group.size == erasures.layout.group_size(), erasures.layout == coefficients.layout
+  require start <= end <= erasures.layout.sector_size
   claim result == erasures.fits(group, start, end)
 
-  @survey(group, erasures, start, end).is_clean()
+  take_survey(coefficients, group, erasures, start, end).is_clean()
 }
 
 // A byte of the sectors in which the group isn't clean, if there is one.
-pub fn Surveyor.find_misfit(self, group: [u8], erasures: Erasures) -> Size? {
-  require group.size == @layout.group_size(), erasures.layout == @layout
-  claim if result is some(i) { i < @layout.sector_size }
-  claim (result is none) == erasures.fits(group, 0, @layout.sector_size)
+pub fn find_misfit(coefficients: Coefficients, group: [u8], erasures: Erasures) -> Size? {
+  require group.size == erasures.layout.group_size(), erasures.layout == coefficients.layout
+  claim if result is some(i) { i < erasures.layout.sector_size }
+  claim (result is none) == erasures.fits(group, 0, erasures.layout.sector_size)
 
-  var start: Size = 0, end: Size = @layout.sector_size
-  if @fits(group, erasures, start, end) { return none }
+  var start: Size = 0, end: Size = erasures.layout.sector_size
+  if fits(coefficients, group, erasures, start, end) { return none }
   while end - start > 1 {
     decreases end - start
 
     middle = (start + end) / 2
-    if @fits(group, erasures, start, middle) { start = middle } else { end = middle }
+    if fits(coefficients, group, erasures, start, middle) { start = middle } else { end = middle }
   }
 
   start

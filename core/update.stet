@@ -4,7 +4,7 @@
 
 part proofs/update
 
-import ./coefficients { Verified }
+import ./coefficients { Coefficients }
 import ./field
 import ./format { byte, holds, is_reencoded, is_same_except, is_same_sector }
 import ./kernels/buffers
@@ -19,10 +19,10 @@ pub type Updater { pub readonly layout: Layout, solver: Solver } where solver.la
   claim @solver.extras.size == 2
   claim every sector: Position { @solver.is_lost(sector) == @layout.is_check(sector) }
 
-pub fn Updater.new(verified: Verified) -> Updater {
-  claim result.layout == verified.layout
+pub fn Updater.new(coefficients: Coefficients) -> Updater {
+  claim result.layout == coefficients.layout
 
-  Updater { layout: verified.layout, solver: Solver.for_checks(verified) }
+  Updater { layout: coefficients.layout, solver: Solver.for_checks(coefficients) }
 }
 
 pub fn Updater.apply(self, edit group: [u8], target: Position, contents: [u8]) {
