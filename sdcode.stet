@@ -222,6 +222,8 @@ pub fn Code.plan_repair(self, lost: [Position]) -> Plan fails BadArgument {
     solver.is_beyond_recovery(@layout, sector, lost)
   }
 
+  prove every sector in loss.rebuilt { @layout.has(sector) }
+  prove every sector in loss.unrecoverable { @layout.has(sector) }
   plan.for_loss(@coefficients, loss)
 }
 

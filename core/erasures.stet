@@ -1,18 +1,18 @@
-// A set of sectors whose contents a scrub takes to be unknown: those that are lost, and those that
-// it suspects.
+// A set of sectors whose contents are taken to be unknown: those that are lost, and in a scrub
+// those that it suspects.
 //
-// As in a repair, one sector of a row is its anchor, and uses up the row's parity. Each of the
-// others is an extra, and uses up a global check. Only what's left over can show a wrong sector.
-// Unlike triage, this takes no sorting, which would cost more than scrubbing a small group does.
+// One of them in each row is that row's anchor, and uses up its parity. Each of the others is an
+// extra, and uses up a global check. Only what's left over can show a wrong sector.
 
 part proofs/erasures, proofs/cleanness, proofs/unchecked
 
-import ./coefficients { Link, Coefficients, is_solvable }
+import ./coefficients { Coefficients, Link, is_solvable }
 import ./field { times }
 import ./format { added, byte, change_in, is_clean, is_same_except, is_sound, row_sum }
 import ./layout { Layout, Position, global_check_count, is_rising }
 import ./pair { Pair }
 import ./plan
+import ./triage { Triage }
 import ./verdicts { is_wrong_in }
 
 pub type Erasures {
@@ -22,12 +22,12 @@ pub type Erasures {
 }
   where anchors.size == layout.rows
     and anchors.all(entry => if entry is some(anchor) { layout.has(anchor) })
-    and layout.has_all(extras)
+    and extras.all(extra => layout.has(extra) and anchors[extra.row] is not none)
   claim is_solvable(@layout)
   claim every row, entry in @anchors {
     if entry is some(anchor) { anchor.row == row }
   }
-  claim every extra in @extras { @anchors[extra.row] is some(anchor) and anchor != extra }
+  claim every extra in @extras { @anchors[extra.row] != extra }
   claim every j in 0..@extras.size {
     every i in 0..j { @extras[i] != @extras[j] }
   }
@@ -37,7 +37,8 @@ pub type Erasures {
 // Every sector of every layout has a number of its own below this.
 const sector_numbers = 256 * 256
 
-// `sectors` may be in any order, and have repeats.
+// `sectors` may be in any order, and have repeats. Unlike triage, this doesn't sort them, which
+// would cost more than scrubbing a small group does.
 pub fn Erasures.new(coefficients: Coefficients, sectors: [Position]) -> Erasures {
   require coefficients.layout.has_all(sectors)
   claim result.layout == coefficients.layout
@@ -49,10 +50,38 @@ pub fn Erasures.new(coefficients: Coefficients, sectors: [Position]) -> Erasures
   erasures
 }
 
+// The sectors that triage says to rebuild.
+pub fn Erasures.of_loss(coefficients: Coefficients, loss: Triage) -> Erasures {
+  require coefficients.layout.has_all(loss.rebuilt)
+  claim result.layout == coefficients.layout and result.extras == loss.extras
+  claim result.is_set_of(loss.rebuilt)
+
+  layout = coefficients.layout
+  Erasures { layout, anchors: loss.anchors(layout), extras: loss.extras }
+}
+
+// The check sectors, with each row's parity as its anchor.
+pub fn Erasures.of_checks(coefficients: Coefficients) -> Erasures {
+  claim result.layout == coefficients.layout
+  claim result.extras.size == 2
+  claim every sector: Position {
+    result.is_erased(sector) == coefficients.layout.is_check(sector)
+  }
+
+  layout = coefficients.layout
+  (first, second) = layout.global_check_positions()
+  anchors: List<Position?> =
+    List.filled_by(layout.rows, row => Position { row, drive: layout.drives - 1 })
+  Erasures { layout, anchors, extras: [first, second] }
+}
+
 pub fn Erasures.along_with(self, sectors: [Position]) -> Erasures {
   require @layout.has_all(sectors)
   claim result.layout == @layout
-  claim every sector: Position { result.has(sector) == (@has(sector) or sectors.has(sector)) }
+  claim every sector: Position {
+    result.is_erased(sector) == (@is_erased(sector) or sectors.has(sector))
+  }
+
   claim @extras.size <= result.extras.size <= @extras.size + sectors.size
 
   var erasures = copy self
@@ -63,19 +92,28 @@ pub fn Erasures.along_with(self, sectors: [Position]) -> Erasures {
 fn Erasures.add(edit self, sector: Position) {
   require @layout.has(sector)
   claim @layout == old @layout
-  claim every other: Position { @has(other) == (other == sector or (old self).has(other)) }
+  claim every other: Position {
+    @is_erased(other) == (other == sector or (old self).is_erased(other))
+  }
+
   claim old @extras.size <= @extras.size <= old @extras.size + 1
 
   if @anchors[sector.row] is none {
     @anchors[sector.row] = sector
-  } else if not @has(sector) {
+  } else if not @is_erased(sector) {
     @extras.push(sector)
     proof pigeonhole_in_range(@extras, extra => extra.row * 256 + extra.drive, 0, sector_numbers)
   }
 }
 
-pub fn Erasures.has(self, sector: Position) -> Bool {
+pub fn Erasures.is_erased(self, sector: Position) -> Bool {
   @layout.has(sector) and (@anchors[sector.row] == sector or @extras.has(sector))
+}
+
+pub fn Erasures.anchor_of_extra(self, extra: Position) -> Position {
+  require @extras.has(extra)
+
+  @anchors[extra.row] else never
 }
 
 // The coefficients of a row's anchor. Taking them from those of every sector in the row leaves the
@@ -108,17 +146,26 @@ pub fn Erasures.unchecked(self) -> List<Position> {
 
   // This is the usual case, and listing the positions would slow the scrub of a small group.
   if @extras.size < global_check_count { return [] }
-  @layout.positions().filter(sector => @is_unchecked_row(sector.row) and not @has(sector))
+  @layout.positions().filter(sector => @is_unchecked_row(sector.row) and not @is_erased(sector))
 }
 
 // The rest of this file is for claims. It says what's left to test, for byte `i` of each sector.
 
 pub spec fn Erasures.leaves_unchecked(self, sector: Position) -> Bool {
-  @layout.has(sector) and @is_unchecked_row(sector.row) and not @has(sector)
+  @layout.has(sector) and @is_unchecked_row(sector.row) and not @is_erased(sector)
 }
 
 pub spec fn Erasures.is_set_of(self, sectors: [Position]) -> Bool {
-  every sector: Position { @has(sector) == sectors.has(sector) }
+  every sector: Position { @is_erased(sector) == sectors.has(sector) }
+}
+
+// Whether two groups differ in byte `i` only where they're erased.
+pub spec fn Erasures.has_same_survivors(self, a: [u8], b: [u8], i: Int) -> Bool {
+  every sector: Position {
+    if @layout.has(sector) and not @is_erased(sector) {
+      byte(@layout, a, sector, i) == byte(@layout, b, sector, i)
+    }
+  }
 }
 
 // What the first `count` rows add to the global checks, with the anchors left out.

@@ -15,15 +15,13 @@ pub type JointRepair {
   pub readonly unwanted: List<Position>,
   survivors: List<List<Term>>,
 }
-  where solver.extras.size > 0
-    and survivors.size == solver.layout.rows
+  where survivors.size == solver.layout.rows
     and survivors.all(terms => are_in_row(solver.layout, terms))
   claim every row, terms in @survivors {
     fits_row(@solver, row, terms) and are_survivors(@solver, row, terms, @solver.layout.drives)
   }
 
 pub fn JointRepair.new(take solver: Solver, take unwanted: List<Position>) -> JointRepair {
-  require solver.extras.size > 0
   claim result.solver == solver and result.unwanted == unwanted
 
   survivors = List.filled_by(solver.layout.rows, row => list_survivors(solver, row))
@@ -44,7 +42,7 @@ fn list_survivors(solver: Solver, row: Size) -> List<Term> {
     invariant fits_row(solver, row, terms), are_survivors(solver, row, terms, drive)
 
     sector = Position { row, drive }
-    if solver.is_lost(sector) { continue }
+    if solver.is_erased(sector) { continue }
     proof unfold solver.factors_of(sector)
     terms.push(Term.new(drive * solver.layout.sector_size, solver.factors(sector)))
   }
@@ -56,14 +54,14 @@ fn list_survivors(solver: Solver, row: Size) -> List<Term> {
 fn anchor_offset(solver: Solver, row: Size) -> Size? {
   require row < solver.layout.rows
 
-  (try solver.anchor(row)).drive * solver.layout.sector_size
+  (try solver.anchors[row]).drive * solver.layout.sector_size
 }
 
 // The same, unless that anchor isn't to be written.
 fn JointRepair.target(self, row: Size) -> Size? {
   require row < @solver.layout.rows
 
-  if @unwanted.has(try @solver.anchor(row)) { none } else { anchor_offset(@solver, row) }
+  if @unwanted.has(try @solver.anchors[row]) { none } else { anchor_offset(@solver, row) }
 }
 
 pub fn JointRepair.apply(self, edit group: [u8]) {
@@ -114,7 +112,7 @@ fn JointRepair.sum_row(
   proof terms_add_up(@solver, row, @survivors[row], group[start..end], before)
   summing.sum_row(edit group[start..end], @survivors[row], @target(row), edit first, edit second)
 
-  proof if @solver.anchor(row) is some(anchor) {
+  proof if @solver.anchors[row] is some(anchor) {
     format.one_sector_changed(layout, group, old group, anchor)
     format.sector_is_a_range(layout, group, anchor)
   }

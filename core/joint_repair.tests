@@ -1,6 +1,7 @@
 import ../unit_tests/groups { at, sound }
 import ../unit_tests/plain
 import ./coefficients { verify_layout }
+import ./erasures { Erasures }
 import ./triage
 
 test "any of the lost sectors can be left as they are, and the others still come back" {
@@ -12,6 +13,6 @@ test "any of the lost sectors can be left as they are, and the others still come
   for sector in lost { group[layout.offset(sector)] = 99 }
   for sector in unwanted { expected[layout.offset(sector)] = 99 }
   coefficients = try verify_layout(layout)
-  JointRepair.new(Solver.new(coefficients, triage.triage(lost)), unwanted).apply(edit group)
+  JointRepair.new(Erasures.of_loss(coefficients, triage.triage(lost)), unwanted).apply(edit group)
   expect group == expected
 }

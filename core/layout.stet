@@ -176,6 +176,25 @@ pub fn Layout.check_positions(self) -> List<Position> {
   @positions().filter(position => not @is_data(position))
 }
 
+internal fn Layout.global_check_positions(self) -> (Position, Position) {
+  claim @has(result.0), @has(result.1)
+  claim every sector: Position {
+    @is_check(sector)
+      == ((@has(sector) and sector.drive == @drives - 1)
+        or sector == result.0
+        or sector == result.1)
+  }
+
+  last = Position { row: @rows - 1, drive: @drives - 2 }
+  other = if last.drive == 0 {
+    Position { ..last, row: last.row - 1 }
+  } else {
+    Position { ..last, drive: last.drive - 1 }
+  }
+
+  (other, last)
+}
+
 // The sectors that are lost if this drive dies.
 pub fn Layout.drive_positions(self, drive: Int) -> List<Position> {
   claim every sector in result { sector.drive == drive and 0 <= sector.row < @rows }

@@ -3,12 +3,12 @@
 part proofs/plan
 
 import ./coefficients { Coefficients }
+import ./erasures { Erasures }
 import ./format { is_from_own_row, is_same_except, is_same_in, is_sound, rest_of_row }
 import ./joint_repair { JointRepair }
 import ./layout { Layout, Position, is_rising }
 import ./problems { BadArgument, Unrecoverable, check_size, is_about_size }
 import ./sectors
-import ./solver { Solver }
 import ./triage { Triage, is_only_loss }
 
 // Each list is in the order of a group's buffer, with no repeats.
@@ -32,7 +32,7 @@ pub type Plan {
   claim every sector: Position {
     @reads.has(sector)
       == if @joint is some(joint) {
-        @layout.has(sector) and not joint.solver.is_lost(sector)
+        @layout.has(sector) and not joint.solver.is_erased(sector)
       } else {
         is_input(@layout, @rebuilt, false, sector)
       }
@@ -42,7 +42,7 @@ pub type Plan {
   claim if @joint is some(joint) {
     any sector in @rebuilt {
       any other: Position {
-        joint.solver.is_lost(other) and other.row == sector.row and other != sector
+        joint.solver.is_erased(other) and other.row == sector.row and other != sector
       }
     }
   } else {
@@ -50,7 +50,7 @@ pub type Plan {
   }
   claim if @joint is some(joint) {
     every sector: Position {
-      @rebuilt.has(sector) == (joint.solver.is_lost(sector) and not joint.unwanted.has(sector))
+      @rebuilt.has(sector) == (joint.solver.is_erased(sector) and not joint.unwanted.has(sector))
     }
   }
 
@@ -90,7 +90,7 @@ pub fn for_loss(coefficients: Coefficients, take loss: Triage) -> Plan {
   joint = if loss.extras.is_empty() {
     none
   } else {
-    JointRepair.new(Solver.new(coefficients, loss), [])
+    JointRepair.new(Erasures.of_loss(coefficients, loss), [])
   }
 
   Plan {
@@ -128,7 +128,7 @@ pub fn for_wanted(coefficients: Coefficients, loss: Triage, wanted: [Position]) 
     rebuilt: loss.rebuilt.filter(sector => wanted.has(sector)),
     unrecoverable: [],
     reads: sectors_to_read(layout, loss),
-    joint: JointRepair.new(Solver.new(coefficients, loss), unwanted),
+    joint: JointRepair.new(Erasures.of_loss(coefficients, loss), unwanted),
   }
 }
 

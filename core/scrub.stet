@@ -93,7 +93,7 @@ fn each_survivor(erasures: Erasures) -> List<Suspect> {
   layout = erasures.layout
   var suspects = List<Suspect>()
   for sector in layout.positions() {
-    if not erasures.has(sector) { suspects.push(Suspect { layout, sectors: [sector] }) }
+    if not erasures.is_erased(sector) { suspects.push(Suspect { layout, sectors: [sector] }) }
   }
 
   suspects

@@ -1,77 +1,21 @@
 // Solves the global checks for a group's one or two extra losses.
 //
-// Call the first sector that a row lost its anchor. The anchor is the XOR of the rest of its row,
-// so putting that in its place leaves two equations whose only unknowns are the extras. Cramer's
-// rule then gives each extra as a sum of multiples of the surviving sectors.
+// An anchor is the XOR of the rest of its row, so putting that in its place leaves two equations
+// whose only unknowns are the extras. Cramer's rule then gives each extra as a sum of multiples of
+// the surviving sectors.
 
 part proofs/solver, proofs/recovery, proofs/linearity, proofs/exactness
 
-import ./coefficients { Link, Coefficients, is_solvable }
+import ./coefficients { is_solvable }
+import ./erasures { Erasures }
 import ./field
 import ./format { byte, row_sum }
-import ./layout { Layout, Position }
+import ./layout { Layout, Position, global_check_count }
 import ./pair { Pair, determinant }
-import ./triage { Triage }
+import ./triage
 
-pub type Solver {
-  pub readonly layout: Layout,
-  anchors: List<Position?>,  // One for each row.
-  pub readonly extras: List<Position>,
-}
-  where anchors.size == layout.rows
-    and extras.all(extra => layout.has(extra) and anchors[extra.row] is not none)
-    and anchors.all(entry => if entry is some(anchor) { layout.has(anchor) })
-  claim is_solvable(@layout)
-  claim every row, entry in @anchors {
-    if entry is some(anchor) { anchor.row == row }
-  }
-  claim @extras.size == 1 or (@extras.size == 2 and @extras[0] != @extras[1])
-  claim every extra in @extras { @anchors[extra.row] != extra }
-
-pub fn Solver.new(coefficients: Coefficients, loss: Triage) -> Solver {
-  require coefficients.layout.has_all(loss.rebuilt), loss.extras.size > 0
-  claim result.layout == coefficients.layout and result.extras == loss.extras
-  claim every sector: Position { result.is_lost(sector) == loss.rebuilt.has(sector) }
-
-  Solver {
-    layout: coefficients.layout,
-    anchors: loss.anchors(coefficients.layout),
-    extras: loss.extras,
-  }
-}
-
-// This doesn't call `new`, as only the claims know that the checks have extras, and an importer
-// would count its `require` as a panic.
-pub fn Solver.for_checks(coefficients: Coefficients) -> Solver {
-  claim result.layout == coefficients.layout
-  claim result.extras.size == 2
-  claim every sector: Position {
-    result.is_lost(sector) == coefficients.layout.is_check(sector)
-  }
-
-  loss = triage.of_checks(coefficients.layout)
-  Solver {
-    layout: coefficients.layout,
-    anchors: loss.anchors(coefficients.layout),
-    extras: loss.extras,
-  }
-}
-
-pub fn Solver.is_lost(self, sector: Position) -> Bool {
-  @layout.has(sector) and (@anchors[sector.row] == sector or @extras.has(sector))
-}
-
-pub fn Solver.anchor(self, row: Int) -> Position? {
-  require 0 <= row < @layout.rows
-
-  @anchors[row]
-}
-
-pub fn Solver.anchor_of_extra(self, extra: Position) -> Position {
-  require @extras.has(extra)
-
-  @anchors[extra.row] else never
-}
+// The erasures that need the global checks, and that those can solve for.
+pub type Solver = Erasures where 1 <= it.extras.size <= global_check_count
 
 // A surviving sector's factor in the first extra, and in the second. If there's only one extra, the
 // second factor is of no use.
@@ -97,15 +41,8 @@ fn Solver.columns(self) -> (Pair, Pair) {
   // This is what the coefficients were verified for.
   claim determinant(result.0, result.1) != 0
 
-  // Only the claims know that there's an extra, and an importer would count the index as a panic.
-  if @extras.is_empty() {
-    return (Pair { first: 1, second: 0 }, Pair { first: 0, second: 1 })
-  }
-
   first = @reduced(@extras[0])
-  spec a = @link(0)
-  proof unfold is_solvable(@layout)
-  prove a.is_in(@layout), first == a.difference(@layout)
+  proof @extra_counts(@extras[0])
 
   // The stand-in makes a lone extra come from the first global check.
   if @extras.size == 1 {
@@ -113,32 +50,14 @@ fn Solver.columns(self) -> (Pair, Pair) {
     return (first, Pair { first: 0, second: 1 })
   }
 
-  second = @reduced(@extras[1])
-  spec b = @link(1)
-  prove b.is_in(@layout), second == b.difference(@layout), a.can_go_with(b)
-  (first, second)
+  proof @extras_are_independent()
+  (first, @reduced(@extras[1]))
 }
 
 // What the extras add to the global checks if they hold these bytes, and their anchors make up for
 // it.
 pub spec fn Solver.mix(self, amounts: Pair) -> Pair {
   pair.mix(@columns().0, @columns().1, amounts)
-}
-
-spec fn Solver.link(self, index: Int) -> Link {
-  require 0 <= index < @extras.size
-
-  extra = @extras[index]
-  Link { row: extra.row, anchor: @anchor_of_extra(extra).drive, extra: extra.drive }
-}
-
-// A sector's coefficients once its row's anchor has been taken out of the equations.
-fn Solver.reduced(self, sector: Position) -> Pair {
-  require @layout.has(sector)
-
-  own = coefficients.of(@layout, sector)
-  anchor = @anchors[sector.row] else return own
-  own.minus(coefficients.of(@layout, anchor))
 }
 
 // The rest of this file says what a repair has to write, for byte `i` of each sector.
@@ -150,7 +69,7 @@ pub spec fn Solver.row_parity(self, group: [u8], row: Int, i: Int, count: Int) -
   if count == 0 { return 0 }
   sector = Position { row, drive: count - 1 }
   earlier = @row_parity(group, row, i, count - 1)
-  if @is_lost(sector) { earlier } else { earlier ^ byte(@layout, group, sector, i) }
+  if @is_erased(sector) { earlier } else { earlier ^ byte(@layout, group, sector, i) }
 }
 
 // What those survivors add to the two extras.
@@ -160,7 +79,7 @@ pub spec fn Solver.row_share(self, group: [u8], row: Int, i: Int, count: Int) ->
   if count == 0 { return pair.zero }
   sector = Position { row, drive: count - 1 }
   earlier = @row_share(group, row, i, count - 1)
-  if @is_lost(sector) { return earlier }
+  if @is_erased(sector) { return earlier }
   earlier.plus(@factors_of(sector).scaled(byte(@layout, group, sector, i)))
 }
 

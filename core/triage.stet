@@ -141,32 +141,13 @@ pub fn of_checks(layout: Layout) -> Triage {
   claim layout.has_all(result.unrecoverable)
 
   checks = layout.check_positions()
-  spec (a, b) = global_check_positions(layout)
+  spec (a, b) = layout.global_check_positions()
   prove is_within(checks, layout.drives - 1, a, b)
 
   loss = triage(checks)
   proof follower_is_extra(layout, loss, a)
   proof follower_is_extra(layout, loss, b)
   loss
-}
-
-spec fn global_check_positions(layout: Layout) -> (Position, Position) {
-  claim every sector: Position {
-    layout.is_check(sector)
-      == ((layout.has(sector) and sector.drive == layout.drives - 1)
-        or sector == result.0
-        or sector == result.1)
-  }
-
-  last = Position { row: layout.rows - 1, drive: layout.drives - 2 }
-  (
-    if last.drive == 0 {
-      Position { ..last, row: last.row - 1 }
-    } else {
-      Position { ..last, drive: last.drive - 1 }
-    },
-    last,
-  )
 }
 
 // The sector after a global check is a check too, and so it's an extra.

@@ -5,6 +5,7 @@
 part proofs/update
 
 import ./coefficients { Coefficients }
+import ./erasures { Erasures }
 import ./field
 import ./format { byte, holds, is_reencoded, is_same_except, is_same_sector }
 import ./kernels/buffers
@@ -17,12 +18,12 @@ type Patch { sector: Position, factor: u8 }
 
 pub type Updater { pub readonly layout: Layout, solver: Solver } where solver.layout == layout
   claim @solver.extras.size == 2
-  claim every sector: Position { @solver.is_lost(sector) == @layout.is_check(sector) }
+  claim every sector: Position { @solver.is_erased(sector) == @layout.is_check(sector) }
 
 pub fn Updater.new(coefficients: Coefficients) -> Updater {
   claim result.layout == coefficients.layout
 
-  Updater { layout: coefficients.layout, solver: Solver.for_checks(coefficients) }
+  Updater { layout: coefficients.layout, solver: Erasures.of_checks(coefficients) }
 }
 
 pub fn Updater.apply(self, edit group: [u8], target: Position, contents: [u8]) {
@@ -83,7 +84,7 @@ fn Updater.patches(self, target: Position) -> List<Patch> {
   claim are_in(@layout, result)
 
   var patches = List<Patch>()
-  if @solver.anchor(target.row) is some(anchor) {
+  if @solver.anchors[target.row] is some(anchor) {
     patches.push(Patch { sector: anchor, factor: 1 })
   }
 

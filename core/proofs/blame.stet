@@ -139,7 +139,7 @@ proof fn two_in_a_row_have_no_explanation(
   if not is_explanation(layout, group, lost, blamed) { return }
   blame_stays_in_row(layout, group, healthy, lost, wrong, wrong[0].row, blamed)
   erasures.one_per_row_has_no_extras(lost)
-  if erasures.anchors[wrong[0].row] is some(anchor) { prove erasures.has(anchor) }
+  if erasures.anchors[wrong[0].row] is some(anchor) { prove erasures.is_erased(anchor) }
 
   third = blamed.first() else wrong[0]
   all = erasures.plus(wrong[0]).plus(wrong[1]).plus(third)

@@ -18,15 +18,6 @@ pub proof fn Erasures.fitting_is_being_clean(self, group: [u8], lost: [Position]
   }
 }
 
-// Whether two groups differ in byte `i` only where they're erased.
-spec fn Erasures.has_same_survivors(self, a: [u8], b: [u8], i: Int) -> Bool {
-  every sector: Position {
-    if @layout.has(sector) and not @has(sector) {
-      byte(@layout, a, sector, i) == byte(@layout, b, sector, i)
-    }
-  }
-}
-
 // Whether the rows that have no anchor add up to zero, and the first `count` do in any case.
 spec fn Erasures.rows_add_up(self, group: [u8], i: Int, count: Int) -> Bool {
   every row in 0..@layout.rows {

@@ -8,18 +8,40 @@ pub spec fn Erasures.plus(self, sector: Position) -> Erasures {
 
   require @layout.has(sector), @extras.size < 2 or @anchors[sector.row] is none
   claim result.layout == @layout
-  claim every other: Position { result.has(other) == (other == sector or @has(other)) }
+  claim every other: Position {
+    result.is_erased(other) == (other == sector or @is_erased(other))
+  }
+
   claim result.anchors[sector.row] is not none
   claim @extras.size
     <= result.extras.size
     <= @extras.size + (if @anchors[sector.row] is none { 0 } else { 1 })
 
-  if @has(sector) { return self }
+  if @is_erased(sector) { return self }
   if @anchors[sector.row] is none {
     return Erasures { ..self, anchors: @anchors.with_item_at(sector.row, sector) }
   }
 
   Erasures { ..self, extras: @extras + [sector] }
+}
+
+// A proof's own constructor, for an anchor in every row and two extras.
+pub spec fn Erasures.of_parts(
+  layout: Layout,
+  anchors: [Position?],
+  a: Position,
+  b: Position,
+) -> Erasures {
+  require is_solvable(layout), anchors.size == layout.rows, layout.has(a), layout.has(b), a != b
+  require every row, entry in anchors {
+    entry is some(anchor)
+      and layout.has(anchor)
+      and anchor.row == row
+      and anchor != a
+      and anchor != b
+  }
+
+  Erasures { layout, anchors, extras: [a, b] }
 }
 
 pub proof fn Erasures.one_per_row_has_no_extras(self, lost: [Position]) {
@@ -31,7 +53,7 @@ spec fn Erasures.link(self, extra: Position) -> Link {
   require @extras.has(extra)
   claim result.is_in(@layout), result.difference(@layout) == @reduced(extra)
 
-  Link { row: extra.row, anchor: (@anchors[extra.row] else never).drive, extra: extra.drive }
+  Link { row: extra.row, anchor: @anchor_of_extra(extra).drive, extra: extra.drive }
 }
 
 pub proof fn Erasures.extra_counts(self, extra: Position) {
@@ -42,7 +64,7 @@ pub proof fn Erasures.extra_counts(self, extra: Position) {
   prove @link(extra).difference(@layout).first != 0
 }
 
-proof fn Erasures.extras_are_independent(self) {
+pub proof fn Erasures.extras_are_independent(self) {
   require @extras.size >= 2
   claim pair.determinant(@reduced(@extras[0]), @reduced(@extras[1])) != 0
 

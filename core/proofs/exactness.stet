@@ -73,14 +73,14 @@ spec fn solver_without(
     triage.is_extra_without(ignored, b, lost)
   claim result.layout == layout and result.can_hide(ignored, lost)
 
-  Solver { layout, anchors: anchors_without(layout, ignored, lost, layout.rows), extras: [a, b] }
+  Erasures.of_parts(layout, anchors_without(layout, ignored, lost, layout.rows), a, b)
 }
 
 // Whether this solver makes up for a change to the sector by patching only lost ones.
 spec fn Solver.can_hide(self, changed: Position, lost: [Position]) -> Bool {
   @uses_every_equation()
     and @layout.has(changed)
-    and not @is_lost(changed)
+    and not @is_erased(changed)
     and lost.has(changed)
     and (@anchors[changed.row] is some(anchor) and lost.has(anchor))
     and every extra in @extras { lost.has(extra) and lost.has(@anchor_of_extra(extra)) }

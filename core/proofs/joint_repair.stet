@@ -15,7 +15,7 @@ spec fn are_survivors(solver: Solver, row: Int, terms: [Term], count: Int) -> Bo
 
   if count == 0 { return terms.size == 0 }
   sector = Position { row, drive: count - 1 }
-  if solver.is_lost(sector) { return are_survivors(solver, row, terms, count - 1) }
+  if solver.is_erased(sector) { return are_survivors(solver, row, terms, count - 1) }
 
   terms.last() is some(last)
     and last.offset == sector.drive * solver.layout.sector_size
@@ -37,7 +37,7 @@ spec fn has_anchors(
     if layout.has(sector) and 0 <= i < layout.sector_size {
       byte(layout, group, sector, i)
         == if sector.row < rows
-            and solver.anchor(sector.row) == sector
+            and solver.anchors[sector.row] == sector
             and not unwanted.has(sector) {
               solver.row_parity(before, sector.row, i, layout.drives)
             } else {
@@ -87,7 +87,7 @@ proof fn first_terms_add_up(
 
   if count > 0 {
     sector = Position { row, drive: count - 1 }
-    earlier = if solver.is_lost(sector) { terms } else { terms[..terms.size - 1] }
+    earlier = if solver.is_erased(sector) { terms } else { terms[..terms.size - 1] }
     first_terms_add_up(solver, row, earlier, bytes, group, i, count - 1)
   }
 }

@@ -3,9 +3,15 @@
 
 part of solver
 
-pub spec fn Solver.is_only_change(self, a: [u8], b: [u8], changed: Position, i: Int) -> Bool {
-  @layout.has(changed) and not @is_lost(changed) and every sector: Position {
-    if @layout.has(sector) and not @is_lost(sector) and sector != changed {
+pub spec fn Solver.is_only_changed_survivor(
+  self,
+  a: [u8],
+  b: [u8],
+  changed: Position,
+  i: Int,
+) -> Bool {
+  @layout.has(changed) and not @is_erased(changed) and every sector: Position {
+    if @layout.has(sector) and not @is_erased(sector) and sector != changed {
       byte(@layout, a, sector, i) == byte(@layout, b, sector, i)
     }
   }
@@ -41,14 +47,14 @@ proof fn Solver.one_more_changed(
   spec earlier = @change_among(a, b, changed, i, sector.row, sector.drive)
   spec own = format.change_in(@layout, a, b, sector, i)
 
-  require @layout.has(sector), @is_only_change(a, b, changed, i)
+  require @layout.has(sector), @is_only_changed_survivor(a, b, changed, i)
 
   claim @change_among(a, b, changed, i, sector.row, sector.drive + 1)
-    == if @is_lost(sector) { earlier } else { earlier ^ own }
+    == if @is_erased(sector) { earlier } else { earlier ^ own }
   claim byte(@layout, a, sector, i) == byte(@layout, b, sector, i) ^ own
 }
 
-proof fn Solver.row_follows(
+proof fn Solver.row_sums_follow(
   self,
   a: [u8],
   b: [u8],
@@ -59,7 +65,9 @@ proof fn Solver.row_follows(
 ) {
   spec change = @change_among(a, b, changed, i, row, count)
 
-  require 0 <= row < @layout.rows, 0 <= count <= @layout.drives, @is_only_change(a, b, changed, i)
+  require 0 <= row < @layout.rows,
+    0 <= count <= @layout.drives,
+    @is_only_changed_survivor(a, b, changed, i)
 
   claim @row_parity(a, row, i, count) == @row_parity(b, row, i, count) ^ change
   claim @row_share(a, row, i, count)
@@ -70,9 +78,9 @@ proof fn Solver.row_follows(
   if count == 0 { return }
 
   sector = Position { row, drive: count - 1 }
-  @row_follows(a, b, changed, i, row, count - 1)
+  @row_sums_follow(a, b, changed, i, row, count - 1)
   @one_more_changed(a, b, changed, i, sector)
-  if @is_lost(sector) { return }
+  if @is_erased(sector) { return }
 
   earlier = @change_among(a, b, changed, i, row, count - 1)
   (value, own) = (byte(@layout, b, sector, i), format.change_in(@layout, a, b, sector, i))
@@ -93,13 +101,13 @@ proof fn Solver.shares_follow(self, a: [u8], b: [u8], changed: Position, i: Int,
   spec change = @factors_of(changed).scaled(format.change_in(@layout, a, b, changed, i))
   spec shares = @shares(b, i, rows)
 
-  require 0 <= rows <= @layout.rows, @is_only_change(a, b, changed, i)
+  require 0 <= rows <= @layout.rows, @is_only_changed_survivor(a, b, changed, i)
 
   claim @shares(a, i, rows) == if changed.row < rows { shares.plus(change) } else { shares }
 
   if rows == 0 { return }
   @shares_follow(a, b, changed, i, rows - 1)
-  @row_follows(a, b, changed, i, rows - 1, @layout.drives)
+  @row_sums_follow(a, b, changed, i, rows - 1, @layout.drives)
   unfold @change_among(a, b, changed, i, rows - 1, @layout.drives)
   pair.scaled_by_zero_and_one(@factors_of(changed))
   pair.moves_last(@shares(b, i, rows - 1), @row_share(b, rows - 1, i, @layout.drives), change)
@@ -116,7 +124,9 @@ proof fn Solver.repair_follows(
 ) {
   spec change = format.change_in(@layout, a, b, changed, i)
 
-  require @is_only_change(a, b, changed, i), @is_lost(sector), 0 <= placed <= @extras.size
+  require @is_only_changed_survivor(a, b, changed, i),
+    @is_erased(sector),
+    0 <= placed <= @extras.size
   require not @extras[placed..].has(sector)
 
   claim @repaired(a, sector, i, placed)
@@ -124,7 +134,7 @@ proof fn Solver.repair_follows(
 
   field.zero_and_one(change)
   if placed == 0 {
-    @row_follows(a, b, changed, i, sector.row, @layout.drives)
+    @row_sums_follow(a, b, changed, i, sector.row, @layout.drives)
     return
   }
 
@@ -165,8 +175,8 @@ proof fn Solver.patched_is_repaired(
   i: Int,
   sector: Position,
 ) {
-  require @is_only_change(after, before, changed, i),
-    @is_lost(sector),
+  require @is_only_changed_survivor(after, before, changed, i),
+    @is_erased(sector),
     format.is_sound_at(@layout, before, i)
   claim @repaired(after, sector, i, @extras.size) == @patched(after, before, changed, sector, i)
 
@@ -208,7 +218,7 @@ proof fn Solver.survivor_is_not_patched(
   sector: Position,
   i: Int,
 ) {
-  require @layout.has(changed), @layout.has(sector), not @is_lost(sector)
+  require @layout.has(changed), @layout.has(sector), not @is_erased(sector)
   claim @patched(after, before, changed, sector, i) == byte(@layout, before, sector, i)
 
   unfold @effect(changed, sector, @extras.size) 3
@@ -216,7 +226,7 @@ proof fn Solver.survivor_is_not_patched(
 }
 
 pub proof fn Solver.patching_keeps_sound(self, after: [u8], before: [u8], changed: Position) {
-  require @uses_every_equation(), @layout.has(changed), not @is_lost(changed)
+  require @uses_every_equation(), @layout.has(changed), not @is_erased(changed)
   require after.size == @layout.group_size(),
     @is_patched(after, before, changed),
     format.is_sound(@layout, before)
@@ -224,7 +234,7 @@ pub proof fn Solver.patching_keeps_sound(self, after: [u8], before: [u8], change
 
   prove every sector: Position, i: Int {
     if @layout.has(sector)
-        and not @is_lost(sector)
+        and not @is_erased(sector)
         and sector != changed
         and 0 <= i < @layout.sector_size {
       byte(@layout, after, sector, i) == byte(@layout, before, sector, i)
@@ -238,7 +248,7 @@ pub proof fn Solver.patching_keeps_sound(self, after: [u8], before: [u8], change
       byte(@layout, after, sector, i) == @repaired(after, sector, i, 2)
     }
   } by {
-    if @is_lost(sector) { @patched_is_repaired(after, before, changed, i, sector) }
+    if @is_erased(sector) { @patched_is_repaired(after, before, changed, i, sector) }
   }
 
   @encodes(after, after)
@@ -246,7 +256,7 @@ pub proof fn Solver.patching_keeps_sound(self, after: [u8], before: [u8], change
 
 pub proof fn Solver.sound_is_patched(self, after: [u8], before: [u8], changed: Position) {
   require @layout.has(changed), format.is_sound(@layout, after), format.is_sound(@layout, before)
-  require every i in 0..@layout.sector_size { @is_only_change(after, before, changed, i) }
+  require every i in 0..@layout.sector_size { @is_only_changed_survivor(after, before, changed, i) }
   claim @is_patched(after, before, changed)
 
   prove every sector: Position, i: Int {
@@ -254,7 +264,7 @@ pub proof fn Solver.sound_is_patched(self, after: [u8], before: [u8], changed: P
       byte(@layout, after, sector, i) == @patched(after, before, changed, sector, i)
     }
   } by {
-    if @is_lost(sector) {
+    if @is_erased(sector) {
       @patched_is_repaired(after, before, changed, i, sector)
       @byte_is_recovered(after, after, sector, i)
     } else {

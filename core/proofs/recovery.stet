@@ -2,14 +2,6 @@
 
 part of solver
 
-spec fn Solver.anchor_weights(self, row: Int) -> Pair {
-  opaque
-
-  require 0 <= row < @layout.rows
-
-  if @anchors[row] is some(anchor) { format.weights(@layout, row, anchor.drive) } else { pair.zero }
-}
-
 // How far the extras in `group` are from the solver's answer for `before`, counting only a row's
 // first `count` sectors.
 spec fn Solver.row_error(self, group: [u8], before: [u8], row: Int, i: Int, count: Int) -> Pair {
@@ -26,7 +18,7 @@ spec fn Solver.role(self, sector: Position) -> Pair {
 
   require @layout.has(sector)
 
-  if not @is_lost(sector) { return @factors_of(sector) }
+  if not @is_erased(sector) { return @factors_of(sector) }
   Pair {
     first: if @extras.get(0) == sector { 1 } else { 0 },
     second: if @extras.get(1) == sector { 1 } else { 0 },
@@ -36,7 +28,7 @@ spec fn Solver.role(self, sector: Position) -> Pair {
 proof fn Solver.role_matches_weights(self, sector: Position) {
   require @layout.has(sector)
   claim @mix(@role(sector))
-    == format.weights(@layout, sector.row, sector.drive).minus(@anchor_weights(sector.row))
+    == format.weights(@layout, sector.row, sector.drive).minus(@base(sector.row))
 
   pair.simple_mixes(@columns().0, @columns().1)
   unfold @role(sector)
@@ -52,15 +44,22 @@ proof fn Solver.one_more_in_error(self, group: [u8], before: [u8], sector: Posit
   claim @row_error(group, before, sector.row, i, sector.drive + 1)
     == earlier.plus(@role(sector).scaled(value))
 
+  (row, count, added) = (sector.row, sector.drive, @role(sector).scaled(value))
+  (share, extras) = (@row_share(before, row, i, count), @extras_among(group, row, i, count))
+  @extras_differ()
   unfold @role(sector)
   field.zero_and_one(value)
-  extras = @extras_among(group, sector.row, i, sector.drive)
-  pair.regroups(
-    @row_share(before, sector.row, i, sector.drive),
-    extras,
-    @role(sector).scaled(value),
-    pair.zero,
-  )
+
+  // An importer gets no saved proofs, and its search needs these.
+  if @is_erased(sector) {
+    prove @row_share(before, row, i, count + 1) == share
+    prove @extras_among(group, row, i, count + 1) == extras.plus(added)
+  } else {
+    prove @row_share(before, row, i, count + 1) == share.plus(added)
+    prove @extras_among(group, row, i, count + 1) == extras
+  }
+
+  pair.regroups(share, extras, added, pair.zero)
 }
 
 proof fn Solver.one_more_in_checks(
@@ -97,7 +96,7 @@ proof fn Solver.row_checks_show_error(
   require @has_same_survivors(group, before, i)
   claim format.row_checks(@layout, group, row, i, count)
     == @mix(@row_error(group, before, row, i, count))
-      .plus(@anchor_weights(row).scaled(row_sum(@layout, group, row, i, count)))
+      .plus(@base(row).scaled(row_sum(@layout, group, row, i, count)))
 
   if count == 0 {
     prove @row_error(group, before, row, i, count) == pair.zero
@@ -113,7 +112,7 @@ proof fn Solver.row_checks_show_error(
     @row_error(group, before, row, i, count - 1),
     @role(sector),
     format.weights(@layout, row, count - 1),
-    @anchor_weights(row),
+    @base(row),
     row_sum(@layout, group, row, i, count - 1),
     byte(@layout, group, sector, i),
   )
@@ -166,7 +165,7 @@ proof fn Solver.checks_show_error(self, group: [u8], before: [u8], i: Int, rows:
   @checks_show_error(group, before, i, row)
   @row_checks_show_error(group, before, row, i, @layout.drives)
   @errors_add_up(group, before, i, row)
-  pair.scaled_by_zero_and_one(@anchor_weights(row))
+  pair.scaled_by_zero_and_one(@base(row))
   pair.mixes_add(
     a,
     b,
@@ -267,10 +266,11 @@ pub proof fn Solver.encodes(self, group: [u8], before: [u8]) {
 }
 
 pub proof fn Solver.checks_use_every_equation(self) {
-  require @extras.size == 2, every sector: Position { @is_lost(sector) == @layout.is_check(sector) }
+  require @extras.size == 2,
+    every sector: Position { @is_erased(sector) == @layout.is_check(sector) }
   claim @uses_every_equation()
 
   prove every row in 0..@layout.rows { @anchors[row] is not none } by {
-    prove @is_lost(Position { row, drive: @layout.drives - 1 })
+    prove @is_erased(Position { row, drive: @layout.drives - 1 })
   }
 }

@@ -32,8 +32,8 @@ spec fn lists_survivors(suspects: [Suspect], erasures: Erasures, sectors: [Posit
   (every suspect in suspects {
     suspect.sectors.size == 1
       and erasures.layout.has(suspect.sectors[0])
-      and not erasures.has(suspect.sectors[0])
-  }) and every sector in sectors { erasures.has(sector) or is_listed(suspects, [sector]) }
+      and not erasures.is_erased(suspect.sectors[0])
+  }) and every sector in sectors { erasures.is_erased(sector) or is_listed(suspects, [sector]) }
 }
 
 proof fn survivors_give_explanations(

@@ -16,14 +16,12 @@ pub proof fn Solver.one_more_placed(self, group: [u8], sector: Position, i: Int,
     } else {
       earlier
     }
+
+  @extras_differ()
 }
 
-pub spec fn Solver.has_same_survivors(self, a: [u8], b: [u8], i: Int) -> Bool {
-  every sector: Position {
-    if @layout.has(sector) and not @is_lost(sector) {
-      byte(@layout, a, sector, i) == byte(@layout, b, sector, i)
-    }
-  }
+proof fn Solver.extras_differ(self) {
+  claim @extras.size == 1 or (@extras.size == 2 and @extras[0] != @extras[1])
 }
 
 // A sector's byte if it's among a row's first `count`, and otherwise 0.
@@ -65,7 +63,7 @@ proof fn Solver.one_more_lost(self, group: [u8], sector: Position, i: Int) {
   require @layout.has(sector)
 
   claim @lost_among(group, sector.row, i, sector.drive + 1)
-    == if @is_lost(sector) { earlier ^ byte(@layout, group, sector, i) } else { earlier }
+    == if @is_erased(sector) { earlier ^ byte(@layout, group, sector, i) } else { earlier }
 
   (row, count) = (sector.row, sector.drive)
   extras = @extras_among(group, row, i, count)
@@ -98,7 +96,7 @@ proof fn Solver.row_splits(self, group: [u8], before: [u8], row: Int, i: Int, co
 pub proof fn Solver.the_rest_is_kept(self, group: [u8], before: [u8], unwanted: [Position]) {
   require @is_repaired(group, before, unwanted, @extras.size)
   claim every sector: Position {
-    if @layout.has(sector) and (unwanted.has(sector) or not @is_lost(sector)) {
+    if @layout.has(sector) and (unwanted.has(sector) or not @is_erased(sector)) {
       format.is_same_sector(@layout, group, before, sector)
     }
   }
@@ -112,15 +110,15 @@ pub proof fn Solver.only_loss_is_from_own_row(
   sector: Position,
 ) {
   require @is_repaired(group, before, unwanted, @extras.size), not unwanted.has(sector)
-  require @is_lost(sector),
+  require @is_erased(sector),
     every other: Position {
-      if @is_lost(other) and other.row == sector.row { other == sector }
+      if @is_erased(other) and other.row == sector.row { other == sector }
     }
 
   claim format.is_from_own_row(@layout, group, before, sector)
 
   prove every extra in @extras { extra.row != sector.row } by {
-    prove @is_lost(extra), @is_lost(@anchor_of_extra(extra))
+    prove @is_erased(extra), @is_erased(@anchor_of_extra(extra))
   }
 
   prove every i in 0..@layout.sector_size {

@@ -43,7 +43,7 @@ spec fn are_effects(patches: [Patch], solver: Solver, target: Position, placed: 
   require solver.layout.has(target), 0 <= placed <= solver.extras.size
 
   are_distinct(patches)
-    and (every patch in patches { solver.is_lost(patch.sector) })
+    and (every patch in patches { solver.is_erased(patch.sector) })
     and every sector: Position {
       factor_in(patches, sector) == solver.effect(target, sector, placed)
     }
