@@ -5,7 +5,7 @@
 must not panic
 
 import ./core/format
-import ./core/plan
+import ./core/layout { is_one_per_row }
 import ./core/sectors
 import ./core/triage
 import ./core/verdicts
@@ -139,7 +139,7 @@ pub fn heals_a_drive_and_a_wrong_sector(
   lost = code.layout.drive_positions(dead)
   var group = copy healthy
   overwrite(code, edit group, lost + [wrong], junk)
-  prove plan.is_one_per_row(lost), triage.is_within(lost, dead, wrong, wrong)
+  prove is_one_per_row(lost), triage.is_within(lost, dead, wrong, wrong)
   proof if format.is_same_sector(code.layout, group, healthy, wrong) {
     prove format.has_survivors_of(code.layout, group, healthy, lost),
       format.is_clean(code.layout, group, lost)

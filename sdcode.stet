@@ -21,7 +21,8 @@ import ./core/kernels/restoring
 import ./core/layout
 import ./core/plan
 import ./core/problems {
-  check_data_sector, check_sector, check_size, is_about_sectors, is_about_size, is_about_target,
+  are_valid, check_data_sector, check_sector, check_size, is_about_group_or_lost, is_about_sectors,
+  is_about_size, is_about_target,
 }
 import ./core/scrub
 import ./core/sectors
@@ -126,15 +127,11 @@ pub fn Code.unpack(self, group: [u8]) -> List<u8> fails BadArgument {
 // Rebuilds all of the lost sectors that it can, and then fails with `Unrecoverable` if any are
 // left. `lost` may be in any order and have repeats, and it doesn't matter what those sectors hold.
 pub fn Code.repair(self, edit group: [u8], lost: [Position]) fails BadArgument | Unrecoverable {
-  spec is_valid = (old group).size == @layout.group_size()
-    and every sector in lost { @layout.has(sector) }
+  spec is_valid = are_valid(@layout, old group, lost)
 
   claim (fails BadArgument(_)) == not is_valid
   claim if fails BadArgument(_) { group == old group }
-  claim if fails BadArgument(problem) {
-    is_about_size(problem, group.size, @layout.group_size())
-      or is_about_sectors(problem, @layout, lost)
-  }
+  claim if fails BadArgument(problem) { is_about_group_or_lost(problem, @layout, group, lost) }
 
   // It gives up on just what the plan does.
   claim if is_valid { succeeds == @plan_repair(lost).unrecoverable.is_empty() }
@@ -259,7 +256,7 @@ pub fn Code.plan_partial_repair(self, lost: [Position], wanted: [Position]) -> P
 
   // The only lost sector of a row is never given up on.
   claim if succeeds {
-    every sector in result.unrecoverable { not triage.is_only_loss(sector, lost) }
+    every sector in result.unrecoverable { not layout.is_only_loss(sector, lost) }
   }
 
   // Nor is anything, if all that's lost is on one drive or is one of two other sectors.
@@ -307,12 +304,8 @@ pub fn Code.repair_row(self, edit row: [u8], lost_drive: Int) fails BadArgument 
 // Says whether the survivors are those of a sound group, and if not, which of them are wrong. It
 // takes `lost` as `repair` does. README.md says when a verdict can be trusted.
 pub fn Code.scrub(self, group: [u8], lost: [Position]) -> Scrub fails BadArgument {
-  claim succeeds
-    == (group.size == @layout.group_size() and every sector in lost { @layout.has(sector) })
-  claim if fails BadArgument(problem) {
-    is_about_size(problem, group.size, @layout.group_size())
-      or is_about_sectors(problem, @layout, lost)
-  }
+  claim succeeds == are_valid(@layout, group, lost)
+  claim if fails BadArgument(problem) { is_about_group_or_lost(problem, @layout, group, lost) }
 
   claim if succeeds { result.unchecked.all(sector => @layout.has(sector)) }
   claim if succeeds and result.verdict is :located(wrong) {
@@ -349,15 +342,11 @@ pub fn Code.scrub(self, group: [u8], lost: [Position]) -> Scrub fails BadArgumen
 // It can overwrite a good sector after a torn update, so follow README.md's rule for a power cut.
 pub fn Code.heal(self, edit group: [u8], lost: [Position]) -> Scrub
     fails BadArgument | Damaged | Unrecoverable {
-  spec is_valid = (old group).size == @layout.group_size()
-    and every sector in lost { @layout.has(sector) }
+  spec is_valid = are_valid(@layout, old group, lost)
 
   claim (fails BadArgument(_)) == not is_valid
   claim if fails BadArgument(_) { group == old group }
-  claim if fails BadArgument(problem) {
-    is_about_size(problem, group.size, @layout.group_size())
-      or is_about_sectors(problem, @layout, lost)
-  }
+  claim if fails BadArgument(problem) { is_about_group_or_lost(problem, @layout, group, lost) }
 
   claim if succeeds { result.unchecked.all(sector => @layout.has(sector)) }
   claim if succeeds and result.verdict is :located(wrong) {
@@ -421,7 +410,7 @@ pub fn Code.heal(self, edit group: [u8], lost: [Position]) -> Scrub
   // If no row lost two sectors, it names a lone wrong one, and every byte comes back.
   claim every healthy: List<u8>, sector: Position {
     if is_valid
-        and plan.is_one_per_row(lost)
+        and layout.is_one_per_row(lost)
         and is_wrong_in(@layout, old group, healthy, lost, [sector]) {
       succeeds and result.verdict is :located(wrong) and wrong == [sector] and group == healthy
     }

@@ -9,9 +9,8 @@ part proofs/erasures, proofs/cleanness, proofs/unchecked
 import ./coefficients { Coefficients, Link, is_solvable }
 import ./field { times }
 import ./format { added, byte, change_in, is_clean, is_same_except, is_sound, row_sum }
-import ./layout { Layout, Position, global_check_count, is_rising }
+import ./layout { Layout, Position, global_check_count, is_one_per_row, is_rising }
 import ./pair { Pair }
-import ./plan
 import ./triage { Triage }
 import ./verdicts { is_wrong_in }
 

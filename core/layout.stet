@@ -49,6 +49,15 @@ pub fn in_order(given: [Position]) -> List<Position> {
   sectors
 }
 
+// Whether its row lost no other sector.
+pub spec fn is_only_loss(sector: Position, lost: [Position]) -> Bool {
+  every other in lost { other.row != sector.row or other == sector }
+}
+
+pub spec fn is_one_per_row(lost: [Position]) -> Bool {
+  every sector in lost { is_only_loss(sector, lost) }
+}
+
 pub type BadLayout = bad_drive_count | too_many_rows(Int) | no_room_for_data | bad_sector_size
 
 pub BadLayout is Shown {

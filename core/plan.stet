@@ -6,10 +6,10 @@ import ./coefficients { Coefficients }
 import ./erasures { Erasures }
 import ./format { is_from_own_row, is_same_except, is_same_in, is_sound, rest_of_row }
 import ./joint_repair { JointRepair }
-import ./layout { Layout, Position, is_rising }
+import ./layout { Layout, Position, is_one_per_row, is_only_loss, is_rising }
 import ./problems { BadArgument, Unrecoverable, check_size, is_about_size }
 import ./sectors
-import ./triage { Triage, is_only_loss }
+import ./triage { Triage }
 
 // Each list is in the order of a group's buffer, with no repeats.
 pub type Plan {
@@ -53,10 +53,6 @@ pub type Plan {
       @rebuilt.has(sector) == (joint.solver.is_erased(sector) and not joint.unwanted.has(sector))
     }
   }
-
-pub spec fn is_one_per_row(lost: [Position]) -> Bool {
-  every sector in lost { is_only_loss(sector, lost) }
-}
 
 spec fn is_input(layout: Layout, rebuilt: [Position], is_joint: Bool, sector: Position) -> Bool {
   layout.has(sector)

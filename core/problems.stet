@@ -22,6 +22,11 @@ pub BadArgument is Shown {
   }
 }
 
+// Whether a repair, a scrub or a heal accepts these arguments.
+pub fn are_valid(layout: Layout, group: [u8], lost: [Position]) -> Bool {
+  group.size == layout.group_size() and layout.has_all(lost)
+}
+
 // Each of these says that the problem is a real fault of that argument, with the right numbers.
 
 pub spec fn is_about_size(problem: BadArgument, actual: Int, expected: Int) -> Bool {
@@ -33,6 +38,15 @@ pub spec fn is_about_size(problem: BadArgument, actual: Int, expected: Int) -> B
 
 pub spec fn is_about_sectors(problem: BadArgument, layout: Layout, listed: [Position]) -> Bool {
   problem is :no_such_sector(sector) and listed.has(sector) and not layout.has(sector)
+}
+
+pub spec fn is_about_group_or_lost(
+  problem: BadArgument,
+  layout: Layout,
+  group: [u8],
+  lost: [Position],
+) -> Bool {
+  is_about_size(problem, group.size, layout.group_size()) or is_about_sectors(problem, layout, lost)
 }
 
 pub spec fn is_about_target(problem: BadArgument, layout: Layout, target: Position) -> Bool {

@@ -6,8 +6,7 @@ part proofs/scrub, proofs/healing, proofs/blame
 import ./coefficients { Coefficients }
 import ./erasures { Erasures }
 import ./format { is_clean, has_survivors_of, is_same_sector, is_sound, row_adds_up }
-import ./layout { Layout, Position, is_rising }
-import ./plan { is_one_per_row }
+import ./layout { Layout, Position, is_one_per_row, is_rising }
 import ./survey { are_bad_rows, are_rising, find_misfit, fits, take_survey }
 import ./verdicts { Scrub, Verdict, is_explanation, is_only_explanation, is_wrong_in }
 

@@ -10,7 +10,7 @@ import ./coefficients { is_solvable }
 import ./erasures { Erasures }
 import ./field
 import ./format { byte, row_sum }
-import ./layout { Layout, Position, global_check_count }
+import ./layout { Layout, Position, global_check_count, is_only_loss }
 import ./pair { Pair, determinant }
 import ./triage
 

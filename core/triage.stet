@@ -5,7 +5,7 @@
 // more, then leaving out any one still leaves two that use up both checks, so no sector of a row
 // that lost several is determined by what survives.
 
-import ./layout { Layout, Position, global_check_count, in_order, is_rising }
+import ./layout { Layout, Position, global_check_count, in_order, is_only_loss, is_rising }
 
 // Each list is in the order of a group's buffer, with no repeats.
 pub type Triage {
@@ -161,11 +161,6 @@ pub spec fn Triage.is_of(self, lost: [Position]) -> Bool {
   every sector: Position {
     lost.has(sector) == (@rebuilt.has(sector) or @unrecoverable.has(sector))
   }
-}
-
-// Whether its row lost no other sector.
-pub spec fn is_only_loss(sector: Position, lost: [Position]) -> Bool {
-  every other in lost { other.row != sector.row or other == sector }
 }
 
 pub spec fn is_within(lost: [Position], dead: Int, a: Position, b: Position) -> Bool {

@@ -45,7 +45,7 @@ pub spec fn Erasures.of_parts(
 }
 
 pub proof fn Erasures.one_per_row_has_no_extras(self, lost: [Position]) {
-  require @is_set_of(lost), plan.is_one_per_row(lost)
+  require @is_set_of(lost), is_one_per_row(lost)
   claim @extras.is_empty()
 }
 

@@ -5,7 +5,7 @@ part of solver
 
 pub proof fn is_beyond_recovery(layout: Layout, sector: Position, lost: [Position]) {
   require is_solvable(layout), every other in lost { layout.has(other) }
-  require lost.has(sector), not triage.is_only_loss(sector, lost)
+  require lost.has(sector), not is_only_loss(sector, lost)
   require triage.has_two_extras_without(sector, lost)
   claim format.is_undetermined(layout, sector, lost)
 
@@ -67,7 +67,7 @@ spec fn solver_without(
   opaque
 
   require is_solvable(layout), every other in lost { layout.has(other) }
-  require lost.has(ignored), not triage.is_only_loss(ignored, lost)
+  require lost.has(ignored), not is_only_loss(ignored, lost)
   require a != b,
     triage.is_extra_without(ignored, a, lost),
     triage.is_extra_without(ignored, b, lost)
