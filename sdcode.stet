@@ -149,7 +149,7 @@ pub fn Code.repair(self, edit group: [u8], lost: [Position]) fails BadArgument |
   }
 
   // A row's only lost sector becomes the XOR of the rest of that row, whatever other rows hold.
-  claim if is_valid { plan.has_easy_rows(@layout, group, old group, lost) } by {
+  claim if is_valid { plan.uses_own_rows(@layout, group, old group, lost, lost) } by {
     plan.easy_rows_are_rebuilt(@plan_repair(lost), group, old group, lost)
   }
 

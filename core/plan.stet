@@ -28,36 +28,19 @@ pub type Plan {
     and layout.has_all(reads)
     and if joint is some(repair) { repair.solver.layout == layout }
   claim is_rising(@rebuilt), is_rising(@unrecoverable), is_rising(@reads)
-  // It reads the survivors of the rows that it needs, and never a lost sector.
-  claim every sector: Position {
-    @reads.has(sector)
-      == if @joint is some(joint) {
-        @layout.has(sector) and not joint.solver.is_erased(sector)
-      } else {
-        is_input(@layout, @rebuilt, false, sector)
-      }
-  }
+  claim reads_what_it_needs(self, allowed_for(self))
   claim every sector in @unrecoverable { not @reads.has(sector) }
   // It uses the global checks only if a row needs them.
+  claim (@joint is none) == every sector in @rebuilt { is_only_loss(sector, allowed_for(self)) }
   claim if @joint is some(joint) {
-    any sector in @rebuilt {
-      any other: Position {
-        joint.solver.is_erased(other) and other.row == sector.row and other != sector
-      }
-    }
-  } else {
-    is_one_per_row(@rebuilt)
-  }
-  claim if @joint is some(joint) {
-    every sector: Position {
-      @rebuilt.has(sector) == (joint.solver.is_erased(sector) and not joint.unwanted.has(sector))
-    }
+    joint.solver.is_set_of(allowed_for(self))
+      and every sector in @rebuilt { not joint.unwanted.has(sector) }
   }
 
-spec fn is_input(layout: Layout, rebuilt: [Position], is_joint: Bool, sector: Position) -> Bool {
-  layout.has(sector)
-    and not rebuilt.has(sector)
-    and (is_joint or any other in rebuilt { other.row == sector.row })
+// The lost sectors that a plan works out, whether or not it writes them. Any others are in rows
+// that it doesn't look at.
+spec fn allowed_for(plan: Plan) -> [Position] {
+  if plan.joint is some(joint) { plan.rebuilt + joint.unwanted } else { plan.rebuilt }
 }
 
 // Whether it reads just the survivors of the rows that it rebuilds in, or all of the survivors if
@@ -86,6 +69,7 @@ pub fn for_loss(coefficients: Coefficients, take loss: Triage) -> Plan {
   joint = if loss.extras.is_empty() {
     none
   } else {
+    prove loss.rebuilt.has(loss.extras[0]), not is_only_loss(loss.extras[0], loss.rebuilt)
     JointRepair.new(Erasures.of_loss(coefficients, loss), [])
   }
 
@@ -156,7 +140,9 @@ pub fn Plan.apply(self, edit group: [u8]) fails BadArgument | Unrecoverable {
   claim is_same_except(@layout, group, old group, @rebuilt)
 
   // A row's only lost sector becomes the XOR of the rest of that row, whatever other rows hold.
-  claim if group.size == @layout.group_size() { uses_own_rows(self, group, old group) }
+  claim if group.size == @layout.group_size() {
+    uses_own_rows(@layout, group, old group, @rebuilt, allowed_for(self))
+  }
 
   // Each rebuilt sector holds what was lost, and it only takes `reads` to be right for that.
   claim if group.size == @layout.group_size() { is_recovered(self, group, old group) }
@@ -174,7 +160,10 @@ pub fn rebuild(plan: Plan, edit group: [u8]) fails BadArgument {
 
   claim if fails { group == old group }
   claim is_same_except(plan.layout, group, old group, plan.rebuilt)
-  claim if succeeds { uses_own_rows(plan, group, old group) }
+  claim if succeeds {
+    uses_own_rows(plan.layout, group, old group, plan.rebuilt, allowed_for(plan))
+  }
+
   claim if succeeds { is_recovered(plan, group, old group) }
   claim if succeeds and is_encoder(plan) { is_sound(plan.layout, group) }
 
@@ -200,27 +189,17 @@ pub spec fn is_recovered(plan: Plan, group: [u8], before: [u8]) -> Bool {
   }
 }
 
-// Whether each rebuilt sector has come from its own row alone, if the plan reads the rest of that
-// row.
-pub spec fn uses_own_rows(plan: Plan, group: [u8], before: [u8]) -> Bool {
-  every sector in plan.rebuilt {
-    if reads_rest_of_row(plan, sector) { is_from_own_row(plan.layout, group, before, sector) }
-  }
-}
+// Whether each of these sectors that's the only one its row lost has come from that row alone.
+pub spec fn uses_own_rows(
+  layout: Layout,
+  group: [u8],
+  before: [u8],
+  sectors: [Position],
+  lost: [Position],
+) -> Bool {
+  require every sector in sectors { layout.has(sector) }
 
-spec fn reads_rest_of_row(plan: Plan, sector: Position) -> Bool {
-  every other: Position {
-    if plan.layout.has(other) and other.row == sector.row and other != sector {
-      plan.reads.has(other)
-    }
-  }
-}
-
-// Whether each row that lost just one sector has had it rebuilt from that row alone.
-pub spec fn has_easy_rows(layout: Layout, group: [u8], before: [u8], lost: [Position]) -> Bool {
-  require every sector in lost { layout.has(sector) }
-
-  every sector in lost {
+  every sector in sectors {
     if is_only_loss(sector, lost) { is_from_own_row(layout, group, before, sector) }
   }
 }
@@ -249,7 +228,10 @@ fn restore_rows(layout: Layout, edit group: [u8], lost: [Position]) {
 fn sectors_to_read(layout: Layout, loss: Triage) -> List<Position> {
   require layout.has_all(loss.rebuilt)
   claim every sector: Position {
-    result.has(sector) == is_input(layout, loss.rebuilt, not loss.extras.is_empty(), sector)
+    result.has(sector)
+      == (layout.has(sector)
+        and not loss.rebuilt.has(sector)
+        and (not loss.extras.is_empty() or any other in loss.rebuilt { other.row == sector.row }))
   }
 
   claim is_rising(result)

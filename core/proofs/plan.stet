@@ -26,14 +26,16 @@ proof fn joint_repair_is_right(plan: Plan, joint: JointRepair, group: [u8], befo
     solver.is_repaired(group, before, joint.unwanted, solver.extras.size)
 
   claim is_same_except(plan.layout, group, before, plan.rebuilt)
-  claim uses_own_rows(plan, group, before)
+  claim uses_own_rows(plan.layout, group, before, plan.rebuilt, allowed_for(plan))
   claim is_recovered(plan, group, before)
   claim if is_encoder(plan) { is_sound(plan.layout, group) }
 
   // This gives the first claim, and the rest follow in order.
   solver.the_rest_is_kept(group, before, joint.unwanted)
   prove every sector in plan.rebuilt {
-    if reads_rest_of_row(plan, sector) { is_from_own_row(plan.layout, group, before, sector) }
+    if is_only_loss(sector, allowed_for(plan)) {
+      is_from_own_row(plan.layout, group, before, sector)
+    }
   } by {
     solver.only_loss_is_from_own_row(group, before, joint.unwanted, sector)
   }
@@ -58,8 +60,9 @@ pub proof fn easy_rows_are_rebuilt(plan: Plan, group: [u8], before: [u8], lost: 
     plan.layout.has(sector) and (plan.rebuilt.has(sector) or not is_only_loss(sector, lost))
   }
 
-  require reads_what_it_needs(plan, lost), uses_own_rows(plan, group, before)
-  claim has_easy_rows(plan.layout, group, before, lost)
+  require reads_what_it_needs(plan, lost)
+  require uses_own_rows(plan.layout, group, before, plan.rebuilt, allowed_for(plan))
+  claim uses_own_rows(plan.layout, group, before, lost, lost)
 }
 
 pub proof fn loss_is_undone(
