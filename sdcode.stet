@@ -21,12 +21,11 @@ import ./core/kernels/restoring
 import ./core/layout
 import ./core/plan
 import ./core/problems {
-  are_valid, check_data_sector, check_sector, check_size, is_about_group_or_lost, is_about_sectors,
+  are_valid, check_data_sector, check_sectors, check_size, is_about_group_or_lost, is_about_sectors,
   is_about_size, is_about_target,
 }
 import ./core/scrub
 import ./core/sectors
-import ./core/solver
 import ./core/triage
 import ./core/update { Updater }
 import ./core/verdicts { is_wrong_in }
@@ -195,9 +194,7 @@ pub fn Code.plan_repair(self, lost: [Position]) -> Plan fails BadArgument {
 
   // The only lost sector of a row is never given up on.
   claim if succeeds {
-    every sector in result.unrecoverable {
-      any other in lost { other.row == sector.row and other != sector }
-    }
+    every sector in result.unrecoverable { not layout.is_only_loss(sector, lost) }
   }
 
   // Nor is anything, if all that's lost is on one drive or is one of two other sectors.
@@ -213,15 +210,8 @@ pub fn Code.plan_repair(self, lost: [Position]) -> Plan fails BadArgument {
   // It reads other rows only for a row that lost several sectors.
   claim if succeeds { plan.reads_what_it_needs(result, lost) }
 
-  for sector in lost { check_sector(@layout, sector) }
-  loss = triage.triage(lost)
-  prove every sector in loss.unrecoverable { format.is_undetermined(@layout, sector, lost) } by {
-    solver.is_beyond_recovery(@layout, sector, lost)
-  }
-
-  prove every sector in loss.rebuilt { @layout.has(sector) }
-  prove every sector in loss.unrecoverable { @layout.has(sector) }
-  plan.for_loss(@coefficients, loss)
+  check_sectors(@layout, lost)
+  plan.for_loss(@coefficients, plan.assess(@coefficients, lost))
 }
 
 // Plans a repair of just the sectors that are both lost and wanted, and leaves the other lost ones
@@ -272,14 +262,9 @@ pub fn Code.plan_partial_repair(self, lost: [Position], wanted: [Position]) -> P
   // It reads other rows only for a wanted sector whose row lost several.
   claim if succeeds { plan.reads_what_it_needs(result, lost) }
 
-  for sector in lost { check_sector(@layout, sector) }
-  for sector in wanted { check_sector(@layout, sector) }
-  loss = triage.triage(lost)
-  prove every sector in loss.unrecoverable { format.is_undetermined(@layout, sector, lost) } by {
-    solver.is_beyond_recovery(@layout, sector, lost)
-  }
-
-  plan.for_wanted(@coefficients, loss, wanted)
+  check_sectors(@layout, lost)
+  check_sectors(@layout, wanted)
+  plan.for_loss(@coefficients, plan.assess(@coefficients, lost).narrowed(wanted))
 }
 
 // Rebuilds the only lost sector of a row. It takes just that row, and works for any row of a group.
@@ -330,7 +315,7 @@ pub fn Code.scrub(self, group: [u8], lost: [Position]) -> Scrub fails BadArgumen
   // With little enough damage, it blames no good sector and hides no wrong one.
   claim if succeeds { scrub.is_trustworthy(@layout, group, lost, result) }
 
-  for sector in lost { check_sector(@layout, sector) }
+  check_sectors(@layout, lost)
   check_size(group, @layout.group_size())
   scrub.scrub(@coefficients, group, lost)
 }

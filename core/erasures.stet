@@ -51,9 +51,9 @@ pub fn Erasures.new(coefficients: Coefficients, sectors: [Position]) -> Erasures
 
 // The sectors that triage says to rebuild.
 pub fn Erasures.of_loss(coefficients: Coefficients, loss: Triage) -> Erasures {
-  require coefficients.layout.has_all(loss.rebuilt)
+  require coefficients.layout.has_all(loss.recoverable)
   claim result.layout == coefficients.layout and result.extras == loss.extras
-  claim result.is_set_of(loss.rebuilt)
+  claim result.is_set_of(loss.recoverable)
 
   layout = coefficients.layout
   Erasures { layout, anchors: loss.anchors(layout), extras: loss.extras }

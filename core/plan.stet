@@ -9,6 +9,7 @@ import ./joint_repair { JointRepair }
 import ./layout { Layout, Position, is_one_per_row, is_only_loss, is_rising }
 import ./problems { BadArgument, Unrecoverable, check_size, is_about_size }
 import ./sectors
+import ./solver
 import ./triage { Triage }
 
 // Each list is in the order of a group's buffer, with no repeats.
@@ -33,8 +34,9 @@ pub type Plan {
   // It uses the global checks only if a row needs them.
   claim (@joint is none) == every sector in @rebuilt { is_only_loss(sector, allowed_for(self)) }
   claim if @joint is some(joint) {
-    joint.solver.is_set_of(allowed_for(self))
-      and every sector in @rebuilt { not joint.unwanted.has(sector) }
+    (every sector in joint.unwanted { joint.solver.is_erased(sector) }) and every sector: Position {
+      @rebuilt.has(sector) == (joint.solver.is_erased(sector) and not joint.unwanted.has(sector))
+    }
   }
 
 // The lost sectors that a plan works out, whether or not it writes them. Any others are in rows
@@ -54,62 +56,52 @@ pub spec fn reads_what_it_needs(plan: Plan, lost: [Position]) -> Bool {
   }
 }
 
+// The triage of a loss, with the proof that nobody could work out a sector that it gives up on.
+pub fn assess(coefficients: Coefficients, lost: [Position]) -> Triage {
+  spec layout = coefficients.layout
+
+  require coefficients.layout.has_all(lost)
+  claim coefficients.layout.has_all(result.recoverable)
+  claim coefficients.layout.has_all(result.unrecoverable)
+  claim result == triage.triage(lost)
+  claim every sector in result.unrecoverable { format.is_undetermined(layout, sector, lost) }
+
+  loss = triage.triage(lost)
+  prove every sector in loss.unrecoverable { format.is_undetermined(layout, sector, lost) } by {
+    solver.is_beyond_recovery(layout, sector, lost)
+  }
+
+  loss
+}
+
 // This isn't a method, so that the package's users can't reach it.
 pub fn for_loss(coefficients: Coefficients, take loss: Triage) -> Plan {
-  require coefficients.layout.has_all(loss.rebuilt), coefficients.layout.has_all(loss.unrecoverable)
+  require coefficients.layout.has_all(loss.recoverable),
+    coefficients.layout.has_all(loss.unrecoverable)
   claim result.layout == coefficients.layout
-  claim result.rebuilt == loss.rebuilt and result.unrecoverable == loss.unrecoverable
+  claim every sector: Position { result.rebuilt.has(sector) == loss.rebuilds(sector) }
+  claim result.unrecoverable == loss.unrecoverable
   claim if result.joint is some(joint) {
-    joint.solver.extras == loss.extras and joint.unwanted.is_empty()
+    joint.solver.extras == loss.extras and (loss.only is not none or joint.unwanted.is_empty())
   } else {
     loss.extras.is_empty()
   }
 
+  claim every lost: List<Position> {
+    if loss.is_enough_for(lost) { reads_what_it_needs(result, lost) }
+  }
+
   layout = coefficients.layout
+  reads = sectors_to_read(layout, loss)
   joint = if loss.extras.is_empty() {
     none
   } else {
-    prove loss.rebuilt.has(loss.extras[0]), not is_only_loss(loss.extras[0], loss.rebuilt)
-    JointRepair.new(Erasures.of_loss(coefficients, loss), [])
+    prove loss.recoverable.has(loss.extras[0]), not is_only_loss(loss.extras[0], loss.recoverable)
+    JointRepair.new(Erasures.of_loss(coefficients, loss), loss.unwanted())
   }
 
-  Plan {
-    layout,
-    rebuilt: loss.rebuilt,
-    unrecoverable: loss.unrecoverable,
-    reads: sectors_to_read(layout, loss),
-    joint,
-  }
-}
-
-// Rebuilds and reports only the wanted sectors of a loss.
-pub fn for_wanted(coefficients: Coefficients, loss: Triage, wanted: [Position]) -> Plan {
-  require coefficients.layout.has_all(loss.rebuilt), coefficients.layout.has_all(loss.unrecoverable)
-  claim result.layout == coefficients.layout
-  claim every sector: Position {
-    result.rebuilt.has(sector) == (loss.rebuilt.has(sector) and wanted.has(sector))
-  }
-
-  claim every sector: Position {
-    result.unrecoverable.has(sector) == (loss.unrecoverable.has(sector) and wanted.has(sector))
-  }
-
-  claim every lost: List<Position> {
-    if loss.is_of(lost) { reads_what_it_needs(result, lost) }
-  }
-
-  if loss.narrowed(wanted) is some(easy) { return for_loss(coefficients, easy) }
-
-  // Its own row can't give back one of these sectors, but it isn't beyond recovery.
-  layout = coefficients.layout
-  unwanted = loss.rebuilt.filter(sector => not wanted.has(sector))
-  Plan {
-    layout,
-    rebuilt: loss.rebuilt.filter(sector => wanted.has(sector)),
-    unrecoverable: [],
-    reads: sectors_to_read(layout, loss),
-    joint: JointRepair.new(Erasures.of_loss(coefficients, loss), unwanted),
-  }
+  rebuilt = if loss.only is some(part) { part } else { loss.recoverable }
+  Plan { layout, rebuilt, unrecoverable: loss.unrecoverable, reads, joint }
 }
 
 pub fn for_checks(coefficients: Coefficients) -> Plan {
@@ -226,12 +218,13 @@ fn restore_rows(layout: Layout, edit group: [u8], lost: [Position]) {
 
 // The global checks involve every row, while a row's parity involves only that row.
 fn sectors_to_read(layout: Layout, loss: Triage) -> List<Position> {
-  require layout.has_all(loss.rebuilt)
+  require layout.has_all(loss.recoverable)
   claim every sector: Position {
     result.has(sector)
       == (layout.has(sector)
-        and not loss.rebuilt.has(sector)
-        and (not loss.extras.is_empty() or any other in loss.rebuilt { other.row == sector.row }))
+        and not loss.recoverable.has(sector)
+        and (not loss.extras.is_empty()
+          or any other in loss.recoverable { other.row == sector.row }))
   }
 
   claim is_rising(result)

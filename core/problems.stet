@@ -82,7 +82,14 @@ pub fn check_size(bytes: [u8], expected: Size) fails BadArgument {
   if bytes.size != expected { fail :wrong_size(WrongSize { expected, actual: bytes.size }) }
 }
 
-pub fn check_sector(layout: Layout, sector: Position) fails BadArgument {
+pub fn check_sectors(layout: Layout, sectors: [Position]) fails BadArgument {
+  claim fails == sectors.any(sector => not layout.has(sector))
+  claim if fails BadArgument(problem) { is_about_sectors(problem, layout, sectors) }
+
+  for sector in sectors { check_sector(layout, sector) }
+}
+
+fn check_sector(layout: Layout, sector: Position) fails BadArgument {
   if not layout.has(sector) { fail :no_such_sector(sector) }
 }
 

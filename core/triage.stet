@@ -9,33 +9,44 @@ import ./layout { Layout, Position, global_check_count, in_order, is_only_loss, 
 
 // Each list is in the order of a group's buffer, with no repeats.
 pub type Triage {
-  pub readonly rebuilt: List<Position>,
+  pub readonly recoverable: List<Position>,
   pub readonly unrecoverable: List<Position>,
-  // The rebuilt sectors that need the global checks: all but the first that each row lost.
+  // The recoverable sectors that need the global checks: all but the first that each row lost.
   pub readonly extras: List<Position>,
-} where extras.size <= global_check_count and extras.all(sector => rebuilt.has(sector))
-  claim is_rising(@rebuilt), is_rising(@unrecoverable), is_rising(@extras)
-  claim every sector in @rebuilt { @extras.has(sector) == follows_another(sector, @rebuilt) }
+  // The recoverable sectors to write, if a partial repair only has to allow for the others.
+  pub readonly only: List<Position>? = none,
+}
+  where extras.size <= global_check_count
+    and extras.all(sector => recoverable.has(sector))
+    and if only is some(part) { part.all(sector => recoverable.has(sector)) }
+  claim is_rising(@recoverable), is_rising(@unrecoverable), is_rising(@extras)
+  claim every sector in @recoverable {
+    @extras.has(sector) == follows_another(sector, @recoverable)
+  }
   // Nothing that's rebuilt depends on a sector that stays lost.
   claim @extras.is_empty() or @unrecoverable.is_empty()
-  claim every sector in @rebuilt {
+  claim every sector in @recoverable {
     every other in @unrecoverable { other.row != sector.row }
+  }
+  // It allows for unwanted sectors only if a wanted one needs the global checks.
+  claim if @only is some(part) {
+    is_rising(part) and any sector in part { not is_only_loss(sector, @recoverable) }
   }
 
 // `lost` may be in any order, and may name a sector more than once.
 pub fn triage(lost: [Position]) -> Triage {
-  // Every lost sector is either rebuilt or reported, and no other sector is.
+  claim result.only is none
+
+  // Every lost sector is either recoverable or reported, and no other sector is.
   claim every sector in lost {
-    result.rebuilt.has(sector) != result.unrecoverable.has(sector)
+    result.recoverable.has(sector) != result.unrecoverable.has(sector)
   }
 
-  claim every sector in result.rebuilt { lost.has(sector) }
+  claim every sector in result.recoverable { lost.has(sector) }
   claim every sector in result.unrecoverable { lost.has(sector) }
 
   // The only lost sector of a row is never given up on.
-  claim every sector in result.unrecoverable {
-    any other in lost { other.row == sector.row and other != sector }
-  }
+  claim every sector in result.unrecoverable { not is_only_loss(sector, lost) }
 
   // Nor is anything, if all that's lost is on one drive or is one of two other sectors.
   claim every dead: Int, a: Position, b: Position {
@@ -48,7 +59,7 @@ pub fn triage(lost: [Position]) -> Triage {
   sectors = in_order(lost)
   extras = find_extras(sectors)
   if extras.size <= global_check_count {
-    return Triage { rebuilt: sectors, unrecoverable: [], extras }
+    return Triage { recoverable: sectors, unrecoverable: [], extras }
   }
 
   prove every sector in lost { has_two_extras_without(sector, lost) } by {
@@ -56,7 +67,7 @@ pub fn triage(lost: [Position]) -> Triage {
   }
 
   (easy, hard) = split_off_hard_rows(sectors)
-  Triage { rebuilt: easy, unrecoverable: hard, extras: [] }
+  Triage { recoverable: easy, unrecoverable: hard, extras: [] }
 }
 
 // The sectors that are their row's only loss, and the others.
@@ -78,54 +89,62 @@ fn split_off_hard_rows(sectors: [Position]) -> (List<Position>, List<Position>) 
   )
 }
 
-// Leaves out the sectors that aren't wanted. It's none if a wanted one needs the global checks, as
-// those have to allow for the whole loss.
-pub fn Triage.narrowed(self, wanted: [Position]) -> Triage? {
-  // An importer that mustn't panic needs each of the first three to be short.
-  claim if result is none { @extras.size > 0 }
-  claim if result is some(part) {
-    every sector in part.rebuilt { @rebuilt.has(sector) }
+// What a partial repair has to do about this loss.
+pub fn Triage.narrowed(take self, wanted: [Position]) -> Triage {
+  // An importer that mustn't panic needs each of the first two to be short.
+  claim every sector in result.recoverable { @recoverable.has(sector) }
+  claim every sector in result.unrecoverable { @unrecoverable.has(sector) }
+
+  claim every sector: Position {
+    result.rebuilds(sector) == (@recoverable.has(sector) and wanted.has(sector))
+      and result.unrecoverable.has(sector) == (@unrecoverable.has(sector) and wanted.has(sector))
   }
 
-  claim if result is some(part) {
-    every sector in part.unrecoverable { @unrecoverable.has(sector) }
+  claim every lost: List<Position> {
+    if @is_of(lost) { result.is_enough_for(lost) }
   }
 
-  claim (result is none)
-    == any sector in @rebuilt { wanted.has(sector) and not is_only_loss(sector, @rebuilt) }
-  claim if result is some(part) {
-    part.extras.is_empty() and every sector: Position {
-      part.rebuilt.has(sector) == (@rebuilt.has(sector) and wanted.has(sector))
-        and part.unrecoverable.has(sector) == (@unrecoverable.has(sector) and wanted.has(sector))
-    }
+  part = @recoverable.filter(sector => wanted.has(sector))
+
+  // The global checks have to allow for the whole loss.
+  if @extras.size > 0 and part.any(sector => shares_row(sector, @recoverable)) {
+    return Triage { ..self, only: part }
   }
 
-  rebuilt = @rebuilt.filter(sector => wanted.has(sector))
-  if @extras.size > 0 and rebuilt.any(sector => shares_row(sector, @rebuilt)) { return none }
-  Triage { rebuilt, unrecoverable: @unrecoverable.filter(sector => wanted.has(sector)), extras: [] }
+  Triage {
+    recoverable: part,
+    unrecoverable: @unrecoverable.filter(sector => wanted.has(sector)),
+    extras: [],
+  }
 }
 
-// The first sector that each row rebuilds, if there is one.
+// The recoverable sectors that aren't to be written.
+pub fn Triage.unwanted(self) -> List<Position> {
+  part = @only else return []
+  @recoverable.filter(sector => not part.has(sector))
+}
+
+// The first recoverable sector of each row, if it has one.
 pub fn Triage.anchors(self, layout: Layout) -> List<Position?> {
-  require layout.has_all(@rebuilt)
+  require layout.has_all(@recoverable)
   claim result.size == layout.rows
   claim every entry in result {
     if entry is some(anchor) { layout.has(anchor) }
   }
 
-  claim every sector in @rebuilt { result[sector.row] is not none }
+  claim every sector in @recoverable { result[sector.row] is not none }
   claim every row, entry in result {
-    if entry is some(anchor) { @rebuilt.has(anchor) and anchor.row == row }
+    if entry is some(anchor) { @recoverable.has(anchor) and anchor.row == row }
   }
 
-  claim every sector in @rebuilt {
+  claim every sector in @recoverable {
     result[sector.row] is some(anchor) and @extras.has(sector) == (sector != anchor)
   }
 
   var anchors: List<Position?> = List.filled(layout.rows, none)
-  for at, sector in reverse @rebuilt {
-    invariant every i in at..@rebuilt.size {
-      anchors[@rebuilt[i].row] is some(anchor) and anchor.drive <= @rebuilt[i].drive
+  for at, sector in reverse @recoverable {
+    invariant every i in at..@recoverable.size {
+      anchors[@recoverable[i].row] is some(anchor) and anchor.drive <= @recoverable[i].drive
     }
 
     anchors[sector.row] = sector
@@ -136,9 +155,10 @@ pub fn Triage.anchors(self, layout: Layout) -> List<Position?> {
 
 // Encoding is a repair of the check sectors.
 pub fn of_checks(layout: Layout) -> Triage {
-  claim every sector: Position { result.rebuilt.has(sector) == layout.is_check(sector) }
-  claim result.extras.size == 2, layout.has_all(result.rebuilt)
+  claim every sector: Position { result.recoverable.has(sector) == layout.is_check(sector) }
+  claim result.extras.size == 2, layout.has_all(result.recoverable)
   claim layout.has_all(result.unrecoverable)
+  claim result.only is none
 
   checks = layout.check_positions()
   spec (a, b) = layout.global_check_positions()
@@ -152,14 +172,25 @@ pub fn of_checks(layout: Layout) -> Triage {
 
 // The sector after a global check is a check too, and so it's an extra.
 proof fn follower_is_extra(layout: Layout, loss: Triage, sector: Position) {
-  require every other: Position { loss.rebuilt.has(other) == layout.is_check(other) }
+  require every other: Position { loss.recoverable.has(other) == layout.is_check(other) }
   require layout.is_check(sector), sector.drive < layout.drives - 1
   claim loss.extras.has(Position { ..sector, drive: sector.drive + 1 })
 }
 
+pub spec fn Triage.rebuilds(self, sector: Position) -> Bool {
+  if @only is some(part) { part.has(sector) } else { @recoverable.has(sector) }
+}
+
+// Whether it allows for every lost sector that its equations involve, and for no survivor.
+pub spec fn Triage.is_enough_for(self, lost: [Position]) -> Bool {
+  (every sector in @recoverable {
+    lost.has(sector) and (is_only_loss(sector, lost) or not @extras.is_empty())
+  }) and (@extras.is_empty() or @is_of(lost))
+}
+
 pub spec fn Triage.is_of(self, lost: [Position]) -> Bool {
   every sector: Position {
-    lost.has(sector) == (@rebuilt.has(sector) or @unrecoverable.has(sector))
+    lost.has(sector) == (@recoverable.has(sector) or @unrecoverable.has(sector))
   }
 }
 

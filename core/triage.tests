@@ -8,7 +8,7 @@ fn expect_exact(shape: Layout, lost: [Int]) {
   open = plain.undetermined(shape.drives, shape.rows, lost)
   found = triage(lost.map(i => positions[i]))
   expect found.unrecoverable == open.sorted().map(i => positions[i])
-  expect found.rebuilt == lost.filter(i => not open.has(i)).sorted().map(i => positions[i])
+  expect found.recoverable == lost.filter(i => not open.has(i)).sorted().map(i => positions[i])
 }
 
 test "every loss in a small group is judged as Gaussian elimination judges it" {
@@ -26,6 +26,6 @@ test "scattered losses in any layout are judged the same way" (shape: Layout, se
 
 test "a sector that's named twice is lost once" {
   found = triage([at(1, 2), at(0, 1), at(1, 2), at(1, 0), at(1, 2), at(1, 2)])
-  expect found.rebuilt == [at(0, 1), at(1, 0), at(1, 2)]
+  expect found.recoverable == [at(0, 1), at(1, 0), at(1, 2)]
   expect found.extras == [at(1, 2)] and found.unrecoverable.is_empty()
 }
