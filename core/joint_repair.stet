@@ -18,7 +18,7 @@ pub type JointRepair {
   where survivors.size == solver.layout.rows
     and survivors.all(terms => are_in_row(solver.layout, terms))
   claim every row, terms in @survivors {
-    fits_row(@solver, row, terms) and are_survivors(@solver, row, terms, @solver.layout.drives)
+    miss_anchor(@solver, row, terms) and are_survivors(@solver, row, terms, @solver.layout.drives)
   }
 
 pub fn JointRepair.new(take solver: Solver, take unwanted: List<Position>) -> JointRepair {
@@ -35,11 +35,11 @@ fn are_in_row(layout: Layout, terms: [Term]) -> Bool {
 fn list_survivors(solver: Solver, row: Size) -> List<Term> {
   require row < solver.layout.rows
   claim are_in_row(solver.layout, result)
-  claim fits_row(solver, row, result), are_survivors(solver, row, result, solver.layout.drives)
+  claim miss_anchor(solver, row, result), are_survivors(solver, row, result, solver.layout.drives)
 
   var terms = List<Term>()
   for drive in 0..solver.layout.drives {
-    invariant fits_row(solver, row, terms), are_survivors(solver, row, terms, drive)
+    invariant miss_anchor(solver, row, terms), are_survivors(solver, row, terms, drive)
 
     sector = Position { row, drive }
     if solver.is_erased(sector) { continue }

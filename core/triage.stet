@@ -66,27 +66,11 @@ pub fn triage(lost: [Position]) -> Triage {
     two_of_three_remain(lost, sector, extras[0], extras[1], extras[2])
   }
 
-  (easy, hard) = split_off_hard_rows(sectors)
-  Triage { recoverable: easy, unrecoverable: hard, extras: [] }
-}
-
-// The sectors that are their row's only loss, and the others.
-fn split_off_hard_rows(sectors: [Position]) -> (List<Position>, List<Position>) {
-  claim every sector in result.0 { sectors.has(sector) }
-  claim every sector in result.1 { sectors.has(sector) }
-  claim if is_rising(sectors) { is_rising(result.0) and is_rising(result.1) }
-  claim every sector: Position {
-    result.0.has(sector) == (sectors.has(sector) and is_only_loss(sector, sectors))
+  Triage {
+    recoverable: sectors.filter(sector => not shares_row(sector, sectors)),
+    unrecoverable: sectors.filter(sector => shares_row(sector, sectors)),
+    extras: [],
   }
-
-  claim every sector: Position {
-    result.1.has(sector) == (sectors.has(sector) and not is_only_loss(sector, sectors))
-  }
-
-  (
-    sectors.filter(sector => not shares_row(sector, sectors)),
-    sectors.filter(sector => shares_row(sector, sectors)),
-  )
 }
 
 // What a partial repair has to do about this loss.

@@ -99,9 +99,6 @@ fn Updater.patches(self, target: Position) -> List<Patch> {
       patches.size <= 2 + i and is_listed(patches, @solver.anchor_of_extra(@solver.extras[0]))
     }
 
-    // A claim on a caller's type can only name `update_positions` if this list can't fill up.
-    invariant i <= 2, patches.size <= 5
-
     factor = if i == 0 { factors.first } else { factors.second }
     merge(edit patches, extra, factor)
     merge(edit patches, @solver.anchor_of_extra(extra), factor)

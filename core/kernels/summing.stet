@@ -20,15 +20,10 @@ pub spec fn sums_of(terms: [Term], row: [u8], i: Int) -> Pair {
     .plus(last.factors().scaled(row.get(last.offset + i) else 0))
 }
 
-// Whether the terms and the target are all in the row, and no term overlaps the target.
-pub spec fn are_placed(terms: [Term], target: Size?, size: Int, row_size: Int) -> Bool {
-  (every term in terms { term.offset + size <= row_size })
-    and if target is some(start) {
-      start + size <= row_size
-        and every term in terms { term.offset + size <= start or start + size <= term.offset }
-    } else {
-      true
-    }
+// Whether no term overlaps the target, if sectors have this size.
+pub spec fn miss_target(terms: [Term], target: Size?, size: Int) -> Bool {
+  start = target else return true
+  every term in terms { term.offset + size <= start or start + size <= term.offset }
 }
 
 // Whether the target's first `done` bytes are now the XOR of the terms, and nothing else has
@@ -73,7 +68,7 @@ pub simd fn sum_row(
 ) {
   require first.size == second.size, terms.all(term => term.offset + first.size <= row.size)
   require if target is some(start) { start + first.size <= row.size }
-  proved require are_placed(terms, target, first.size, row.size)
+  proved require miss_target(terms, target, first.size)
   claim is_target_written(row, old row, terms, target, first.size)
   claim every i in 0..first.size {
     first[i] == (old first)[i] ^ sums_of(terms, old row, i).first
@@ -101,8 +96,9 @@ inline fn sum_blocks<n>(
   start: Size,
   before: ProofOnly<Inputs>,
 ) -> Size {
-  require first.size == second.size
-  proved require are_placed(terms, target, first.size, row.size)
+  require first.size == second.size, terms.all(term => term.offset + first.size <= row.size)
+  require if target is some(offset) { offset + first.size <= row.size }
+  proved require miss_target(terms, target, first.size)
   proved require is_target_written(row, before.row, terms, target, start)
   proved require has_sums(first, second, before, terms, start)
   claim is_target_written(row, before.row, terms, target, result)

@@ -2,11 +2,10 @@
 
 part of joint_repair
 
-spec fn fits_row(solver: Solver, row: Int, terms: [Term]) -> Bool {
+spec fn miss_anchor(solver: Solver, row: Int, terms: [Term]) -> Bool {
   require 0 <= row < solver.layout.rows
 
-  layout = solver.layout
-  summing.are_placed(terms, anchor_offset(solver, row), layout.sector_size, layout.row_size())
+  summing.miss_target(terms, anchor_offset(solver, row), solver.layout.sector_size)
 }
 
 // Whether there's a term for each survivor among the row's first `count` sectors, and no other.
