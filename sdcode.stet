@@ -3,14 +3,12 @@
 //
 // A group is one buffer of the caller's, with its sectors in order, row by row. The package does no
 // input or output, and has to be told which sectors are lost.
+//
+// Read RELEASING.md before you change a claim or a contract.
 
 pub module
 
 // A panic partway through a repair or an update would leave a group half written.
-//
-// An importer's own `must not panic` asks more: it refuses a guard that only the claims rule out.
-// So a fact that an index or a size needs goes in a `where`, a plain `require` or a short claim
-// with a line to itself. test/importers.sh fails if a guard is left.
 must not panic
 
 import ./core/coefficients { Coefficients, verify_layout }
@@ -67,7 +65,7 @@ pub fn Code.new(drives: Int, rows: Int, sector_size: Int) -> Code fails BadLayou
 
   shape = Layout.new(drives, rows, sector_size)
 
-  // It's proved that no layout is refused here, but an importer would count `never` as a panic.
+  // It's proved that no layout is refused here, but this can't be `never` (RELEASING.md, rule 1).
   coefficients = verify_layout(shape) else fail :too_many_rows(shape.rows - 1)
 
   Code {

@@ -77,8 +77,7 @@ pub spec fn is_solvable(layout: Layout) -> Bool {
 
 // A layout's coefficients, which have been verified. Only `verify_layout` makes these.
 //
-// Functions take this in place of a `proved require`. If one with such a line builds a value whose
-// type has claims, a program that only reaches it from a claim can't be released.
+// A function takes these in place of a `proved require` (RELEASING.md, rule 2).
 pub type Coefficients { pub readonly layout: Layout, pub readonly table: List<List<Pair>> }
   where table.size == layout.rows and table.all(pairs => pairs.size == layout.drives)
   claim is_table_of(@layout, @table)

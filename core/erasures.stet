@@ -14,6 +14,8 @@ import ./pair { Pair }
 import ./triage { Triage }
 import ./verdicts { is_wrong_in }
 
+// These have the claim of the `Coefficients` that they came from, as copying its table would slow
+// every plan and scrub.
 pub type Erasures {
   pub readonly layout: Layout,
   pub readonly anchors: List<Position?>,  // One for each row.
@@ -30,7 +32,7 @@ pub type Erasures {
   claim every j in 0..@extras.size {
     every i in 0..j { @extras[i] != @extras[j] }
   }
-  // A claim on a caller's type can only name a scrub if this list is known not to fill up.
+  // The list can't fill up (RELEASING.md, rule 3).
   claim @extras.size <= sector_numbers
 
 // Every sector of every layout has a number of its own below this.
@@ -59,7 +61,8 @@ pub fn Erasures.of_loss(coefficients: Coefficients, loss: Triage) -> Erasures {
   Erasures { layout, anchors: loss.anchors(layout), extras: loss.extras }
 }
 
-// The check sectors, with each row's parity as its anchor.
+// The check sectors, with each row's parity as its anchor. This doesn't use triage, where only the
+// claims know that they have two extras (RELEASING.md, rule 1).
 pub fn Erasures.of_checks(coefficients: Coefficients) -> Erasures {
   claim result.layout == coefficients.layout
   claim result.extras.size == 2

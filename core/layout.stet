@@ -38,7 +38,7 @@ pub fn in_order(given: [Position]) -> List<Position> {
   claim every sector in result { given.has(sector) }
   claim is_rising(result), result.size <= given.size
 
-  // A sort would make the compiler forget that these sectors are in the group.
+  // A sort would hide that these sectors are in the group (RELEASING.md, rule 1).
   var sectors = List<Position>()
   sectors.reserve(given.size)
   for sector in given {
@@ -186,7 +186,7 @@ pub fn Layout.check_positions(self) -> List<Position> {
 }
 
 internal fn Layout.global_check_positions(self) -> (Position, Position) {
-  claim @has(result.0), @has(result.1)
+  claim @has(result.0), @has(result.1)  // The next implies this (RELEASING.md, rule 3).
   claim every sector: Position {
     @is_check(sector)
       == ((@has(sector) and sector.drive == @drives - 1)

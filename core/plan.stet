@@ -61,10 +61,12 @@ pub fn assess(coefficients: Coefficients, lost: [Position]) -> Triage {
   spec layout = coefficients.layout
 
   require coefficients.layout.has_all(lost)
-  claim coefficients.layout.has_all(result.recoverable)
-  claim coefficients.layout.has_all(result.unrecoverable)
   claim result == triage.triage(lost)
   claim every sector in result.unrecoverable { format.is_undetermined(layout, sector, lost) }
+
+  // These two follow from the first, but are short (RELEASING.md, rule 1).
+  claim coefficients.layout.has_all(result.recoverable)
+  claim coefficients.layout.has_all(result.unrecoverable)
 
   loss = triage.triage(lost)
   prove every sector in loss.unrecoverable { format.is_undetermined(layout, sector, lost) } by {

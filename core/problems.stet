@@ -22,7 +22,8 @@ pub BadArgument is Shown {
   }
 }
 
-// Whether a repair, a scrub or a heal accepts these arguments.
+// Whether a repair, a scrub or a heal accepts these arguments. Only claims call this, but it isn't
+// a `spec fn` (RELEASING.md, rule 1).
 pub fn are_valid(layout: Layout, group: [u8], lost: [Position]) -> Bool {
   group.size == layout.group_size() and layout.has_all(lost)
 }

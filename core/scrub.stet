@@ -82,7 +82,8 @@ fn judge(coefficients: Coefficients, group: [u8], lost: [Position], erasures: Er
   }
 }
 
-// A set that could be the wrong sectors. A plain list would leave a guard on its positions.
+// A set that could be the wrong sectors. It isn't a plain list, so that its `where` can say that
+// they're in the group (RELEASING.md, rule 1).
 type Suspect { layout: Layout, sectors: List<Position> } where layout.has_all(sectors)
 
 fn each_survivor(erasures: Erasures) -> List<Suspect> {
@@ -137,7 +138,7 @@ fn only_fit(
   lost: [Position],
   suspects: [Suspect],
 ) -> List<Position>? {
-  // As a `proved require`, this would keep an importer from showing that a scrub returns.
+  // This is a condition of the claims, and not a `proved require` (RELEASING.md, rule 3).
   spec is_complete = has_explanations(suspects, coefficients.layout, group, lost)
 
   require group.size == coefficients.layout.group_size(), coefficients.layout.has_all(lost)

@@ -75,7 +75,7 @@ pub fn triage(lost: [Position]) -> Triage {
 
 // What a partial repair has to do about this loss.
 pub fn Triage.narrowed(take self, wanted: [Position]) -> Triage {
-  // An importer that mustn't panic needs each of the first two to be short.
+  // These two follow from the next, but are short (RELEASING.md, rule 1).
   claim every sector in result.recoverable { @recoverable.has(sector) }
   claim every sector in result.unrecoverable { @unrecoverable.has(sector) }
 

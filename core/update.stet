@@ -112,7 +112,7 @@ fn are_in(layout: Layout, patches: [Patch]) -> Bool {
   patches.all(patch => layout.has(patch.sector))
 }
 
-// This and `drop_zeros` are inline so that the compiler sees the patches stay in the group.
+// This and `drop_zeros` are inline, to keep the patches in the group (RELEASING.md, rule 1).
 inline fn merge(edit patches: List<Patch>, sector: Position, factor: u8) {
   proved require are_distinct(patches)
   claim are_distinct(patches), patches.size <= old patches.size + 1

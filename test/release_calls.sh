@@ -1,6 +1,5 @@
 #!/bin/sh
-# A program that adds the package proves part of it again, and that can fail although the package's
-# own proof passes. So this releases programs that make its calls, and checks what they print.
+# Releases programs that make the package's calls, and checks what they print (RELEASING.md, rule 1).
 set -e
 . importers/project.sh
 

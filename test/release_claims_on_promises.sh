@@ -1,6 +1,6 @@
 #!/bin/sh
 # Releases programs whose claims rest on what the calls that they run promise, so that they have to
-# prove those promises again.
+# prove those promises again (RELEASING.md, rule 5).
 set -e
 . importers/project.sh
 

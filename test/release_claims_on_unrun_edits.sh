@@ -1,6 +1,6 @@
 #!/bin/sh
 # Releases programs whose claims reach every call that changes a group. What's asked of that code
-# depends on which of it also runs, so each program runs at most one call.
+# depends on which of it also runs, so each program runs at most one call (RELEASING.md, rule 2).
 set -e
 . importers/project.sh
 

@@ -1,6 +1,6 @@
 #!/bin/sh
-# Code that only a claim reaches is proved on stricter terms than code that runs. So this releases
-# programs whose claims name the calls that change no group, though they never run those calls.
+# Releases programs whose claims name the calls that change no group, though they never run those
+# calls (RELEASING.md, rules 2 and 3).
 set -e
 . importers/project.sh
 

@@ -1,6 +1,5 @@
 #!/bin/sh
-# A value in a constant is worked out by the build, which changes what an importer has to prove. So
-# this releases programs that keep the package's values in constants.
+# Releases programs that keep the package's values in constants (RELEASING.md, rule 4).
 set -e
 . importers/project.sh
 

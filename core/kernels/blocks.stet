@@ -3,8 +3,7 @@
 // Each works through a row in blocks, and keeps a block's sums in vector registers while it visits
 // the sectors, so that a byte is loaded once. Smaller blocks finish a sector of an odd size.
 //
-// The helpers that several loops share have a plain `require`. With a `proved` one, a program that
-// runs one loop, and only reaches another from a claim, can't be released.
+// A helper that several loops share has a plain `require` (RELEASING.md, rule 2).
 
 import ../format { is_same_outside }
 

@@ -31,8 +31,7 @@ spec fn Multiplier.multiplies_by(self, factor: u8) -> Bool {
 pub type Term { pub readonly offset: Size, first: Multiplier, second: Multiplier }
   claim @first.multiplies_by(@factors().first) and @second.multiplies_by(@factors().second)
 
-// A factor is its product with 1. This isn't a `ProofOnly` field, since a program with one of those
-// in a constant `Code` or `Plan` can't be released.
+// A factor is its product with 1. This isn't a `ProofOnly` field (RELEASING.md, rule 4).
 pub spec fn Term.factors(self) -> Pair { Pair { first: @first.low[1], second: @second.low[1] } }
 
 pub fn Term.new(offset: Size, factors: Pair) -> Term {
@@ -43,6 +42,7 @@ pub fn Term.new(offset: Size, factors: Pair) -> Term {
   Term { offset, first: multipliers[factors.first], second: multipliers[factors.second] }
 }
 
+// Two loops share this, so it has a plain `require` (RELEASING.md, rule 2).
 internal inline fn add_products<n>(
   edit first: [u8; n],
   edit second: [u8; n],

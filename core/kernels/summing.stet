@@ -66,6 +66,7 @@ pub simd fn sum_row(
   edit first: [u8],
   edit second: [u8],
 ) {
+  // The bounds aren't part of the `proved require` (RELEASING.md, rule 1).
   require first.size == second.size, terms.all(term => term.offset + first.size <= row.size)
   require if target is some(start) { start + first.size <= row.size }
   proved require miss_target(terms, target, first.size)

@@ -148,11 +148,6 @@ proof fn Solver.repair_follows(
   @one_more_placed(b, sector, i, index)
   if sector == @extras[index] {
     prove @effect(changed, sector, index) == 0
-
-    // An importer gets no saved proofs, and its search needs these.
-    prove @effect(changed, sector, placed) == factor
-    prove @repaired(a, sector, i, placed) == @solved(a, index, i)
-    prove @repaired(b, sector, i, placed) == @solved(b, index, i)
     return
   }
 

@@ -46,11 +46,11 @@ proof fn Solver.one_more_in_error(self, group: [u8], before: [u8], sector: Posit
 
   (row, count, added) = (sector.row, sector.drive, @role(sector).scaled(value))
   (share, extras) = (@row_share(before, row, i, count), @extras_among(group, row, i, count))
-  @extras_differ()
   unfold @role(sector)
   field.zero_and_one(value)
 
-  // An importer gets no saved proofs, and its search needs these.
+  // An importer needs these steps (RELEASING.md, rule 5).
+  @extras_differ()
   if @is_erased(sector) {
     prove @row_share(before, row, i, count + 1) == share
     prove @extras_among(group, row, i, count + 1) == extras.plus(added)

@@ -17,7 +17,7 @@ pub proof fn Solver.one_more_placed(self, group: [u8], sector: Position, i: Int,
       earlier
     }
 
-  @extras_differ()
+  @extras_differ()  // An importer needs this step (RELEASING.md, rule 5).
 }
 
 proof fn Solver.extras_differ(self) {

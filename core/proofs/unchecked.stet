@@ -184,7 +184,7 @@ proof fn Erasures.extras_are_determined(self, a: [u8], b: [u8], i: Int) {
   @extras_are_independent()
   pair.only_zero_mixes_to_zero(@reduced(first), @reduced(second), amounts)
 
-  // An importer gets no saved proofs, and its search needs these.
+  // An importer needs these steps (RELEASING.md, rule 5).
   prove byte(@layout, a, first, i) == byte(@layout, b, first, i)
   prove byte(@layout, half, second, i) == byte(@layout, a, second, i)
   prove byte(@layout, a, second, i) == byte(@layout, b, second, i)
