@@ -18,7 +18,8 @@
 9. Say that just one survivor is wrong, whatever is lost, or that nothing is lost and the wrong
    sectors are any two, or all on one drive. Then a scrub or a heal never blames or changes a good
    survivor, and the verdict is never clean unless the wrong sector is listed as unchecked. If just
-   one is wrong and no row has lost more than one sector, a heal names it and gives me every byte back.
+   one is wrong and no row has lost more than one sector, a heal names it and gives me every byte
+   back.
 10. Repairing and then encoding after a torn update changes no surviving data sector. A row's only
     lost sector comes back right if that row holds all of its share of the update, or none.
 11. Whenever a heal rebuilds anything, whether it succeeds or fails, it tells me which survivors were
@@ -29,7 +30,6 @@
   back are in the order of the buffer, without repeats.
 - If the rows have lost more than two sectors beyond one each, no sector of a row that lost several
   is rebuilt.
-- Only a data sector can be updated.
 - `pack` takes exactly one group's worth of data, and doesn't pad it.
 - A heal that fails with `Damaged` gives no unchecked list.
 - The text of an `Unrecoverable` names only the sectors beyond recovery, and not the unchecked ones.

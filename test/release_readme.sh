@@ -1,19 +1,19 @@
 #!/bin/sh
-# Callers copy README.md's examples, so this releases each one, and checks what it prints.
+# Callers copy README.md's examples, so this releases each one, and checks that it prints what
+# README.md shows.
 set -e
 . importers/project.sh
 
-# expect_example NUMBER OUTPUT releases one of README.md's examples.
-expect_example() {
-  awk -v wanted="$1" '/^```/ { inside = /stet/ && ++seen == wanted; next } inside' README.md \
-    >"$folder/example"
-  expect_release "README.md's example $1" "$2" <"$folder/example"
+# block LANGUAGE NUMBER prints one of README.md's blocks in that language.
+block() {
+  awk -v fence="\`\`\`$1" -v wanted="$2" \
+    '/^```/ { inside = $0 == fence && ++seen == wanted; next } inside' README.md
 }
 
-expect_example 1 "intact: true"
-expect_example 2 "read 7 sectors, and got 7"
-expect_example 3 "wrong: [row 3 of drive 4]
-every survivor was checked"
-expect_example 4 "[9, 2, 3, 4, 5, 6, 7]"  # Healing, or encoding first, would lose some of this.
+# One stores and repairs a group, and the other follows the rule for a power cut.
+for number in 1 2; do
+  block stet $number >"$folder/example"
+  expect_release "README.md's example $number" "$(block text $number)" <"$folder/example"
+done
 
 [ "$failures" = 0 ]
