@@ -4,8 +4,9 @@ A program that adds this package proves part of it again, on stricter terms than
 here. So a change can pass its own proof, and still stop a user's release. These five rules prevent
 that. Code that has an odd shape because of one says so, as in "RELEASING.md, rule 2".
 
-Each script releases the programs in the folder of importers/ that it's named for. If you take a
-trick out and `stet test --scripts` and the scripts in slow/ still pass, leave it out.
+Each script releases the programs in the folder of importers/ that it's named for. To find out
+whether a trick is still needed, take it out and run the gate and slow/ with STET_CACHE set to an empty
+folder. A cache that has seen the trick can keep proofs that a new user wouldn't find.
 
 ## 1. Leave no guard that only the claims rule out
 An importer's `must not panic` refuses such a guard, though the package's own accepts it.

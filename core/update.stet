@@ -99,6 +99,9 @@ fn Updater.patches(self, target: Position) -> List<Patch> {
       patches.size <= 2 + i and is_listed(patches, @solver.anchor_of_extra(@solver.extras[0]))
     }
 
+    // The list can't fill up (RELEASING.md, rule 3).
+    invariant i <= 2, patches.size <= 5
+
     factor = if i == 0 { factors.first } else { factors.second }
     merge(edit patches, extra, factor)
     merge(edit patches, @solver.anchor_of_extra(extra), factor)
