@@ -29,8 +29,7 @@ tries the same for the calls that change a group.
 
 ## 3. Let the prover see that each call returns
 A claim on an importer's type can only name a call that's known to return. The refusal says "that
-would be proved if its calls were known to return". test/release_claims_on_unrun_reads.sh guards this
-rule.
+would be proved if its calls were known to return". test/release_claims_on_types.sh guards this rule.
 - A list that grows needs a bound, or it might fill up.
 - The search for this proof is short. If a `require` or a `where` is hard to meet, give it a short
   claim to go on. If a `proved require` is, make it the condition of the function's claims instead.

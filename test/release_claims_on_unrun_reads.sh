@@ -1,6 +1,6 @@
 #!/bin/sh
 # Releases programs whose claims name the calls that change no group, though they never run those
-# calls (RELEASING.md, rules 2 and 3).
+# calls (RELEASING.md, rule 2).
 set -e
 . importers/project.sh
 
